@@ -1,0 +1,15 @@
+# Notes
+
+## Open questions about the spec
+- **What if two variants tie on every axis?** The name that sorts first, byte by byte, wins. So the order of a folder's listing never decides what ships.
+- **What if a variant says nothing about an axis?** It suits every environment there, but as a last resort: any stated value that the policy accepts is nearer.
+- **What if an environment says nothing about an axis?** It's refused. Its author may mean "any value", and a guess would report variants as unneeded that some real device uses.
+- **What if nothing suits a target?** The shipping plan lists that target as unserved, and still covers the others. With no targets, every variant is unneeded.
+
+## Rules that must always hold
+1. I never get an incompatible variant, even when it's the only one.
+2. If any variant is compatible, I get one.
+3. A better fit on a higher axis beats any fit on lower ones, and "better" means what that axis's policy says.
+4. Removing the variants reported as unneeded changes no target environment's choice.
+5. Every variant that I'm told to ship is some target's choice.
+6. The rounds that I'm shown are the ones that led to the choice.
