@@ -1,0 +1,90 @@
+// What "compatible" and "nearest" mean on a single axis.
+
+must only panic explicitly
+
+// A place on an axis. Numbers are whole, so pick a unit that fits, such as 150 for a 1.5x density.
+pub type Value = number(Int) | label(Text)
+
+pub Value is Shown {
+  fn text(self) -> Text {
+    match self {
+      :number(amount) => "{amount}"
+      :label(word) => word
+    }
+  }
+}
+
+pub type Direction = up | down
+
+// Under every policy, the wanted value itself is the nearest.
+pub type Policy =
+  // Only the wanted number or label.
+  | exact
+  // The largest number that doesn't exceed the wanted one.
+  | at_most
+  // The smallest number that isn't below the wanted one.
+  | at_least
+  // The next number up, or if there's none, the next one down.
+  | up_then_down
+  // The next number down, or if there's none, the next one up.
+  | down_then_up
+  // The number at the least distance. The direction decides between two that are equally far.
+  | closest(Direction)
+  // CSS's rule. Below 400 it looks down first, and above 500 up first. From 400 to 500 it looks up
+  // as far as 500, then down, and then above 500.
+  | font_weight
+  // For each wanted label, the labels that may stand in for it, best first. A substitute's own
+  // substitutes aren't tried.
+  | substitutes(Map<Text, List<Text>>)
+
+// Whether this is the kind of value that the policy compares.
+pub fn Policy.can_compare(self, value: Value) -> Bool {
+  match self {
+    :exact => true
+    :substitutes(_) => value is :label(_)
+    :at_most | :at_least | :up_then_down | :down_then_up | :closest(_) | :font_weight =>
+      value is :number(_)
+  }
+}
+
+// How far an offer is from what's wanted, where less is nearer. The parts are the pass of the
+// search that finds it, its distance, and whether it loses to another at the same distance. The
+// distance between two Ints needn't fit in an Int.
+pub type Misfit = (Int, i128, Bool)
+
+// A variant with no value on an axis is only found after every search has come up empty.
+const last_pass = 3
+
+// Returns none if the offer is incompatible. An offer of none is a variant that has no value here.
+pub fn Policy.misfit(self, wanted: Value, offer: Value?) -> Misfit? {
+  offered = offer else return (last_pass, 0, false)
+  if offered == wanted { return (0, 0, false) }
+
+  if wanted is :number(goal) and offered is :number(amount) { return @number_misfit(goal, amount) }
+  if self is :substitutes(lists) and wanted is :label(goal) and offered is :label(word) {
+    position = try (try lists.get(goal)).find(word)
+    return (1, position, false)
+  }
+
+  none
+}
+
+fn Policy.number_misfit(self, wanted: Int, offered: Int) -> Misfit? {
+  is_above = offered > wanted
+  distance = if is_above { i128(offered) - wanted } else { i128(wanted) - offered }
+
+  match self {
+    :exact | :substitutes(_) => none
+    :at_most => if is_above { none } else { (0, distance, false) }
+    :at_least => if is_above { (0, distance, false) } else { none }
+    :up_then_down => (if is_above { 0 } else { 1 }, distance, false)
+    :down_then_up => (if is_above { 1 } else { 0 }, distance, false)
+    :closest(tie) => (0, distance, is_above != (tie == :up))
+    :font_weight => (font_weight_pass(wanted, offered), distance, false)
+  }
+}
+
+fn font_weight_pass(wanted: Int, offered: Int) -> Int {
+  if offered < wanted { return 1 }
+  if wanted > 500 or (wanted >= 400 and offered <= 500) { 0 } else { 2 }
+}
