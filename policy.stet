@@ -57,6 +57,8 @@ const last_pass = 3
 
 // Returns none if the offer is incompatible. An offer of none is a variant that has no value here.
 pub fn Policy.misfit(self, wanted: Value, offer: Value?) -> Misfit? {
+  claim (result is not none) == @accepts(wanted, offer)
+
   offered = offer else return (last_pass, 0, false)
   if offered == wanted { return (0, 0, false) }
 
@@ -87,4 +89,78 @@ fn Policy.number_misfit(self, wanted: Int, offered: Int) -> Misfit? {
 fn font_weight_pass(wanted: Int, offered: Int) -> Int {
   if offered < wanted { return 1 }
   if wanted > 500 or (wanted >= 400 and offered <= 500) { 0 } else { 2 }
+}
+
+// The rest of this file says what each policy means without distances or passes. Claims are written
+// in these terms, which are never compiled.
+
+pub spec fn Policy.accepts(self, wanted: Value, offer: Value?) -> Bool {
+  offered = offer else return true
+  if offered == wanted { return true }
+
+  match self {
+    :exact => false
+    :at_most => wanted is :number(goal) and offered is :number(amount) and amount <= goal
+    :at_least => wanted is :number(goal) and offered is :number(amount) and amount >= goal
+    :up_then_down | :down_then_up | :closest(_) | :font_weight =>
+      wanted is :number(_) and offered is :number(_)
+    :substitutes(lists) => wanted is :label(goal)
+      and offered is :label(word)
+      and lists.get(goal) is some(list)
+      and list.has(word)
+  }
+}
+
+// Whether a is strictly nearer than b, given that the policy accepts both.
+pub spec fn Policy.prefers(self, wanted: Value, a: Value?, b: Value?) -> Bool {
+  first = a else return false
+  second = b else return true
+  if second == wanted { return false }
+  if first == wanted { return true }
+
+  if wanted is :number(goal) and first is :number(x) and second is :number(y) {
+    return @prefers_number(goal, x, y)
+  }
+
+  self is :substitutes(lists)
+    and wanted is :label(goal)
+    and lists.get(goal) is some(list)
+    and first is :label(x)
+    and list.find(x) is some(i)
+    and second is :label(y)
+    and list.find(y) is some(j)
+    and i < j
+}
+
+// Neither a nor b is the wanted number.
+spec fn Policy.prefers_number(self, wanted: Int, a: Int, b: Int) -> Bool {
+  looking_up = if a > wanted { b < wanted or a < b } else { b < a }
+  looking_down = if a < wanted { b > wanted or a > b } else { b > a }
+
+  match self {
+    :exact | :substitutes(_) => false
+    :at_most => a > b
+    :at_least => a < b
+    :up_then_down => looking_up
+    :down_then_up => looking_down
+    :closest(tie) => if (a - wanted).abs() != (b - wanted).abs() {
+      (a - wanted).abs() < (b - wanted).abs()
+    } else {
+      if tie == :up { a > b } else { a < b }
+    }
+    :font_weight => if wanted > 500 or (wanted >= 400 and a <= 500 and b <= 500) {
+      looking_up
+    } else if wanted >= 400 and a > wanted and b > wanted {
+      a < b
+    } else {
+      looking_down
+    }
+  }
+}
+
+// Misfits put offers in the order that the policy describes, and two different offers never tie.
+pub proof fn misfits_follow_the_policy(policy: Policy, wanted: Value, a: Value?, b: Value?) {
+  claim if policy.misfit(wanted, a) is some(x) and policy.misfit(wanted, b) is some(y) {
+    (x < y) == policy.prefers(wanted, a, b) and (x == y) == (a == b)
+  }
 }
