@@ -1,0 +1,37 @@
+import variants { Axis, Catalog, CatalogError, Variant, label, number }
+
+fn axes() -> List<Axis> {
+  [
+    Axis { name: "theme", policy: :substitutes(Map.of_pairs([("black", ["dark"])])) },
+    Axis { name: "size", policy: :at_most },
+  ]
+}
+
+// The message that a catalog is refused with.
+fn refusal(axes: [Axis], listed: [Variant]) -> Text {
+  _ = Catalog(axes, listed) catch e { return "{e}" }
+  "accepted"
+}
+
+test "a catalog keeps its axes and variants in order" {
+  listed = [Variant("b", [number("size", 16), label("theme", "dark")]), Variant("a", [])]
+  catalog = Catalog(axes(), listed)
+  expect catalog.axes == axes() and catalog.variants == listed
+}
+
+test "names have to be unique" {
+  expect refusal(axes() + axes(), []) == "two axes are named theme"
+  expect refusal(axes(), [Variant("a", []), Variant("b", []), Variant("a", [number("size", 1)])])
+    == "two variants are named a"
+}
+
+test "a variant's qualifiers have to suit the axes" {
+  expect refusal(axes(), [Variant("a", [number("sise", 16)])])
+    == "in the variant a, there's no axis named sise"
+  expect refusal(axes(), [Variant("a", [number("size", 16), number("size", 24)])])
+    == "in the variant a, size is given twice"
+  expect refusal(axes(), [Variant("a", [label("size", "16")])])
+    == "in the variant a, size needs a number"
+  expect refusal(axes(), [Variant("a", [number("theme", 1)])])
+    == "in the variant a, theme needs a label"
+}
