@@ -5,6 +5,8 @@ pub module
 
 must only panic explicitly
 
+part elimination
+
 import ./policy
 
 pub type Value = policy.Value
@@ -29,11 +31,20 @@ pub fn Variant.new(name: Str, take qualifiers: List<Qualifier>) -> Variant {
   Variant { name, qualifiers }
 }
 
+// What a device or a user wants: one qualifier for each axis, in any order.
+pub type Environment = List<Qualifier>
+
 // The variants of one asset, and the axes that decide among them, most important first.
 pub type Catalog { pub readonly axes: List<Axis>, pub readonly variants: List<Variant> }
 
 // What's wrong with a list of qualifiers. Each case holds the name of an axis.
-pub type Flaw = unknown_axis(Text) | repeated_axis(Text) | needs_number(Text) | needs_label(Text)
+pub type Flaw =
+  | unknown_axis(Text)
+  | repeated_axis(Text)
+  | needs_number(Text)
+  | needs_label(Text)
+  // Only an environment has to give every axis.
+  | missing_axis(Text)
 
 pub type CatalogError = duplicate_axis(Text) | duplicate_variant(Text) | bad_variant(Text, Flaw)
 
@@ -44,6 +55,7 @@ pub Flaw is Shown {
       :repeated_axis(axis) => "{axis} is given twice"
       :needs_number(axis) => "{axis} needs a number"
       :needs_label(axis) => "{axis} needs a label"
+      :missing_axis(axis) => "{axis} isn't given"
     }
   }
 }
@@ -82,6 +94,17 @@ fn first_repeat(names: [Text]) -> Text? {
   }
 
   none
+}
+
+// The environment's values, in the order of the axes.
+fn Catalog.wanted_values(self, environment: [Qualifier]) -> List<Value> fails Flaw {
+  if first_flaw(@axes, environment) is some(flaw) { fail flaw }
+  @axes.map(axis => value_on(environment, axis.name) else fail Flaw.missing_axis(axis.name))
+}
+
+// The value that a variant's or an environment's qualifiers have on the named axis.
+pub fn value_on(qualifiers: [Qualifier], axis: Str) -> read Value? {
+  (try qualifiers.first_where(qualifier => qualifier.axis == axis)).value
 }
 
 // A misspelled axis is a flaw, since ignoring it would make a variant suit every environment.

@@ -1,0 +1,49 @@
+import variants { Axis, Catalog, Variant, label, number, value_on }
+import ./icons { icons, screen }
+
+test "the nearest variant is chosen, with its qualifiers" {
+  catalog = icons()
+  chosen = catalog.choose(screen("light", 20, 1)) else panic("plain-32 is compatible")
+  expect chosen.name == "plain-32" and value_on(chosen.qualifiers, "size") == :number(32)
+}
+
+test "a better fit on a higher axis beats a perfect fit on all the lower ones" {
+  expect icons().choose(screen("dark", 32, 3))?.name == "dark-16"
+}
+
+test "ranking the axes differently changes the choice" {
+  catalog = icons()
+  reranked = Catalog(catalog.axes.reversed(), catalog.variants)
+  expect reranked.choose(screen("dark", 32, 3))?.name == "plain-32-v3"
+}
+
+test "a variant that's incompatible on a low axis knocks out nothing on a high one" {
+  expect icons().choose(screen("dark", 32, 9))?.name == "dark-32-v9"
+  expect icons().choose(screen("dark", 32, 8))?.name == "dark-16"
+}
+
+test "an incompatible variant isn't chosen even when it's the only one" {
+  catalog = Catalog(icons().axes, [Variant("new", [number("version", 9)])])
+  expect catalog.choose(screen("dark", 32, 8)) is none
+  expect catalog.choose(screen("dark", 32, 9))?.name == "new"
+}
+
+test "a tie goes to the first name, in whichever order they're listed" {
+  twins = [Variant("b", [number("size", 16)]), Variant("a", [number("size", 16)])]
+  expect Catalog(icons().axes, twins).choose(screen("dark", 32, 1))?.name == "a"
+  expect Catalog(icons().axes, twins.reversed()).choose(screen("dark", 32, 1))?.name == "a"
+}
+
+test "a catalog may have no variants, or no axes" {
+  expect Catalog(icons().axes, []).choose(screen("dark", 32, 1)) is none
+  expect Catalog(List<Axis>(), [Variant("only", [])]).choose([])?.name == "only"
+}
+
+test "an environment has to give each axis one value of the right kind" {
+  catalog = icons()
+  good = screen("dark", 32, 1)
+  expect catalog.choose(good[..2]) fails :missing_axis("version")
+  expect catalog.choose(good + [number("dpi", 96)]) fails :unknown_axis("dpi")
+  expect catalog.choose(good + [number("size", 16)]) fails :repeated_axis("size")
+  expect catalog.choose(good[..2] + [label("version", "1")]) fails :needs_number("version")
+}
