@@ -1,5 +1,6 @@
 import variants { Axis, Catalog, Variant, label, number, value_on }
 import ./icons { icons, screen }
+import ./model { Kind, Point, Spot, World }
 
 test "the nearest variant is chosen, with its qualifiers" {
   catalog = icons()
@@ -46,4 +47,33 @@ test "an environment has to give each axis one value of the right kind" {
   expect catalog.choose(good + [number("dpi", 96)]) fails :unknown_axis("dpi")
   expect catalog.choose(good + [number("size", 16)]) fails :repeated_axis("size")
   expect catalog.choose(good[..2] + [label("version", "1")]) fails :needs_number("version")
+}
+
+test "the choice is the model's, in whichever order the variants are listed" (
+  world: World,
+  spots: List<Spot>,
+) {
+  catalog = world.catalog()
+  reversed = Catalog(catalog.axes, catalog.variants.reversed())
+  for spot in spots {
+    environment = world.environment(spot)
+    expected = model.choice(catalog, environment)
+    expect catalog.choose(environment)?.name == expected
+    expect reversed.choose(environment)?.name == expected
+  }
+}
+
+test "every policy decides between any two offers as the model does" {
+  offers: List<Point?> = [none, 0, 1, 2, 3, 4, 5, 6]
+  kind = each(Kind.all)
+  for a in offers {
+    for b in offers {
+      world = World { kinds: [kind; 3], offers: [[a, none, none], [b, none, none]] }
+      catalog = world.catalog()
+      for wanted in 0..=6 {
+        environment = world.environment((wanted, 0, 0))
+        expect catalog.choose(environment)?.name == model.choice(catalog, environment)
+      }
+    }
+  }
 }
