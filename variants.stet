@@ -5,7 +5,7 @@ pub module
 
 must only panic explicitly
 
-part elimination
+part elimination, explanation
 
 import ./policy
 

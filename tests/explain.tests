@@ -1,0 +1,65 @@
+import variants { Catalog, Rejection, Variant, number }
+import ./icons { icons, screen }
+import ./model { Spot, World }
+
+test "an explanation shows what was incompatible, and then each round" {
+  expect "{icons().explain(screen("light", 20, 5))}" == """
+    dark-16 is incompatible on theme: wanted light, has dark
+    dark-32-v9 is incompatible on theme: wanted light, has dark
+    theme: wanted light, nearest unspecified; kept plain-16, plain-32, plain-32-v3
+    size: wanted 20, nearest 32; kept plain-32, plain-32-v3; dropped plain-16
+    version: wanted 5, nearest 3; kept plain-32-v3; dropped plain-32
+    chose plain-32-v3
+    """
+}
+
+test "it says when nothing is compatible" {
+  catalog = Catalog(icons().axes, [Variant("new", [number("version", 9)])])
+  expect "{catalog.explain(screen("dark", 16, 8))}" == """
+    new is incompatible on version: wanted 8, has 9
+    no variant is compatible
+    """
+}
+
+test "it says when a name broke a tie" {
+  catalog = Catalog(icons().axes[1..2], [Variant("b", []), Variant("a", [])])
+  expect "{catalog.explain([number("size", 16)])}" == """
+    size: wanted 16, nearest unspecified; kept b, a
+    chose a, the first by name of those that tie
+    """
+}
+
+test "it refuses the environments that choose does" {
+  expect icons().explain([]) fails :missing_axis("theme")
+}
+
+test "the rejections and rounds are the model's" (world: World, spot: Spot) {
+  catalog = world.catalog()
+  environment = world.environment(spot)
+  explanation = catalog.explain(environment)
+  expect explanation.chosen == model.choice(catalog, environment)
+
+  expect explanation.incompatible == catalog.variants.filter_map(variant => {
+    axis = try catalog.axes.first_where(axis => model.turn(axis, environment, variant) is none)
+    Rejection {
+      variant: variant.name,
+      axis: axis.name,
+      wanted: try model.value_of(environment, axis),
+      offered: try model.value_of(variant.qualifiers, axis),
+    }
+  })
+
+  expect explanation.rounds.size == if explanation.chosen is none { 0 } else { catalog.axes.size }
+  for rank, round in explanation.rounds {
+    axis = catalog.axes[rank]
+    before = model.leaders(catalog, environment, rank)
+    after = model.leaders(catalog, environment, rank + 1)
+    expect round.axis == axis.name and round.wanted == model.value_of(environment, axis)
+    expect round.kept == after and round.dropped == before.filter(name => not after.has(name))
+    for variant in catalog.variants {
+      if after.has(variant.name) {
+        expect model.value_of(variant.qualifiers, axis) == round.nearest
+      }
+    }
+  }
+}
