@@ -5,7 +5,7 @@ pub module
 
 must only panic explicitly
 
-part elimination, explanation
+part elimination, explanation, shipping
 
 import ./policy
 

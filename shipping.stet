@@ -1,0 +1,41 @@
+// Works out which variants a set of target environments would use.
+
+part of variants
+
+// Each variant's name is in just one of the first two lists, in the catalog's order.
+pub data Plan {
+  needed: List<Text>,
+  unneeded: List<Text>,
+  // The targets that no variant is compatible with.
+  unserved: List<Environment>,
+}
+
+// The position counts from 0.
+pub data BadTarget { position: Size, flaw: Flaw }
+
+pub BadTarget is Shown {
+  fn text(self) -> Text { "in the target at position {@position}, {@flaw}" }
+}
+
+// A variant is needed if it's the choice of at least one target. The plan says nothing about an
+// environment that isn't listed, which may have chosen an unneeded variant.
+pub fn Catalog.plan(self, targets: [Environment]) -> Plan fails BadTarget {
+  var chosen = Set<Text>(), unserved = List<Environment>()
+  for position, target in targets {
+    choice = @choose(target) catch flaw { fail BadTarget { position, flaw } }
+    if choice is some(variant) { chosen.add(variant.name) } else { unserved.push(target) }
+  }
+
+  names = @variants.map(variant => variant.name)
+  Plan {
+    needed: names.filter(name => chosen.has(name)),
+    unneeded: names.filter(name => not chosen.has(name)),
+    unserved,
+  }
+}
+
+// The same catalog, less any variants that have these names.
+pub fn Catalog.without(self, names: [Text]) -> Catalog {
+  removed = Set.of(names)
+  Catalog { axes: @axes, variants: @variants.filter(variant => not removed.has(variant.name)) }
+}

@@ -1,0 +1,68 @@
+import variants { BadTarget, Catalog, Plan, Variant, number }
+import ./icons { icons, screen }
+import ./model { Spot, World }
+
+test "only the variants that a target chooses are needed" {
+  plan = icons().plan([screen("dark", 32, 5), screen("light", 32, 5), screen("light", 24, 4)])
+  expect plan == Plan {
+    needed: ["plain-32-v3", "dark-16"],
+    unneeded: ["plain-16", "plain-32", "dark-32-v9"],
+    unserved: [],
+  }
+}
+
+test "a target that nothing suits is reported, and the others are still served" {
+  catalog = Catalog(icons().axes, [Variant("new", [number("version", 9)])])
+  expect catalog.plan([screen("dark", 16, 8), screen("dark", 16, 9)])
+    == Plan { needed: ["new"], unneeded: [], unserved: [screen("dark", 16, 8)] }
+}
+
+test "one of two twins is needed" {
+  catalog = Catalog(icons().axes, [Variant("b", []), Variant("a", [])])
+  expect catalog.plan([screen("dark", 16, 1)])
+    == Plan { needed: ["a"], unneeded: ["b"], unserved: [] }
+}
+
+test "with no targets, nothing is needed" {
+  plan = icons().plan([])
+  expect plan.needed.is_empty() and plan.unneeded.size == 5
+}
+
+test "one bad target fails the whole plan" {
+  expect icons().plan([screen("dark", 16, 1), [number("size", 16)]]) fails BadTarget {
+    position: 1,
+    flaw: :missing_axis("theme"),
+  }
+
+  expect "{BadTarget { position: 1, flaw: :missing_axis("theme") }}"
+    == "in the target at position 1, theme isn't given"
+}
+
+test "the plan is the model's" (world: World, spots: List<Spot>) {
+  catalog = world.catalog()
+  targets = spots.map(spot => world.environment(spot))
+  choices = targets.filter_map(target => model.choice(catalog, target))
+  names = catalog.variants.map(variant => variant.name)
+  expect catalog.plan(targets) == Plan {
+    needed: names.filter(name => choices.has(name)),
+    unneeded: names.filter(name => not choices.has(name)),
+    unserved: targets.filter(target => model.choice(catalog, target) is none),
+  }
+}
+
+test "removing the unneeded changes no choice, and removing one more does" (
+  world: World,
+  spots: List<Spot>,
+) {
+  catalog = world.catalog()
+  targets = spots.map(spot => world.environment(spot))
+  plan = catalog.plan(targets)
+  shipped = catalog.without(plan.unneeded)
+  expect shipped.variants.map(variant => variant.name) == plan.needed
+  expect targets.all(target => shipped.choose(target) == catalog.choose(target))
+
+  for name in plan.needed {
+    smaller = shipped.without([name])
+    expect targets.any(target => smaller.choose(target) != catalog.choose(target))
+  }
+}
