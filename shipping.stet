@@ -39,3 +39,20 @@ pub fn Catalog.without(self, names: [Text]) -> Catalog {
   removed = Set.of(names)
   Catalog { axes: @axes, variants: @variants.filter(variant => not removed.has(variant.name)) }
 }
+
+// Every environment that takes one qualifier from each list, with the last list changing fastest.
+// So if a list is empty, there are none.
+pub fn combinations(options: [List<Qualifier>]) -> List<Environment> {
+  var environments: List<Environment> = [[]]
+  for choices in options {
+    environments = environments.flat_map(start => choices.map(choice => start + [choice]))
+  }
+
+  environments
+}
+
+pub fn numbers(axis: Str, amounts: [Int]) -> List<Qualifier> {
+  amounts.map(amount => number(axis, amount))
+}
+
+pub fn labels(axis: Str, words: [Str]) -> List<Qualifier> { words.map(word => label(axis, word)) }

@@ -1,4 +1,4 @@
-import variants { BadTarget, Catalog, Plan, Variant, number }
+import variants { BadTarget, Catalog, Plan, Variant, combinations, labels, number, numbers }
 import ./icons { icons, screen }
 import ./model { Spot, World }
 
@@ -65,4 +65,17 @@ test "removing the unneeded changes no choice, and removing one more does" (
     smaller = shipped.without([name])
     expect targets.any(target => smaller.choose(target) != catalog.choose(target))
   }
+}
+
+test "combinations takes one value from each axis in every way" {
+  themes = labels("theme", ["light", "dark"])
+  expect combinations([themes, numbers("size", [16, 32]), numbers("version", [1])]) == [
+    screen("light", 16, 1),
+    screen("light", 32, 1),
+    screen("dark", 16, 1),
+    screen("dark", 32, 1),
+  ]
+
+  expect combinations([themes, numbers("size", [])]).is_empty()
+  expect combinations([]).map(environment => environment.size) == [0]
 }
