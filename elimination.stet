@@ -4,6 +4,14 @@ part of variants
 
 // Returns the nearest compatible variant, or none if no variant is compatible.
 pub fn Catalog.choose(self, environment: [Qualifier]) -> read Variant? fails Flaw {
+  claim if succeeds {
+    if result is some(chosen) {
+      @is_nearest(@wanted_values(environment), chosen)
+    } else {
+      not @serves(@wanted_values(environment))
+    }
+  }
+
   wanted = @wanted_values(environment)
   stages = @eliminate(wanted)
   @variants[try @winner(stages[@axes.size])]
@@ -14,9 +22,19 @@ type Stage = List<Size>
 
 // Returns the compatible variants, and then those that are left after each axis.
 fn Catalog.eliminate(self, wanted: [Value]) -> List<Stage> {
+  proved require wanted.size == @axes.size
+
+  claim result.size == @axes.size + 1
+  claim every count, stage in result { @is_stage(wanted, count, stage) }
+
   var stages: List<Stage> = [@compatible(wanted)]
   for rank in 0..@axes.size {
-    stages.push(@narrow(stages[rank], @axes[rank], wanted[rank]))
+    invariant stages.size == rank + 1
+    invariant every count, stage in stages { @is_stage(wanted, count, stage) }
+
+    next = @narrow(stages[rank], @axes[rank], wanted[rank])
+    proof narrowing_makes_the_next_stage(self, wanted, rank, stages[rank], next)
+    stages.push(next)
   }
 
   stages
@@ -25,8 +43,17 @@ fn Catalog.eliminate(self, wanted: [Value]) -> List<Stage> {
 // This looks at every axis before any is narrowed. Otherwise a variant could knock out the others
 // on a high axis, and then turn out to be unusable on a low one.
 fn Catalog.compatible(self, wanted: [Value]) -> Stage {
+  proved require wanted.size == @axes.size
+
+  claim @is_stage(wanted, 0, result)
+
   var stage = Stage()
   for at, variant in @variants {
+    invariant every kept in stage { kept < at and @is_compatible(wanted, @variants[kept]) }
+    invariant every i in 0..at {
+      if @is_compatible(wanted, @variants[i]) { stage.has(i) }
+    }
+
     if @first_conflict(wanted, variant) is none { stage.push(at) }
   }
 
@@ -35,6 +62,10 @@ fn Catalog.compatible(self, wanted: [Value]) -> Stage {
 
 // The rank of the highest axis on which the variant is incompatible.
 fn Catalog.first_conflict(self, wanted: [Value], variant: Variant) -> Size? {
+  proved require wanted.size == @axes.size
+
+  claim (result is none) == @is_compatible(wanted, variant)
+
   for rank, axis in @axes {
     if axis.misfit(wanted[rank], variant) is none { return rank }
   }
@@ -44,17 +75,35 @@ fn Catalog.first_conflict(self, wanted: [Value], variant: Variant) -> Size? {
 
 // Keeps the contenders that are nearest on one axis.
 fn Catalog.narrow(self, contenders: [Size], axis: Axis, wanted: Value) -> Stage {
+  proved require every at in contenders {
+    at < @variants.size and axis.policy.accepts(wanted, stated(@variants[at].qualifiers, axis))
+  }
+
+  claim @is_narrowed(contenders, axis, wanted, result)
+
   nearest = contenders.min_by(at => axis.misfit_of_contender(wanted, @variants[at])) else return []
   offer = axis.offer(@variants[nearest])
+  prove every at in contenders {
+    axis.offer(@variants[at]) == offer or axis.prefers(wanted, @variants[nearest], @variants[at])
+  } by {
+    policy.misfits_follow_the_policy(axis.policy, wanted, offer, axis.offer(@variants[at]))
+  }
+
   contenders.filter(at => axis.offer(@variants[at]) == offer)
 }
 
 // The finalists tie on every axis. Going by name keeps the order of the list from mattering.
 fn Catalog.winner(self, finalists: [Size]) -> Size? {
+  proved require every at in finalists { at < @variants.size }
+
   finalists.min_by(at => @variants[at].name[..])
 }
 
-fn Axis.offer(self, variant: Variant) -> read Value? { value_on(variant.qualifiers, @name) }
+fn Axis.offer(self, variant: Variant) -> read Value? {
+  claim result == stated(variant.qualifiers, self)
+
+  value_on(variant.qualifiers, @name)
+}
 
 fn Axis.misfit(self, wanted: Value, variant: Variant) -> policy.Misfit? {
   @policy.misfit(wanted, @offer(variant))

@@ -47,12 +47,18 @@ pub fn Catalog.explain(self, environment: [Qualifier]) -> Explanation fails Flaw
 }
 
 fn Catalog.rejection(self, wanted: [Value], variant: Variant) -> Rejection? {
+  proved require wanted.size == @axes.size
+
   rank = try @first_conflict(wanted, variant)
   offered = @axes[rank].offer(variant) else panic("having no value is never a conflict")
   Rejection { variant: variant.name, axis: @axes[rank].name, wanted: wanted[rank], offered }
 }
 
-fn Catalog.names(self, stage: [Size]) -> List<Text> { stage.map(at => @variants[at].name) }
+fn Catalog.names(self, stage: [Size]) -> List<Text> {
+  proved require every at in stage { at < @variants.size }
+
+  stage.map(at => @variants[at].name)
+}
 
 pub Rejection is Shown {
   fn text(self) -> Text {

@@ -5,7 +5,7 @@ pub module
 
 must only panic explicitly
 
-part elimination, explanation, shipping
+part elimination, explanation, shipping, rules
 
 import ./policy
 
@@ -98,6 +98,11 @@ fn first_repeat(names: [Text]) -> Text? {
 
 // The environment's values, in the order of the axes.
 fn Catalog.wanted_values(self, environment: [Qualifier]) -> List<Value> fails Flaw {
+  claim if succeeds {
+    result.size == @axes.size
+      and every rank, axis in @axes { stated(environment, axis) == result[rank] }
+  }
+
   if first_flaw(@axes, environment) is some(flaw) { fail flaw }
   @axes.map(axis => value_on(environment, axis.name) else fail Flaw.missing_axis(axis.name))
 }

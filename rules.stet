@@ -1,0 +1,101 @@
+// The terms that the claims are written in. They compare whole variants, know nothing of misfits,
+// and are never compiled. `wanted` holds an environment's values, in the order of the axes.
+
+part of variants
+
+// The value of the first qualifier for an axis. A valid list has no second one.
+spec fn stated(qualifiers: [Qualifier], axis: Axis) -> Value? {
+  qualifiers[try qualifiers.find_where(qualifier => qualifier.axis == axis.name)].value
+}
+
+spec fn Catalog.is_compatible(self, wanted: [Value], variant: Variant) -> Bool {
+  wanted.size == @axes.size and every rank, axis in @axes {
+    axis.policy.accepts(wanted[rank], stated(variant.qualifiers, axis))
+  }
+}
+
+spec fn Catalog.serves(self, wanted: [Value]) -> Bool {
+  any variant in @variants { @is_compatible(wanted, variant) }
+}
+
+spec fn Axis.prefers(self, wanted: Value, a: Variant, b: Variant) -> Bool {
+  @policy.prefers(wanted, stated(a.qualifiers, self), stated(b.qualifiers, self))
+}
+
+// Whether a and b are alike on the highest `count` axes.
+spec fn Catalog.ties(self, count: Int, a: Variant, b: Variant) -> Bool {
+  every rank, axis in @axes {
+    if rank < count { stated(a.qualifiers, axis) == stated(b.qualifiers, axis) }
+  }
+}
+
+// Whether a and b differ on one of the highest `count` axes, and a fits better on the first such.
+spec fn Catalog.beats(self, count: Int, wanted: [Value], a: Variant, b: Variant) -> Bool {
+  wanted.size == @axes.size and any rank in 0..@axes.size {
+    rank < count and @ties(rank, a, b) and @axes[rank].prefers(wanted[rank], a, b)
+  }
+}
+
+spec fn Catalog.is_nearest(self, wanted: [Value], chosen: Variant) -> Bool {
+  @variants.has(chosen) and @is_compatible(wanted, chosen) and every rival in @variants {
+    if @is_compatible(wanted, rival) {
+      @beats(@axes.size, wanted, chosen, rival)
+        or (@ties(@axes.size, chosen, rival) and chosen.name <= rival.name)
+    }
+  }
+}
+
+// What holds after `count` rounds. Those in the stage tie so far, and beat every other variant
+// that's compatible. It's only empty if none is.
+spec fn Catalog.is_stage(self, wanted: [Value], count: Int, stage: [Size]) -> Bool {
+  (every at in stage {
+    at < @variants.size and @is_compatible(wanted, @variants[at])
+  })
+    and (if @serves(wanted) { stage.size > 0 })
+    and every at in stage {
+      every other, rival in @variants {
+        if @is_compatible(wanted, rival) {
+          if stage.has(other) {
+            @ties(count, @variants[at], rival)
+          } else {
+            @beats(count, wanted, @variants[at], rival)
+          }
+        }
+      }
+    }
+}
+
+// Whether `kept` has just those contenders that are nearest on one axis.
+spec fn Catalog.is_narrowed(
+  self,
+  contenders: [Size],
+  axis: Axis,
+  wanted: Value,
+  kept: [Size],
+) -> Bool {
+  (if contenders.size > 0 { kept.size > 0 }) and every at in kept {
+    contenders.has(at) and at < @variants.size and every other, rival in @variants {
+      if kept.has(other) {
+        stated(@variants[at].qualifiers, axis) == stated(rival.qualifiers, axis)
+      } else if contenders.has(other) {
+        axis.prefers(wanted, @variants[at], rival)
+      } else {
+        true
+      }
+    }
+  }
+}
+
+proof fn narrowing_makes_the_next_stage(
+  catalog: Catalog,
+  wanted: [Value],
+  rank: Size,
+  contenders: [Size],
+  kept: [Size],
+) {
+  require wanted.size == catalog.axes.size and rank < catalog.axes.size
+  require catalog.is_stage(wanted, rank, contenders)
+  require catalog.is_narrowed(contenders, catalog.axes[rank], wanted[rank], kept)
+
+  claim catalog.is_stage(wanted, rank + 1, kept)
+}
