@@ -8,6 +8,25 @@ spec fn stated(qualifiers: [Qualifier], axis: Axis) -> Value? {
   qualifiers[try qualifiers.find_where(qualifier => qualifier.axis == axis.name)].value
 }
 
+spec fn are_distinct(names: [Text]) -> Bool {
+  every i in 0..names.size {
+    every j in 0..i { names[i] != names[j] }
+  }
+}
+
+// Each qualifier is for an axis of its own, and has the kind of value that the axis compares.
+spec fn are_valid(axes: [Axis], qualifiers: [Qualifier]) -> Bool {
+  every i, qualifier in qualifiers {
+    axes.find_where(axis => axis.name == qualifier.axis) is some(rank)
+      and axes[rank].policy.can_compare(qualifier.value)
+      and every j in 0..i { qualifiers[j].axis != qualifier.axis }
+  }
+}
+
+spec fn Catalog.understands(self, environment: [Qualifier]) -> Bool {
+  are_valid(@axes, environment) and every axis in @axes { stated(environment, axis) is not none }
+}
+
 spec fn Catalog.is_compatible(self, wanted: [Value], variant: Variant) -> Bool {
   wanted.size == @axes.size and every rank, axis in @axes {
     axis.policy.accepts(wanted[rank], stated(variant.qualifiers, axis))

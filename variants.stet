@@ -36,6 +36,9 @@ pub type Environment = List<Qualifier>
 
 // The variants of one asset, and the axes that decide among them, most important first.
 pub type Catalog { pub readonly axes: List<Axis>, pub readonly variants: List<Variant> }
+  claim every a in @variants {
+    every b in @variants { a.name != b.name or a == b }
+  }
 
 // What's wrong with a list of qualifiers. Each case holds the name of an axis.
 pub type Flaw =
@@ -72,6 +75,14 @@ pub CatalogError is Shown {
 
 pub fn Catalog.new(take axes: List<Axis>, take variants: List<Variant>) -> Catalog
     fails CatalogError {
+  claim succeeds
+    == (are_distinct(old axes.map(axis => axis.name))
+      and are_distinct(old variants.map(variant => variant.name))
+      and every variant in old variants { are_valid(old axes, variant.qualifiers) })
+  claim if succeeds {
+    identical(result.axes, old axes) and result.variants == old variants
+  }
+
   if first_repeat(axes.map(axis => axis.name)) is some(name) { fail :duplicate_axis(name) }
 
   // Answers name their variants, so a shared name could get the wrong one deleted.
@@ -87,8 +98,13 @@ pub fn Catalog.new(take axes: List<Axis>, take variants: List<Variant>) -> Catal
 }
 
 fn first_repeat(names: [Text]) -> Text? {
+  claim (result is none) == are_distinct(names)
+
   var seen = Set<Text>()
-  for name in names {
+  for at, name in names {
+    invariant are_distinct(names[..at])
+    invariant every other: Text { seen.has(other) == names[..at].has(other) }
+
     if seen.has(name) { return name }
     seen.add(name)
   }
@@ -98,6 +114,7 @@ fn first_repeat(names: [Text]) -> Text? {
 
 // The environment's values, in the order of the axes.
 fn Catalog.wanted_values(self, environment: [Qualifier]) -> List<Value> fails Flaw {
+  claim succeeds == @understands(environment)
   claim if succeeds {
     result.size == @axes.size
       and every rank, axis in @axes { stated(environment, axis) == result[rank] }
@@ -114,6 +131,8 @@ pub fn value_on(qualifiers: [Qualifier], axis: Str) -> read Value? {
 
 // A misspelled axis is a flaw, since ignoring it would make a variant suit every environment.
 fn first_flaw(axes: [Axis], qualifiers: [Qualifier]) -> Flaw? {
+  claim (result is none) == are_valid(axes, qualifiers)
+
   for at, qualifier in qualifiers {
     name = qualifier.axis
     axis = axes.first_where(axis => axis.name == name) else return :unknown_axis(name)
