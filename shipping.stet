@@ -20,8 +20,28 @@ pub BadTarget is Shown {
 // A variant is needed if it's the choice of at least one target. The plan says nothing about an
 // environment that isn't listed, which may have chosen an unneeded variant.
 pub fn Catalog.plan(self, targets: [Environment]) -> Plan fails BadTarget {
+  claim succeeds == every target in targets { @understands(target) }
+  claim if succeeds {
+    every name: Text {
+      result.needed.has(name) == (any target in targets { @choose(target)?.name == name })
+        and result.unneeded.has(name)
+          == (not result.needed.has(name) and any variant in @variants { variant.name == name })
+    }
+  }
+
+  claim if succeeds {
+    result.unserved == targets.filter(target => @choose(target) is none)
+  }
+
   var chosen = Set<Text>(), unserved = List<Environment>()
   for position, target in targets {
+    invariant every done in targets[..position] { @understands(done) }
+    invariant every name: Text {
+      chosen.has(name) == any done in targets[..position] { @choose(done)?.name == name }
+    }
+
+    invariant unserved == targets[..position].filter(done => @choose(done) is none)
+
     choice = @choose(target) catch flaw { fail BadTarget { position, flaw } }
     if choice is some(variant) { chosen.add(variant.name) } else { unserved.push(target) }
   }
@@ -36,6 +56,11 @@ pub fn Catalog.plan(self, targets: [Environment]) -> Plan fails BadTarget {
 
 // The same catalog, less any variants that have these names.
 pub fn Catalog.without(self, names: [Text]) -> Catalog {
+  claim identical(result.axes, @axes)
+  claim every variant: Variant {
+    result.variants.has(variant) == (@variants.has(variant) and not names.has(variant.name))
+  }
+
   removed = Set.of(names)
   Catalog { axes: @axes, variants: @variants.filter(variant => not removed.has(variant.name)) }
 }
@@ -56,3 +81,15 @@ pub fn numbers(axis: Str, amounts: [Int]) -> List<Qualifier> {
 }
 
 pub fn labels(axis: Str, words: [Str]) -> List<Qualifier> { words.map(word => label(axis, word)) }
+
+// Removing any variants but the chosen one leaves the choice as it was.
+pub proof fn only_the_chosen_variant_matters(
+  catalog: Catalog,
+  names: [Text],
+  environment: [Qualifier],
+) {
+  require catalog.understands(environment)
+  require if catalog.choose(environment) is some(chosen) { not names.has(chosen.name) }
+
+  claim catalog.without(names).choose(environment) == catalog.choose(environment)
+}
