@@ -24,6 +24,9 @@ pub data Round {
 
 // Makes the same choice as `choose`, and says what happened to every variant.
 pub fn Catalog.explain(self, environment: [Qualifier]) -> Explanation fails Flaw {
+  claim succeeds == @understands(environment)
+  claim if succeeds { result.chosen == @choose(environment)?.name }
+
   wanted = @wanted_values(environment)
   stages = @eliminate(wanted)
   incompatible = @variants.filter_map(variant => @rejection(wanted, variant))
