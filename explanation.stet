@@ -8,6 +8,8 @@ pub data Explanation {
   // One for each axis, in order, or none at all if no variant is compatible.
   rounds: List<Round>,
   chosen: Text?,
+  // The variants that lasted through every round too, but whose names sort later.
+  tied: List<Text>,
 }
 
 // A variant that was removed before the rounds, and the highest axis on which it's incompatible.
@@ -31,7 +33,7 @@ pub fn Catalog.explain(self, environment: [Qualifier]) -> Explanation fails Flaw
   stages = @eliminate(wanted)
   incompatible = @variants.filter_map(variant => @rejection(wanted, variant))
   winner = @winner(stages[@axes.size])
-    else return Explanation { incompatible, rounds: [], chosen: none }
+    else return Explanation { incompatible, rounds: [], chosen: none, tied: [] }
 
   var rounds = List<Round>()
   for rank, axis in @axes {
@@ -46,7 +48,8 @@ pub fn Catalog.explain(self, environment: [Qualifier]) -> Explanation fails Flaw
     })
   }
 
-  Explanation { incompatible, rounds, chosen: @variants[winner].name }
+  tied = @names(stages[@axes.size].filter(at => at != winner))
+  Explanation { incompatible, rounds, chosen: @variants[winner].name, tied }
 }
 
 fn Catalog.rejection(self, wanted: [Value], variant: Variant) -> Rejection? {
@@ -81,9 +84,8 @@ pub Explanation is Shown {
   fn text(self) -> Text {
     verdict: Text = match @chosen {
       none => "no variant is compatible"
-      some(name) if @rounds.last() is some(last) and last.kept.size > 1 =>
-        "chose {name}, the first by name of those that tie"
-      some(name) => "chose {name}"
+      some(name) if @tied.is_empty() => "chose {name}"
+      some(name) => "chose {name}, by name, in a tie with {@tied.join(", ")}"
     }
 
     lines = @incompatible.map(rejection => "{rejection}") + @rounds.map(round => "{round}")

@@ -25,8 +25,10 @@ test "it says when a name broke a tie" {
   catalog = Catalog(icons().axes[1..2], [Variant("b", []), Variant("a", [])])
   expect "{catalog.explain([number("size", 16)])}" == """
     size: wanted 16, nearest unspecified; kept b, a
-    chose a, the first by name of those that tie
+    chose a, by name, in a tie with b
     """
+
+  expect "{Catalog([], catalog.variants).explain([])}" == "chose a, by name, in a tie with b"
 }
 
 test "it refuses the environments that choose does" {
@@ -38,6 +40,8 @@ test "the rejections and rounds are the model's" (world: World, spot: Spot) {
   environment = world.environment(spot)
   explanation = catalog.explain(environment)
   expect explanation.chosen == model.choice(catalog, environment)
+  finalists = model.leaders(catalog, environment, catalog.axes.size)
+  expect explanation.tied == finalists.filter(name => name != explanation.chosen)
 
   expect explanation.incompatible == catalog.variants.filter_map(variant => {
     axis = try catalog.axes.first_where(axis => model.turn(axis, environment, variant) is none)
