@@ -38,7 +38,7 @@ pub type Policy =
   | substitutes(Map<Text, List<Text>>)
 
 // Whether this is the kind of value that the policy compares.
-pub fn Policy.can_compare(self, value: Value) -> Bool {
+internal fn Policy.can_compare(self, value: Value) -> Bool {
   match self {
     :exact => true
     :substitutes(_) => value is :label(_)
@@ -50,13 +50,13 @@ pub fn Policy.can_compare(self, value: Value) -> Bool {
 // How far an offer is from what's wanted, where less is nearer. The parts are the pass of the
 // search that finds it, its distance, and whether it loses to another at the same distance. The
 // distance between two Ints needn't fit in an Int.
-pub type Misfit = (Int, i128, Bool)
+internal type Misfit = (Int, i128, Bool)
 
 // A variant with no value on an axis is only found after every search has come up empty.
 const last_pass = 3
 
 // Returns none if the offer is incompatible. An offer of none is a variant that has no value here.
-pub fn Policy.misfit(self, wanted: Value, offer: Value?) -> Misfit? {
+internal fn Policy.misfit(self, wanted: Value, offer: Value?) -> Misfit? {
   claim (result is not none) == @accepts(wanted, offer)
 
   offered = offer else return (last_pass, 0, false)
@@ -94,7 +94,7 @@ fn font_weight_pass(wanted: Int, offered: Int) -> Int {
 // The rest of this file says what each policy means without distances or passes. Claims are written
 // in these terms, which are never compiled.
 
-pub spec fn Policy.accepts(self, wanted: Value, offer: Value?) -> Bool {
+internal spec fn Policy.accepts(self, wanted: Value, offer: Value?) -> Bool {
   offered = offer else return true
   if offered == wanted { return true }
 
@@ -112,7 +112,7 @@ pub spec fn Policy.accepts(self, wanted: Value, offer: Value?) -> Bool {
 }
 
 // Whether a is strictly nearer than b, given that the policy accepts both.
-pub spec fn Policy.prefers(self, wanted: Value, a: Value?, b: Value?) -> Bool {
+internal spec fn Policy.prefers(self, wanted: Value, a: Value?, b: Value?) -> Bool {
   first = a else return false
   second = b else return true
   if second == wanted { return false }
@@ -159,7 +159,7 @@ spec fn Policy.prefers_number(self, wanted: Int, a: Int, b: Int) -> Bool {
 }
 
 // Misfits put offers in the order that the policy describes, and two different offers never tie.
-pub proof fn misfits_follow_the_policy(policy: Policy, wanted: Value, a: Value?, b: Value?) {
+internal proof fn misfits_follow_the_policy(policy: Policy, wanted: Value, a: Value?, b: Value?) {
   claim if policy.misfit(wanted, a) is some(x) and policy.misfit(wanted, b) is some(y) {
     (x < y) == policy.prefers(wanted, a, b) and (x == y) == (a == b)
   }
