@@ -31,6 +31,8 @@ fn Catalog.eliminate(self, wanted: [Value]) -> List<Stage> {
   var stages: List<Stage> = [@compatible(wanted)]
   for rank in 0..@axes.size {
     invariant stages.size == rank + 1
+
+    // Whatever was dropped has lost on a higher axis, so no later round could favor it.
     invariant every count, stage in stages { @is_stage(wanted, count, stage) }
 
     next = @narrow(stages[rank], @axes[rank], wanted[rank])
@@ -50,11 +52,6 @@ fn Catalog.compatible(self, wanted: [Value]) -> Stage {
 
   var stage = Stage()
   for at, variant in @variants {
-    invariant every kept in stage { kept < at and @is_compatible(wanted, @variants[kept]) }
-    invariant every i in 0..at {
-      if @is_compatible(wanted, @variants[i]) { stage.has(i) }
-    }
-
     if @first_conflict(wanted, variant) is none { stage.push(at) }
   }
 

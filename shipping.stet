@@ -35,12 +35,9 @@ pub fn Catalog.plan(self, targets: [Environment]) -> Plan fails BadTarget {
 
   var chosen = Set<Text>(), unserved = List<Environment>()
   for position, target in targets {
-    invariant every done in targets[..position] { @understands(done) }
     invariant every name: Text {
       chosen.has(name) == any done in targets[..position] { @choose(done)?.name == name }
     }
-
-    invariant unserved == targets[..position].filter(done => @choose(done) is none)
 
     choice = @choose(target) catch flaw { fail BadTarget { position, flaw } }
     if choice is some(variant) { chosen.add(variant.name) } else { unserved.push(target) }

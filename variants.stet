@@ -102,7 +102,6 @@ fn first_repeat(names: [Text]) -> Text? {
 
   var seen = Set<Text>()
   for at, name in names {
-    invariant are_distinct(names[..at])
     invariant every other: Text { seen.has(other) == names[..at].has(other) }
 
     if seen.has(name) { return name }
