@@ -19,6 +19,10 @@ pub data Axis { name: Text, policy: Policy }
 // A value on a named axis.
 pub data Qualifier { axis: Text, value: Value }
 
+pub Qualifier is Shown {
+  fn text(self) -> Text { "{@axis}={@value}" }
+}
+
 pub fn number(axis: Str, amount: Int) -> Qualifier { Qualifier { axis, value: :number(amount) } }
 
 pub fn label(axis: Str, word: Str) -> Qualifier { Qualifier { axis, value: :label(word) } }

@@ -17,6 +17,11 @@ test "a target that nothing suits is reported, and the others are still served" 
     == Plan { needed: ["new"], unneeded: [], unserved: [screen("dark", 16, 8)] }
 }
 
+test "an unserved target can be printed" {
+  plan = Catalog(icons().axes, []).plan([screen("dark", 16, 8)])
+  expect "{plan.unserved[0]}" == "[theme=dark, size=16, version=8]"
+}
+
 test "one of two twins is needed" {
   catalog = Catalog(icons().axes, [Variant("b", []), Variant("a", [])])
   expect catalog.plan([screen("dark", 16, 1)])
