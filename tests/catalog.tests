@@ -1,4 +1,5 @@
-import variants { Axis, Catalog, CatalogError, Variant, label, number }
+import variants { Axis, Catalog, Variant, label, number }
+import ./model { Kind }
 
 fn axes() -> List<Axis> {
   [
@@ -34,4 +35,12 @@ test "a variant's qualifiers have to suit the axes" {
     == "in the variant a, size needs a number"
   expect refusal(axes(), [Variant("a", [number("theme", 1)])])
     == "in the variant a, theme needs a label"
+}
+
+test "exact takes either kind of value, substitutes takes labels, and the rest take numbers" {
+  kind = each(Kind.all)
+  only = [Axis { name: "x", policy: kind.policy }]
+  expect (refusal(only, [Variant("a", [number("x", 1)])]) == "accepted") == (kind != :substitutes)
+  expect (refusal(only, [Variant("a", [label("x", "1")])]) == "accepted")
+    == (kind is :exact | :substitutes)
 }
