@@ -13,3 +13,11 @@
 4. Removing the variants reported as unneeded changes no target environment's choice.
 5. Every variant that I'm told to ship is some target's choice.
 6. The rounds that I'm shown are the ones that led to the choice.
+
+## Other rules
+- Names and labels are compared byte by byte, so "Dark" isn't "dark". Under `:exact`, the number 16 isn't the label "16".
+- An explanation blames an incompatible variant on the highest axis where it conflicts. It has a round for every axis, even once a single variant is left, and no rounds if nothing is compatible.
+- Lists of names keep the catalog's order.
+- One invalid target fails the whole plan, and the error gives its position, counting from 0.
+- `without` ignores a name that isn't in the catalog.
+- `combinations` makes no environments if one of its lists is empty.
