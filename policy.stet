@@ -39,6 +39,8 @@ pub type Policy =
 
 // Whether this is the kind of value that the policy compares.
 internal fn Policy.can_compare(self, value: Value) -> Bool {
+  claim result == @takes(value)
+
   match self {
     :exact => true
     :substitutes(_) => value is :label(_)
@@ -93,6 +95,14 @@ fn font_weight_pass(wanted: Int, offered: Int) -> Int {
 
 // The rest of this file says what each policy means without distances or passes. Claims are written
 // in these terms, which are never compiled.
+
+// Only a value's kind matters, so no number is too large or too small, and no label is too odd.
+internal spec fn Policy.takes(self, value: Value) -> Bool {
+  match value {
+    :number(_) => self is not :substitutes(_)
+    :label(_) => self is :exact | :substitutes(_)
+  }
+}
 
 internal spec fn Policy.accepts(self, wanted: Value, offer: Value?) -> Bool {
   offered = offer else return true

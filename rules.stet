@@ -18,7 +18,7 @@ spec fn are_distinct(names: [Text]) -> Bool {
 spec fn are_valid(axes: [Axis], qualifiers: [Qualifier]) -> Bool {
   every i, qualifier in qualifiers {
     axes.find_where(axis => axis.name == qualifier.axis) is some(rank)
-      and axes[rank].policy.can_compare(qualifier.value)
+      and axes[rank].policy.takes(qualifier.value)
       and every j in 0..i { qualifiers[j].axis != qualifier.axis }
   }
 }

@@ -1,4 +1,4 @@
-import variants { Axis, Catalog, Variant, label, number }
+import variants { Axis, Catalog, Qualifier, Value, Variant, label, number }
 import ./model { Kind }
 
 fn axes() -> List<Axis> {
@@ -43,4 +43,29 @@ test "exact takes either kind of value, substitutes takes labels, and the rest t
   expect (refusal(only, [Variant("a", [number("x", 1)])]) == "accepted") == (kind != :substitutes)
   expect (refusal(only, [Variant("a", [label("x", "1")])]) == "accepted")
     == (kind is :exact | :substitutes)
+}
+
+// Uses the value in a variant and in an environment, through every call that could refuse it.
+fn expect_usable(kind: Kind, value: Value) {
+  qualifiers: List<Qualifier> = [Qualifier { axis: "x", value }]
+  catalog = Catalog(
+    [Axis { name: "x", policy: kind.policy }],
+    [Variant("any", []), Variant("just so", qualifiers)],
+  )
+
+  expect catalog.choose(qualifiers)?.name == "just so"
+  expect catalog.explain(qualifiers).chosen == "just so"
+  expect catalog.plan([qualifiers]).needed == ["just so"]
+}
+
+test "no number is too large or too small" {
+  expect_usable(
+    each(Kind.all.filter(kind => kind != :substitutes)),
+    :number(each(Int.min_value(), -1, 0, 1000, 1024, Int.max_value())),
+  )
+}
+
+test "no label is too odd" {
+  long = "x".repeat(10_000)
+  expect_usable(each(Kind.exact, :substitutes), :label(each("", " ", "16", "Dunkel ü", long[..])))
 }
