@@ -1,6 +1,6 @@
 import variants { Axis, Catalog, Variant, label, number, value_on }
 import ./icons { icons, screen }
-import ./model { Kind, Point, Spot, World }
+import ./model { Kind, Point, Scale, Spot, World }
 
 test "the nearest variant is chosen, with its qualifiers" {
   catalog = icons()
@@ -65,13 +65,17 @@ test "the choice is the model's, in whichever order the variants are listed" (
 
 test "every policy decides between any two offers as the model does" {
   offers: List<Point?> = [none, 0, 1, 2, 3, 4, 5, 6]
-  kind = each(Kind.all)
+  scales = List.filled(3, Scale { kind: each(Kind.all), usual: 0 })
   for a in offers {
     for b in offers {
-      world = World { kinds: [kind; 3], offers: [[a, none, none], [b, none, none]] }
+      world = World {
+        scales,
+        offers: [[(0, a), (1, none), (2, none)], [(0, b), (1, none), (2, none)]],
+      }
+
       catalog = world.catalog()
       for wanted in 0..=6 {
-        environment = world.environment((wanted, 0, 0))
+        environment = world.environment([(0, wanted)])
         expect catalog.choose(environment)?.name == model.choice(catalog, environment)
       }
     }

@@ -1,4 +1,4 @@
-import variants { Catalog, Rejection, Variant, number }
+import variants { Axis, Catalog, Rejection, Variant, number }
 import ./icons { icons, screen }
 import ./model { Spot, World }
 
@@ -33,6 +33,30 @@ test "it says when a name broke a tie" {
 
 test "it refuses the environments that choose does" {
   expect icons().explain([]) fails :missing_axis("theme")
+}
+
+test "the last of many axes rejects and drops variants as the first does" {
+  names = List.filled_by(70, rank => "a{rank}")
+  environment = names.map(axis => number(axis, 1))
+
+  // Each axis has one variant that's too large there, and one that's too small.
+  var listed: List<Variant> = [Variant("best", environment)]
+  for name in names {
+    for (prefix, amount) in [("over", 2), ("under", 0)] {
+      qualifiers = names.map(axis => number(axis, if axis == name { amount } else { 1 }))
+      listed.push(Variant("{prefix}-{name}", qualifiers))
+    }
+  }
+
+  var lines = names.map(name => "over-{name} is incompatible on {name}: wanted 1, has 2")
+  for rank, name in names {
+    others = names[rank + 1..].map(later => ", under-{later}").join("")
+    lines.push("{name}: wanted 1, nearest 1; kept best{others}; dropped under-{name}")
+  }
+
+  lines.push("chose best")
+  catalog = Catalog(names.map(name => Axis { name, policy: :at_most }), listed)
+  expect "{catalog.explain(environment)}" == lines.join("\n")
 }
 
 test "the rejections and rounds are the model's" (world: World, spot: Spot) {

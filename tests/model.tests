@@ -6,7 +6,15 @@ import variants { Axis, Catalog, Environment, Policy, Qualifier, Value, Variant 
 
 // With few values, variants often tie. A point stands for a label, or for a number from 300 to 600.
 pub type Point = Int where 0 <= it <= 6
-pub type Spot = (Point, Point, Point)
+
+const max_axes = 8
+
+// Each axis has a usual point, and a variant or an environment departs from that on only a few
+// axes. If every point were random, the low axes would seldom have anything left to decide.
+// A rank wraps around at the number of axes.
+pub type Rank = Int where 0 <= it < max_axes
+pub type Offer = List<(Rank, Point?)> where it.size <= 3
+pub type Spot = List<(Rank, Point)> where it.size <= 3
 
 pub table Kind | policy: Policy {
   exact        | :exact
@@ -20,31 +28,55 @@ pub table Kind | policy: Policy {
   substitutes  | :substitutes(Map.of_pairs([("0", ["2", "1", "2"]), ("1", ["0", "1", "3"])]))
 }
 
-pub data World { kinds: [Kind; 3], offers: List<[Point?; 3]> }
+pub data Scale { kind: Kind, usual: Point }
+pub type Scales = List<Scale> where it.size <= max_axes
+pub data World { scales: Scales, offers: List<Offer> }
 
 fn World.qualifier(self, rank: Int, point: Point) -> Qualifier {
-  is_label = @kinds[rank] is :substitutes | :exact
-  Qualifier {
-    axis: "axis {rank}",
-    value: if is_label { :label("{point % 4}") } else { :number(300 + 50 * point) },
+  value: Value = match @scales[rank].kind {
+    // These print just as some of the labels do.
+    :exact if point >= 4 => :number(point % 4)
+    :exact | :substitutes => :label("{point % 4}")
+    else => :number(300 + 50 * point)
   }
+
+  Qualifier { axis: "axis {rank}", value }
+}
+
+// These are in the order of the axes.
+fn World.qualifiers(self, departures: [(Rank, Point?)]) -> List<Qualifier> {
+  var qualifiers = List<Qualifier>()
+  for rank, scale in @scales {
+    var point: Point? = scale.usual
+    for (at, other) in departures {
+      if at % @scales.size == rank { point = other }
+    }
+
+    if point is some(stated) { qualifiers.push(@qualifier(rank, stated)) }
+  }
+
+  qualifiers
 }
 
 pub fn World.catalog(self) -> Catalog {
-  axes = List.filled_by(3, rank => Axis { name: "axis {rank}", policy: @kinds[rank].policy })
-  var listed = List<Variant>()
-  for at, points in @offers {
-    qualifiers = [2, 0, 1].filter_map(rank => @qualifier(rank, try points[rank]))
+  axes = List.filled_by(@scales.size, rank => {
+    Axis { name: "axis {rank}", policy: @scales[rank].kind.policy }
+  })
 
-    // The names aren't in the list's order.
-    listed.push(Variant("{at * 7 % 5}-{at}", qualifiers))
+  var listed = List<Variant>()
+  for at, offer in @offers {
+    qualifiers = @qualifiers(offer)
+    middle = qualifiers.size / 2
+
+    // The names aren't in the list's order, and the qualifiers aren't in the axes'.
+    listed.push(Variant("{at * 7 % 5}-{at}", qualifiers[middle..] + qualifiers[..middle]))
   }
 
   Catalog(axes, listed) catch e { panic("{e}") }
 }
 
 pub fn World.environment(self, spot: Spot) -> Environment {
-  [@qualifier(1, spot.1), @qualifier(2, spot.2), @qualifier(0, spot.0)]
+  @qualifiers(spot.map(((rank, point)) => (rank, some(point)))).reversed()
 }
 
 // The values that a policy tries, in order.
