@@ -27,6 +27,7 @@ fn Catalog.eliminate(self, wanted: [Value]) -> List<Stage> {
 
   claim result.size == @axes.size + 1
   claim every count, stage in result { @is_stage(wanted, count, stage) }
+  claim every stage in result { is_ascending(stage) }
 
   var stages: List<Stage> = [@compatible(wanted)]
   for rank in 0..@axes.size {
@@ -34,6 +35,7 @@ fn Catalog.eliminate(self, wanted: [Value]) -> List<Stage> {
 
     // Whatever was dropped has lost on a higher axis, so no later round could favor it.
     invariant every count, stage in stages { @is_stage(wanted, count, stage) }
+    invariant every stage in stages { is_ascending(stage) }
 
     next = @narrow(stages[rank], @axes[rank], wanted[rank])
     proof narrowing_makes_the_next_stage(self, wanted, rank, stages[rank], next)
@@ -49,6 +51,7 @@ fn Catalog.compatible(self, wanted: [Value]) -> Stage {
   proved require wanted.size == @axes.size
 
   claim @is_stage(wanted, 0, result)
+  claim is_ascending(result)
 
   var stage = Stage()
   for at, variant in @variants {
@@ -78,6 +81,7 @@ fn Catalog.narrow(self, contenders: [Size], axis: Axis, wanted: Value) -> Stage 
   }
 
   claim @is_narrowed(contenders, axis, wanted, result)
+  claim if is_ascending(contenders) { is_ascending(result) }
 
   nearest = contenders.min_by(at => axis.misfit_of_contender(wanted, @variants[at])) else return []
   offer = axis.offer(@variants[nearest])

@@ -28,6 +28,10 @@ pub data Round {
 pub fn Catalog.explain(self, environment: [Qualifier]) -> Explanation fails Flaw {
   claim succeeds == @understands(environment)
   claim if succeeds { result.chosen == @choose(environment)?.name }
+  claim if succeeds {
+    result.rounds.size == (if result.chosen is none { 0 } else { @axes.size })
+      and every rank, round in result.rounds { @is_round(@wanted_values(environment), rank, round) }
+  }
 
   wanted = @wanted_values(environment)
   stages = @eliminate(wanted)
@@ -36,20 +40,46 @@ pub fn Catalog.explain(self, environment: [Qualifier]) -> Explanation fails Flaw
     else return Explanation { incompatible, rounds: [], chosen: none, tied: [] }
 
   var rounds = List<Round>()
-  for rank, axis in @axes {
+  for rank in 0..@axes.size {
+    invariant rounds.size == rank
+    invariant every done, round in rounds { @is_round(wanted, done, round) }
+
     kept = stages[rank + 1]
-    is_kept = Set.of(kept)
-    rounds.push(Round {
-      axis: axis.name,
-      wanted: wanted[rank],
-      nearest: axis.offer(@variants[winner]),
-      kept: @names(kept),
-      dropped: @names(stages[rank].filter(at => not is_kept.has(at))),
-    })
+    rounds.push(@round(wanted, rank, stages[rank], kept))
   }
 
   tied = @names(stages[@axes.size].filter(at => at != winner))
   Explanation { incompatible, rounds, chosen: @variants[winner].name, tied }
+}
+
+fn Catalog.round(self, wanted: [Value], rank: Size, contenders: [Size], kept: [Size]) -> Round {
+  proved require wanted.size == @axes.size and rank < @axes.size and kept.size > 0
+  proved require @is_stage(wanted, rank, contenders) and is_ascending(contenders)
+  proved require @is_stage(wanted, rank + 1, kept) and is_ascending(kept)
+
+  claim @is_round(wanted, rank, result)
+
+  is_kept = Set.of(kept)
+  dropped = contenders.filter(at => not is_kept.has(at))
+  proof a_stage_holds_the_leaders(self, wanted, rank, contenders)
+  proof a_stage_holds_the_leaders(self, wanted, rank + 1, kept)
+  proof selecting_is_filtering(
+    kept,
+    @variants,
+    @variants.size,
+    variant => @leads(rank + 1, wanted, variant),
+  )
+  proof selecting_is_filtering(dropped, @variants, @variants.size, variant => {
+    @leads(rank, wanted, variant) and not @leads(rank + 1, wanted, variant)
+  })
+
+  Round {
+    axis: @axes[rank].name,
+    wanted: wanted[rank],
+    nearest: @axes[rank].offer(@variants[kept[0]]),
+    kept: @names(kept),
+    dropped: @names(dropped),
+  }
 }
 
 fn Catalog.rejection(self, wanted: [Value], variant: Variant) -> Rejection? {

@@ -64,6 +64,48 @@ spec fn Catalog.is_nearest(self, wanted: [Value], chosen: Variant) -> Bool {
   }
 }
 
+// Whether a variant is still in the running after `count` rounds: it's compatible, and no
+// compatible variant beats it on those axes.
+spec fn Catalog.leads(self, count: Int, wanted: [Value], variant: Variant) -> Bool {
+  @is_compatible(wanted, variant) and every rival in @variants {
+    not (@is_compatible(wanted, rival) and @beats(count, wanted, rival, variant))
+  }
+}
+
+// The names of the variants that pass a test, in the catalog's order.
+spec fn Catalog.names_where(self, passes: fn(Variant) -> Bool) -> [Text] {
+  @variants.filter(passes).map(variant => variant.name)
+}
+
+spec fn Catalog.is_round(self, wanted: [Value], rank: Int, round: Round) -> Bool {
+  wanted.size == @axes.size
+    and 0 <= rank < @axes.size
+    and round.axis == @axes[rank].name
+    and round.wanted == wanted[rank]
+    and round.kept == @names_where(variant => @leads(rank + 1, wanted, variant))
+    and round.dropped == @names_where(variant => {
+      @leads(rank, wanted, variant) and not @leads(rank + 1, wanted, variant)
+    })
+    and every variant in @variants {
+      if @leads(rank + 1, wanted, variant) {
+        round.nearest == stated(variant.qualifiers, @axes[rank])
+      }
+    }
+}
+
+spec fn is_ascending(positions: [Size]) -> Bool {
+  every i in 0..positions.size {
+    every j in 0..i { positions[j] < positions[i] }
+  }
+}
+
+// Whether these are the positions of just the variants that pass a test, in order.
+spec fn selects(positions: [Size], variants: [Variant], passes: fn(Variant) -> Bool) -> Bool {
+  is_ascending(positions)
+    and (every at in positions { at < variants.size })
+    and every at, variant in variants { positions.has(at) == passes(variant) }
+}
+
 // What holds after `count` rounds. Those in the stage tie so far, and beat every other variant
 // that's compatible. It's only empty if none is.
 spec fn Catalog.is_stage(self, wanted: [Value], count: Int, stage: [Size]) -> Bool {
@@ -103,18 +145,4 @@ spec fn Catalog.is_narrowed(
       }
     }
   }
-}
-
-proof fn narrowing_makes_the_next_stage(
-  catalog: Catalog,
-  wanted: [Value],
-  rank: Size,
-  contenders: [Size],
-  kept: [Size],
-) {
-  require wanted.size == catalog.axes.size and rank < catalog.axes.size
-  require catalog.is_stage(wanted, rank, contenders)
-  require catalog.is_narrowed(contenders, catalog.axes[rank], wanted[rank], kept)
-
-  claim catalog.is_stage(wanted, rank + 1, kept)
 }
