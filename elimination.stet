@@ -66,6 +66,7 @@ fn Catalog.first_conflict(self, wanted: [Value], variant: Variant) -> Size? {
   proved require wanted.size == @axes.size
 
   claim (result is none) == @is_compatible(wanted, variant)
+  claim result == @conflict(wanted, variant)
 
   for rank, axis in @axes {
     if axis.misfit(wanted[rank], variant) is none { return rank }
@@ -97,6 +98,12 @@ fn Catalog.narrow(self, contenders: [Size], axis: Axis, wanted: Value) -> Stage 
 // The finalists tie on every axis. Going by name keeps the order of the list from mattering.
 fn Catalog.winner(self, finalists: [Size]) -> Size? {
   proved require every at in finalists { at < @variants.size }
+
+  claim if result is some(first) {
+    finalists.has(first) and every at in finalists { @variants[first].name <= @variants[at].name }
+  } else {
+    finalists.is_empty()
+  }
 
   finalists.min_by(at => @variants[at].name[..])
 }

@@ -33,6 +33,17 @@ pub fn Catalog.explain(self, environment: [Qualifier]) -> Explanation fails Flaw
       and every rank, round in result.rounds { @is_round(@wanted_values(environment), rank, round) }
   }
 
+  claim if succeeds {
+    result.incompatible
+      == @variants.filter_map(variant => @blame(@wanted_values(environment), variant))
+  }
+
+  claim if succeeds {
+    result.tied == @names_where(variant => {
+      @leads(@axes.size, @wanted_values(environment), variant) and variant.name != result.chosen
+    })
+  }
+
   wanted = @wanted_values(environment)
   stages = @eliminate(wanted)
   incompatible = @variants.filter_map(variant => @rejection(wanted, variant))
@@ -48,8 +59,26 @@ pub fn Catalog.explain(self, environment: [Qualifier]) -> Explanation fails Flaw
     rounds.push(@round(wanted, rank, stages[rank], kept))
   }
 
-  tied = @names(stages[@axes.size].filter(at => at != winner))
+  tied = @tied(wanted, stages[@axes.size], winner)
   Explanation { incompatible, rounds, chosen: @variants[winner].name, tied }
+}
+
+fn Catalog.tied(self, wanted: [Value], finalists: [Size], winner: Size) -> List<Text> {
+  proved require @is_stage(wanted, @axes.size, finalists) and is_ascending(finalists)
+  proved require winner < @variants.size
+
+  claim result == @names_where(variant => {
+    @leads(@axes.size, wanted, variant) and variant.name != @variants[winner].name
+  })
+
+  spec chosen = @variants[winner].name
+  others = finalists.filter(at => at != winner)
+  proof a_stage_holds_the_leaders(self, wanted, @axes.size, finalists)
+  proof selecting_is_filtering(others, @variants, @variants.size, variant => {
+    @leads(@axes.size, wanted, variant) and variant.name != chosen
+  })
+
+  @names(others)
 }
 
 fn Catalog.round(self, wanted: [Value], rank: Size, contenders: [Size], kept: [Size]) -> Round {
@@ -84,6 +113,8 @@ fn Catalog.round(self, wanted: [Value], rank: Size, contenders: [Size], kept: [S
 
 fn Catalog.rejection(self, wanted: [Value], variant: Variant) -> Rejection? {
   proved require wanted.size == @axes.size
+
+  claim result == @blame(wanted, variant)
 
   rank = try @first_conflict(wanted, variant)
   offered = @axes[rank].offer(variant) else panic("having no value is never a conflict")

@@ -93,6 +93,23 @@ spec fn Catalog.is_round(self, wanted: [Value], rank: Int, round: Round) -> Bool
     }
 }
 
+// The rank of the highest axis on which a variant is incompatible.
+spec fn Catalog.conflict(self, wanted: [Value], variant: Variant) -> Int? {
+  if wanted.size != @axes.size { return none }
+
+  range_list(0, @axes.size).find_where(rank => {
+    not @axes[rank].policy.accepts(wanted[rank], stated(variant.qualifiers, @axes[rank]))
+  })
+}
+
+spec fn Catalog.blame(self, wanted: [Value], variant: Variant) -> Rejection? {
+  claim if wanted.size == @axes.size { (result is none) == @is_compatible(wanted, variant) }
+
+  rank = try @conflict(wanted, variant)
+  offered = try stated(variant.qualifiers, @axes[rank])
+  Rejection { variant: variant.name, axis: @axes[rank].name, wanted: wanted[rank], offered }
+}
+
 spec fn is_ascending(positions: [Size]) -> Bool {
   every i in 0..positions.size {
     every j in 0..i { positions[j] < positions[i] }

@@ -40,9 +40,7 @@ pub type Environment = List<Qualifier>
 
 // The variants of one asset, and the axes that decide among them, most important first.
 pub type Catalog { pub readonly axes: List<Axis>, pub readonly variants: List<Variant> }
-  claim every a in @variants {
-    every b in @variants { a.name != b.name or a == b }
-  }
+  claim are_distinct(@variants.map(variant => variant.name))
 
 // What's wrong with a list of qualifiers. Each case holds the name of an axis.
 pub type Flaw =
