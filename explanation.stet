@@ -29,7 +29,7 @@ pub fn Catalog.explain(self, environment: [Qualifier]) -> Explanation fails Flaw
   claim succeeds == @understands(environment)
   claim if succeeds { result.chosen == @choose(environment)?.name }
   claim if succeeds {
-    result.rounds.size == (if result.chosen is none { 0 } else { @axes.size })
+    result.rounds.size == (if @serves(@wanted_values(environment)) { @axes.size } else { 0 })
       and every rank, round in result.rounds { @is_round(@wanted_values(environment), rank, round) }
   }
 
@@ -151,5 +151,53 @@ pub Explanation is Shown {
 
     lines = @incompatible.map(rejection => "{rejection}") + @rounds.map(round => "{round}")
     (lines + [verdict]).join("\n")
+  }
+}
+
+// Nobody is given a variant, and then told that it was ruled out.
+pub proof fn the_choice_is_never_ruled_out(catalog: Catalog, environment: [Qualifier]) {
+  claim if catalog.explain(environment) returns shown
+      and catalog.choose(environment) returns some(chosen) {
+    (every rejection in shown.incompatible { rejection.variant != chosen.name })
+      and (every round in shown.rounds {
+        round.kept.has(chosen.name) and not round.dropped.has(chosen.name)
+      })
+  }
+
+  if catalog.explain(environment) returns shown
+      and catalog.choose(environment) returns some(chosen) {
+    wanted = catalog.wanted_values(environment)
+    the_compatible_are_not_blamed(catalog, wanted, chosen)
+    prove every rank, round in shown.rounds {
+      round.kept.has(chosen.name) and not round.dropped.has(chosen.name)
+    } by {
+      the_nearest_always_leads(catalog, wanted, rank + 1, chosen)
+      a_round_names_its_variants(catalog, wanted, rank, round, chosen)
+    }
+  }
+}
+
+// Whoever asks why a variant wasn't chosen finds an answer.
+pub proof fn no_variant_vanishes(catalog: Catalog, environment: [Qualifier], variant: Variant) {
+  require catalog.variants.has(variant)
+
+  claim if catalog.explain(environment) returns shown and shown.chosen != variant.name {
+    (any rejection in shown.incompatible { rejection.variant == variant.name })
+      or (any round in shown.rounds { round.dropped.has(variant.name) })
+      or shown.tied.has(variant.name)
+  }
+
+  if catalog.explain(environment) returns shown and shown.chosen != variant.name {
+    wanted = catalog.wanted_values(environment)
+    if catalog.blame(wanted, variant) is some(rejection) {
+      prove shown.incompatible.has(rejection)
+    } else if catalog.leads(catalog.axes.size, wanted, variant) {
+      prove shown.tied.has(variant.name)
+    } else {
+      prove catalog.serves(wanted)
+      prove shown.rounds.size == catalog.axes.size
+      rank = catalog.losing_round(catalog.axes.size, wanted, variant)
+      a_round_names_its_variants(catalog, wanted, rank, shown.rounds[rank], variant)
+    }
   }
 }

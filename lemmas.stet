@@ -63,3 +63,49 @@ proof fn selecting_is_filtering(
     }
   }
 }
+
+proof fn the_nearest_always_leads(catalog: Catalog, wanted: [Value], count: Int, chosen: Variant) {
+  require catalog.is_nearest(wanted, chosen)
+
+  claim catalog.leads(count, wanted, chosen)
+
+  prove every rival in catalog.variants {
+    not (catalog.is_compatible(wanted, rival) and catalog.beats(count, wanted, rival, chosen))
+  } by {
+    beating_is_one_way(catalog, catalog.axes.size, wanted, rival, chosen)
+  }
+}
+
+proof fn the_compatible_are_not_blamed(catalog: Catalog, wanted: [Value], variant: Variant) {
+  require catalog.variants.has(variant) and catalog.is_compatible(wanted, variant)
+
+  claim every rejection in catalog.variants.filter_map(other => catalog.blame(wanted, other)) {
+    rejection.variant != variant.name
+  }
+}
+
+proof fn a_round_names_its_variants(
+  catalog: Catalog,
+  wanted: [Value],
+  rank: Int,
+  round: Round,
+  variant: Variant,
+) {
+  require catalog.is_round(wanted, rank, round) and catalog.variants.has(variant)
+
+  claim round.kept.has(variant.name) == catalog.leads(rank + 1, wanted, variant)
+  claim round.dropped.has(variant.name)
+    == (catalog.leads(rank, wanted, variant) and not catalog.leads(rank + 1, wanted, variant))
+}
+
+// The round in which a compatible variant drops out, if that's one of the first `count`.
+spec fn Catalog.losing_round(self, count: Int, wanted: [Value], variant: Variant) -> Int {
+  claim if @is_compatible(wanted, variant) and not @leads(count, wanted, variant) {
+    0 <= result < count
+      and @leads(result, wanted, variant)
+      and not @leads(result + 1, wanted, variant)
+  }
+
+  if count <= 0 or @leads(count - 1, wanted, variant) { return count - 1 }
+  @losing_round(count - 1, wanted, variant)
+}
