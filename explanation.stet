@@ -26,6 +26,8 @@ pub data Round {
 
 // Makes the same choice as `choose`, and says what happened to every variant.
 pub fn Catalog.explain(self, environment: [Qualifier]) -> Explanation fails Flaw {
+  claim never panics
+  claim terminates
   claim succeeds == @understands(environment)
   claim if succeeds { result.chosen == @choose(environment)?.name }
   claim if succeeds {

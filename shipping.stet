@@ -20,6 +20,8 @@ pub BadTarget is Shown {
 // A variant is needed if it's the choice of at least one target. The plan says nothing about an
 // environment that isn't listed, which may have chosen an unneeded variant.
 pub fn Catalog.plan(self, targets: [Environment]) -> Plan fails BadTarget {
+  claim never panics
+  claim terminates
   claim succeeds == every target in targets { @understands(target) }
   claim if succeeds {
     every name: Text {
@@ -53,6 +55,8 @@ pub fn Catalog.plan(self, targets: [Environment]) -> Plan fails BadTarget {
 
 // The same catalog, less any variants that have these names.
 pub fn Catalog.without(self, names: [Text]) -> Catalog {
+  claim never panics
+  claim terminates
   claim identical(result.axes, @axes)
   claim every variant: Variant {
     result.variants.has(variant) == (@variants.has(variant) and not names.has(variant.name))

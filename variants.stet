@@ -77,6 +77,8 @@ pub CatalogError is Shown {
 
 pub fn Catalog.new(take axes: List<Axis>, take variants: List<Variant>) -> Catalog
     fails CatalogError {
+  claim never panics
+  claim terminates
   claim succeeds
     == (are_distinct(old axes.map(axis => axis.name))
       and are_distinct(old variants.map(variant => variant.name))
