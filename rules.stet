@@ -72,6 +72,8 @@ spec fn Catalog.leads(self, count: Int, wanted: [Value], variant: Variant) -> Bo
   }
 }
 
+spec fn Catalog.all_names(self) -> [Text] { @variants.map(variant => variant.name) }
+
 // The names of the variants that pass a test, in the catalog's order.
 spec fn Catalog.names_where(self, passes: fn(Variant) -> Bool) -> [Text] {
   @variants.filter(passes).map(variant => variant.name)

@@ -31,6 +31,12 @@ pub fn Catalog.plan(self, targets: [Environment]) -> Plan fails BadTarget {
     }
   }
 
+  // The names keep the catalog's order, and none is repeated.
+  claim if succeeds {
+    result.needed == @all_names().filter(name => result.needed.has(name))
+      and result.unneeded == @all_names().filter(name => not result.needed.has(name))
+  }
+
   claim if succeeds {
     result.unserved == targets.filter(target => @choose(target) is none)
   }
@@ -58,6 +64,7 @@ pub fn Catalog.without(self, names: [Text]) -> Catalog {
   claim never panics
   claim terminates
   claim identical(result.axes, @axes)
+  claim result.variants == @variants.filter(variant => not names.has(variant.name))
   claim every variant: Variant {
     result.variants.has(variant) == (@variants.has(variant) and not names.has(variant.name))
   }

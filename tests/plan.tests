@@ -72,6 +72,11 @@ test "removing the unneeded changes no choice, and removing one more does" (
   }
 }
 
+test "without removes just the names that match exactly, and ignores the rest" {
+  rest = icons().without(["dark-16", "plain-32", "dark-16", "Plain-16", "dark", ""])
+  expect rest.variants.map(variant => variant.name) == ["plain-16", "plain-32-v3", "dark-32-v9"]
+}
+
 test "combinations takes one value from each axis in every way" {
   themes = labels("theme", ["light", "dark"])
   expect combinations([themes, numbers("size", [16, 32]), numbers("version", [1])]) == [
