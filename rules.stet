@@ -27,6 +27,35 @@ spec fn Catalog.understands(self, environment: [Qualifier]) -> Bool {
   are_valid(@axes, environment) and every axis in @axes { stated(environment, axis) is not none }
 }
 
+spec fn is_repeated(names: [Text], name: Str) -> Bool {
+  any i in 0..names.size {
+    names[i] == name and any j in 0..i { names[j] == name }
+  }
+}
+
+// Whether what a flaw says is true of these qualifiers.
+spec fn has_flaw(axes: [Axis], qualifiers: [Qualifier], flaw: Flaw) -> Bool {
+  match flaw {
+    :unknown_axis(name) => (any qualifier in qualifiers { qualifier.axis == name })
+      and every axis in axes { axis.name != name }
+    :missing_axis(name) => (any axis in axes { axis.name == name })
+      and every qualifier in qualifiers { qualifier.axis != name }
+    :repeated_axis(name) => is_repeated(qualifiers.map(qualifier => qualifier.axis), name)
+    :needs_number(name) => any qualifier in qualifiers {
+      qualifier.axis == name and qualifier.value is :label(_) and is_wrong_kind(axes, qualifier)
+    }
+    :needs_label(name) => any qualifier in qualifiers {
+      qualifier.axis == name and qualifier.value is :number(_) and is_wrong_kind(axes, qualifier)
+    }
+  }
+}
+
+spec fn is_wrong_kind(axes: [Axis], qualifier: Qualifier) -> Bool {
+  any axis in axes {
+    axis.name == qualifier.axis and not axis.policy.takes(qualifier.value)
+  }
+}
+
 spec fn Catalog.is_compatible(self, wanted: [Value], variant: Variant) -> Bool {
   wanted.size == @axes.size and every rank, axis in @axes {
     axis.policy.accepts(wanted[rank], stated(variant.qualifiers, axis))

@@ -23,6 +23,12 @@ pub fn Catalog.plan(self, targets: [Environment]) -> Plan fails BadTarget {
   claim never panics
   claim terminates
   claim succeeds == every target in targets { @understands(target) }
+  claim if fails BadTarget { position, flaw } {
+    position < targets.size
+      and has_flaw(@axes, targets[position], flaw)
+      and every earlier in targets[..position] { @understands(earlier) }
+  }
+
   claim if succeeds {
     every name: Text {
       result.needed.has(name) == (any target in targets { @choose(target)?.name == name })

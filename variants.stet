@@ -87,6 +87,17 @@ pub fn Catalog.new(take axes: List<Axis>, take variants: List<Variant>) -> Catal
     identical(result.axes, old axes) and result.variants == old variants
   }
 
+  claim if fails :duplicate_axis(name) { is_repeated(old axes.map(axis => axis.name), name) }
+  claim if fails :duplicate_variant(name) {
+    is_repeated(old variants.map(variant => variant.name), name)
+  }
+
+  claim if fails :bad_variant(name, flaw) {
+    flaw is not :missing_axis(_) and any variant in old variants {
+      variant.name == name and has_flaw(old axes, variant.qualifiers, flaw)
+    }
+  }
+
   if first_repeat(axes.map(axis => axis.name)) is some(name) { fail :duplicate_axis(name) }
 
   // Answers name their variants, so a shared name could get the wrong one deleted.
@@ -103,6 +114,7 @@ pub fn Catalog.new(take axes: List<Axis>, take variants: List<Variant>) -> Catal
 
 fn first_repeat(names: [Text]) -> Text? {
   claim (result is none) == are_distinct(names)
+  claim if result is some(name) { is_repeated(names, name) }
 
   var seen = Set<Text>()
   for at, name in names {
@@ -118,6 +130,7 @@ fn first_repeat(names: [Text]) -> Text? {
 // The environment's values, in the order of the axes.
 fn Catalog.wanted_values(self, environment: [Qualifier]) -> List<Value> fails Flaw {
   claim succeeds == @understands(environment)
+  claim if fails Flaw(flaw) { has_flaw(@axes, environment, flaw) }
   claim if succeeds {
     result.size == @axes.size
       and every rank, axis in @axes { stated(environment, axis) == result[rank] }
@@ -135,6 +148,9 @@ pub fn value_on(qualifiers: [Qualifier], axis: Str) -> read Value? {
 // A misspelled axis is a flaw, since ignoring it would make a variant suit every environment.
 fn first_flaw(axes: [Axis], qualifiers: [Qualifier]) -> Flaw? {
   claim (result is none) == are_valid(axes, qualifiers)
+  claim if result is some(flaw) {
+    has_flaw(axes, qualifiers, flaw) and flaw is not :missing_axis(_)
+  }
 
   for at, qualifier in qualifiers {
     name = qualifier.axis
