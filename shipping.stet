@@ -91,10 +91,17 @@ pub fn combinations(options: [List<Qualifier>]) -> List<Environment> {
 }
 
 pub fn numbers(axis: Str, amounts: [Int]) -> List<Qualifier> {
+  claim result.size == amounts.size
+    and every at, amount in amounts { result[at] == number(axis, amount) }
+
   amounts.map(amount => number(axis, amount))
 }
 
-pub fn labels(axis: Str, words: [Str]) -> List<Qualifier> { words.map(word => label(axis, word)) }
+pub fn labels(axis: Str, words: [Str]) -> List<Qualifier> {
+  claim result.size == words.size and every at, word in words { result[at] == label(axis, word) }
+
+  words.map(word => label(axis, word))
+}
 
 // Removing any variants but the chosen one leaves the choice as it was.
 pub proof fn only_the_chosen_variant_matters(

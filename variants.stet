@@ -23,15 +23,25 @@ pub Qualifier is Shown {
   fn text(self) -> Text { "{@axis}={@value}" }
 }
 
-pub fn number(axis: Str, amount: Int) -> Qualifier { Qualifier { axis, value: :number(amount) } }
+pub fn number(axis: Str, amount: Int) -> Qualifier {
+  claim result.axis == axis and result.value == :number(amount)
 
-pub fn label(axis: Str, word: Str) -> Qualifier { Qualifier { axis, value: :label(word) } }
+  Qualifier { axis, value: :number(amount) }
+}
+
+pub fn label(axis: Str, word: Str) -> Qualifier {
+  claim result.axis == axis and result.value == :label(word)
+
+  Qualifier { axis, value: :label(word) }
+}
 
 // One form of the asset, under a name such as its file's. On an axis that it has no qualifier for,
 // it suits every environment, but only as a last resort.
 pub data Variant { name: Text, qualifiers: List<Qualifier> }
 
 pub fn Variant.new(name: Str, take qualifiers: List<Qualifier>) -> Variant {
+  claim result.name == name and result.qualifiers == old qualifiers
+
   Variant { name, qualifiers }
 }
 

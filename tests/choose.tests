@@ -35,6 +35,25 @@ test "a tie goes to the first name, in whichever order they're listed" {
   expect Catalog(icons().axes, twins.reversed()).choose(screen("dark", 32, 1))?.name == "a"
 }
 
+test "names and labels are compared byte by byte" {
+  catalog = Catalog(icons().axes[..1], [
+    Variant("a", [label("theme", "dark")]),
+    Variant("A", [label("theme", "Dark")]),
+  ])
+
+  expect catalog.choose([label("theme", "dark")])?.name == "a"
+  expect catalog.choose([label("theme", "Dark")])?.name == "A"
+  expect catalog.choose([label("theme", "dark ")]) is none
+  expect catalog.choose([label("Theme", "dark")]) fails :unknown_axis("Theme")
+  expect Catalog([], ["a", "Z9", "Z10"].map(name => Variant(name, []))).choose([])?.name == "Z10"
+}
+
+test "a number isn't the label that spells it" {
+  catalog = Catalog([Axis { name: "size", policy: :exact }], [Variant("a", [number("size", 16)])])
+  expect catalog.choose([number("size", 16)])?.name == "a"
+  expect catalog.choose([label("size", "16")]) is none
+}
+
 test "a catalog may have no variants, or no axes" {
   expect Catalog(icons().axes, []).choose(screen("dark", 32, 1)) is none
   expect Catalog(List<Axis>(), [Variant("only", [])]).choose([])?.name == "only"
