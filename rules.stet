@@ -194,3 +194,7 @@ spec fn Catalog.is_narrowed(
     }
   }
 }
+
+spec fn takes_one_of_each(options: [List<Qualifier>], environment: [Qualifier]) -> Bool {
+  environment.size == options.size and every at, choices in options { choices.has(environment[at]) }
+}

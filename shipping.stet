@@ -82,12 +82,33 @@ pub fn Catalog.without(self, names: [Text]) -> Catalog {
 // Every environment that takes one qualifier from each list, with the last list changing fastest.
 // So if a list is empty, there are none.
 pub fn combinations(options: [List<Qualifier>]) -> List<Environment> {
+  // A missing target could get a variant that it needs left out.
+  claim every environment: Environment {
+    result.has(environment) == takes_one_of_each(options, environment)
+  }
+
   var environments: List<Environment> = [[]]
-  for choices in options {
-    environments = environments.flat_map(start => choices.map(choice => start + [choice]))
+  for count, choices in options {
+    invariant every environment: Environment {
+      environments.has(environment) == takes_one_of_each(options[..count], environment)
+    }
+
+    environments = extended(environments, choices)
   }
 
   environments
+}
+
+// Each of the starts, followed by each of the choices.
+fn extended(starts: [Environment], choices: [Qualifier]) -> List<Environment> {
+  claim every environment: Environment {
+    result.has(environment)
+      == (environment.last() is some(choice)
+        and choices.has(choice)
+        and starts.has(environment[..environment.size - 1]))
+  }
+
+  starts.flat_map(start => choices.map(choice => start + [choice]))
 }
 
 pub fn numbers(axis: Str, amounts: [Int]) -> List<Qualifier> {

@@ -89,3 +89,10 @@ test "combinations takes one value from each axis in every way" {
   expect combinations([themes, numbers("size", [])]).is_empty()
   expect combinations([]).map(environment => environment.size) == [0]
 }
+
+test "combinations of many lists come once each, with the last list changing fastest" {
+  bits = List.filled_by(11, place => numbers("bit {place}", [0, 1]))
+  expect combinations(bits) == List.filled_by(2048, count => {
+    List.filled_by(11, place => number("bit {place}", (count >> (10 - place)) & 1))
+  })
+}
