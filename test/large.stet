@@ -1,0 +1,32 @@
+// Chooses, explains and plans with a catalog of 10,000 variants.
+
+import variants { Axis, Catalog, Environment, Variant, combinations, number, numbers }
+
+const axis_names: List<Text> = ["a", "b", "c", "d"]
+
+fn grid(amounts: [Int]) -> List<Environment> {
+  combinations(axis_names.map(axis => numbers(axis, amounts)))
+}
+
+// A variant's name is its four digits, as in "0937".
+fn name_of(point: Environment) -> Text { point.map(qualifier => "{qualifier.value}").join("") }
+
+fn check(holds: Bool, what: Str) {
+  if not holds { panic("wrong {what}") }
+}
+
+fn main() {
+  catalog = Catalog(
+    axis_names.map(name => Axis { name, policy: :down_then_up }),
+    grid(List.filled_by(10, digit => digit)).map(point => Variant(name_of(point), point)),
+  )
+
+  shown = catalog.explain(axis_names.map(axis => number(axis, 1024)))
+  check(shown.chosen == "9999", "choice")
+  check(shown.rounds.map(round => round.kept.size) == [1000, 100, 10, 1], "numbers kept")
+  check(shown.rounds.map(round => round.dropped.size) == [9000, 900, 90, 9], "numbers dropped")
+
+  plan = catalog.plan(grid([-1, 3, 5, 1024]))
+  check(plan.needed == grid([0, 3, 5, 9]).map(name_of), "plan")
+  check(catalog.without(plan.unneeded).variants.size == 256, "number shipped")
+}
