@@ -31,6 +31,14 @@ test "it says when a name broke a tie" {
   expect "{Catalog([], catalog.variants).explain([])}" == "chose a, by name, in a tie with b"
 }
 
+test "it prints large and negative numbers in full, and everyone in a tie" {
+  triplets = ["c", "a", "b"].map(name => Variant(name, [number("size", 1024)]))
+  expect "{Catalog(icons().axes[1..2], triplets).explain([number("size", -1)])}" == """
+    size: wanted -1, nearest 1024; kept c, a, b
+    chose a, by name, in a tie with c, b
+    """
+}
+
 test "it refuses the environments that choose does" {
   expect icons().explain([]) fails :missing_axis("theme")
 }
