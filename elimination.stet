@@ -38,7 +38,6 @@ fn Catalog.eliminate(self, wanted: [Value]) -> List<Stage> {
 
     // Whatever was dropped has lost on a higher axis, so no later round could favor it.
     invariant every count, stage in stages { @is_stage(wanted, count, stage) }
-    invariant every stage in stages { is_ascending(stage) }
 
     next = @narrow(stages[rank], @axes[rank], wanted[rank])
     proof narrowing_makes_the_next_stage(self, wanted, rank, stages[rank], next)

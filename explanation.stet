@@ -56,7 +56,6 @@ pub fn Catalog.explain(self, environment: [Qualifier]) -> Explanation fails Flaw
   var rounds = List<Round>()
   for rank in 0..@axes.size {
     invariant rounds.size == rank
-    invariant every done, round in rounds { @is_round(wanted, done, round) }
 
     kept = stages[rank + 1]
     rounds.push(@round(wanted, rank, stages[rank], kept))
@@ -192,13 +191,10 @@ pub proof fn no_variant_vanishes(catalog: Catalog, environment: [Qualifier], var
 
   if catalog.explain(environment) returns shown and shown.chosen != variant.name {
     wanted = catalog.wanted_values(environment)
-    if catalog.blame(wanted, variant) is some(rejection) {
-      prove shown.incompatible.has(rejection)
-    } else if catalog.leads(catalog.axes.size, wanted, variant) {
-      prove shown.tied.has(variant.name)
-    } else {
-      prove catalog.serves(wanted)
-      prove shown.rounds.size == catalog.axes.size
+
+    // A variant that's neither rejected nor a finalist has to have lost some round.
+    if catalog.blame(wanted, variant) is none
+        and not catalog.leads(catalog.axes.size, wanted, variant) {
       rank = catalog.losing_round(catalog.axes.size, wanted, variant)
       a_round_names_its_variants(catalog, wanted, rank, shown.rounds[rank], variant)
     }

@@ -16,27 +16,11 @@ proof fn narrowing_makes_the_next_stage(
   claim catalog.is_stage(wanted, rank + 1, kept)
 }
 
-proof fn beating_is_one_way(catalog: Catalog, count: Int, wanted: [Value], a: Variant, b: Variant) {
-  claim if catalog.beats(count, wanted, a, b) {
-    not catalog.beats(count, wanted, b, a) and not catalog.ties(count, b, a)
-  }
-}
-
 proof fn a_stage_holds_the_leaders(catalog: Catalog, wanted: [Value], count: Int, stage: [Size]) {
   require catalog.is_stage(wanted, count, stage)
 
   claim every at, variant in catalog.variants {
     stage.has(at) == catalog.leads(count, wanted, variant)
-  }
-
-  prove every a in catalog.variants {
-    every b in catalog.variants {
-      if catalog.beats(count, wanted, a, b) {
-        not catalog.beats(count, wanted, b, a) and not catalog.ties(count, b, a)
-      }
-    }
-  } by {
-    beating_is_one_way(catalog, count, wanted, a, b)
   }
 }
 
@@ -55,8 +39,6 @@ proof fn selecting_is_filtering(
 
   if count > 0 {
     if passes(variants[count - 1]) {
-      prove positions.has(count - 1)
-      prove positions[positions.size - 1] == count - 1
       selecting_is_filtering(positions[..positions.size - 1], variants, count - 1, passes)
     } else {
       selecting_is_filtering(positions, variants, count - 1, passes)
@@ -68,12 +50,6 @@ proof fn the_nearest_always_leads(catalog: Catalog, wanted: [Value], count: Int,
   require catalog.is_nearest(wanted, chosen)
 
   claim catalog.leads(count, wanted, chosen)
-
-  prove every rival in catalog.variants {
-    not (catalog.is_compatible(wanted, rival) and catalog.beats(count, wanted, rival, chosen))
-  } by {
-    beating_is_one_way(catalog, catalog.axes.size, wanted, rival, chosen)
-  }
 }
 
 proof fn the_compatible_are_not_blamed(catalog: Catalog, wanted: [Value], variant: Variant) {

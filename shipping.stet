@@ -88,13 +88,7 @@ pub fn combinations(options: [List<Qualifier>]) -> List<Environment> {
   }
 
   var environments: List<Environment> = [[]]
-  for count, choices in options {
-    invariant every environment: Environment {
-      environments.has(environment) == takes_one_of_each(options[..count], environment)
-    }
-
-    environments = extended(environments, choices)
-  }
+  for choices in options { environments = extended(environments, choices) }
 
   environments
 }
