@@ -18,6 +18,6 @@
 - Names and labels are compared byte by byte, so "Dark" isn't "dark". Under `:exact`, the number 16 isn't the label "16".
 - An explanation blames an incompatible variant on the highest axis where it conflicts. It has a round for every axis, even once a single variant is left, and no rounds if nothing is compatible.
 - Lists of names keep the catalog's order.
-- One invalid target fails the whole plan, and the error gives its position, counting from 0.
+- One invalid target fails the whole plan, and the error gives the position of the first such target, counting from 0.
 - `without` ignores a name that isn't in the catalog.
 - `combinations` makes no environments if one of its lists is empty.

@@ -70,12 +70,37 @@ A variant is incompatible if, on any axis, it has a value that the policy wouldn
 A choice looks at every variant, and a plan makes one choice for each target. With four axes, 10,000 variants and 10,000 targets, a plan took about 7 seconds.
 
 ## What's proved
-For every catalog and environment:
+These hold for every catalog and environment, with any number of axes and variants.
+
+**The choice**
 - An incompatible variant is never chosen, and if any variant is compatible, one is chosen.
 - The chosen variant fits better than each other compatible one on the highest axis where they differ, by the policies above. If they differ on none, its name sorts first.
-- `explain` ends in the same choice as `choose`.
-- A variant is needed just when some target chooses it, and all the others are unneeded. The unserved targets are just those with no choice.
-- Removing the unneeded variants changes no target's choice.
-- A catalog or an environment is refused just for the reasons above.
 
-These are only tested: the rejections, rounds and ties in an explanation (against a plain model, on generated catalogs), the order of a plan's names, which kind of value each policy takes, which error is reported, the printed text, `combinations`, and the helpers that make qualifiers. Two internal assumptions are checked at run time: that only compatible variants reach a round, and that a variant is never rejected for having no value.
+**The explanation**
+- `explain` ends in the same choice as `choose`.
+- It rejects just the incompatible variants, each with the highest axis where it conflicts and the two values there.
+- If any variant is compatible, there's a round for each axis, in order, and otherwise there are none. A round keeps just the compatible variants that no other compatible one beats on the axes so far, and drops just those that first lose there. It gives the wanted value, and the one that the kept variants have.
+- The tied variants are just the others that last through every round. All of these lists keep the catalog's order.
+- The chosen variant is never shown as rejected or dropped, and every other is shown as rejected, dropped or tied.
+
+**The plan**
+- A variant is needed just when some target chooses it, and all the others are unneeded. Each is listed once, in the catalog's order. The unserved targets are just those with no choice.
+- Removing the unneeded variants changes no target's choice.
+- `without` removes just the named variants, and keeps the axes and the order.
+- `combinations` makes every environment that takes one qualifier from each list, and no others.
+
+**The input**
+- A catalog or an environment is refused just for the reasons above. `:exact` takes every value, `:substitutes` takes every label and no number, and the other policies take every number and no label.
+- The reason that a refusal gives is true of the input. A plan fails just when a target is invalid, and gives the position of the first one.
+- `number`, `label`, `numbers`, `labels` and `Variant` pass on what they're given unchanged.
+- `Catalog`, `choose`, `explain`, `plan` and `without` always end, and never panic, unless memory runs out.
+
+## Where the proofs stop
+The claims are written in terms that the code doesn't use, which rules.stet and the end of policy.stet define. Nothing proves that those say what the table of policies does, or what CSS does. That's tested by examples, and against a separate plain model, on generated catalogs of up to eight axes with a few values on each.
+
+These are only tested:
+- The printed text of an explanation, a qualifier or an error. The proofs end at the values that are returned.
+- The order of `combinations`, and that it repeats no environment when its lists repeat no qualifier.
+- Size: test/large.stet runs a catalog of 10,000 variants. Nothing checks the time that's quoted above, which was measured by hand.
+
+If a catalog or an environment has several faults, which one is reported isn't promised.
