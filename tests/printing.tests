@@ -1,4 +1,7 @@
-import variants { Axis, Catalog, Variant, label, number }
+import variants {
+  Axis, BadTarget, Catalog, CatalogError, Explanation, Qualifier, Rejection, Round, Value, Variant,
+  label, number,
+}
 
 test "a label isn't printed as the number that it spells" {
   catalog = Catalog([Axis { name: "size", policy: :exact }], [Variant("a", [number("size", 16)])])
@@ -29,4 +32,75 @@ test "a stray space or line ending can be seen" {
 test "a name can't pass for two names, or for the choice" {
   catalog = Catalog([], ["a@2x.png", "b, c", "d\nchose e"].map(name => Variant(name, [])))
   expect "{catalog.explain([])}" == `chose a@2x.png, by name, in a tie with "b, c", "d\x0achose e"`
+}
+
+fn expect_lines(printed: Str, count: Int) {
+  expect printed.split('\n').count() == count
+  expect printed.chars.all(c => c == '\n' or not c.is_unsafe_to_print())
+}
+
+test "no name or label adds a line, or moves the cursor" (
+  shown: Explanation,
+  qualifier: Qualifier,
+  refusal: CatalogError,
+  bad_target: BadTarget,
+) {
+  expect_lines("{shown}", shown.incompatible.size + shown.rounds.size + 1)
+  expect_lines("{qualifier}", 1)
+  expect_lines("{refusal}", 1)
+  expect_lines("{bad_target}", 1)
+}
+
+// Every text of up to three pieces, each of which means something when it's printed.
+fn awkward_words() -> List<Text> {
+  pieces = ["", "a", "1", "-", "unspecified", ", ", "; dropped ", "=", "\"", "\n", `\x0a`]
+  Set.of(pieces.flat_map(a => pieces.flat_map(b => pieces.map(c => "{a}{b}{c}")))).keys()
+}
+
+fn awkward_values() -> List<Value> {
+  awkward_words().map(word => Value.label(word)) + [-1, 1, 11].map(n => Value.number(n))
+}
+
+fn expect_told_apart<T: Shown>(things: [T]) {
+  var seen = Set<Text>()
+  for thing in things {
+    printed = "{thing}"
+    expect not seen.has(printed)
+    seen.add(printed)
+  }
+}
+
+fn plain_round() -> Round {
+  Round { axis: "a", wanted: :number(0), nearest: none, kept: ["a"], dropped: [] }
+}
+
+test "different values never print alike, wherever they stand" {
+  values = awkward_values()
+  rejection = Rejection { variant: "a", axis: "a", wanted: :number(0), offered: :number(0) }
+  round = plain_round()
+  expect_told_apart(values.map(wanted => Rejection { ..rejection, wanted }))
+  expect_told_apart(values.map(offered => Rejection { ..rejection, offered }))
+  expect_told_apart(values.map(wanted => Round { ..round, wanted }))
+  expect_told_apart(values.map(nearest => Round { ..round, nearest }) + [round])
+  expect_told_apart(["a", "a=a"].flat_map(axis => values.map(value => Qualifier { axis, value })))
+}
+
+test "different lists of names never print alike, wherever they stand" {
+  var lists: List<List<Text>> = [[]]
+  for word in awkward_words() { lists += [[word], [word, "a"], ["a", "a", word]] }
+
+  round = plain_round()
+  expect_told_apart(lists.flat_map(kept => lists[..3].map(dropped => Round {
+    ..round,
+    kept,
+    dropped,
+  })))
+
+  expect_told_apart(lists.map(dropped => Round { ..round, dropped }))
+  expect_told_apart(lists.map(tied => Explanation {
+    incompatible: [],
+    rounds: [],
+    chosen: "a",
+    tied,
+  }))
 }
