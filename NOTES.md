@@ -17,6 +17,7 @@
 ## Other rules
 - Names and labels are compared byte by byte, so "Dark" isn't "dark". Under `:exact`, the number 16 isn't the label "16".
 - An explanation blames an incompatible variant on the highest axis where it conflicts. It has a round for every axis, even once a single variant is left, and no rounds if nothing is compatible.
+- An explanation, a qualifier or an error prints a name or a label in double quotes, unless it's one word of ASCII letters, digits and `- _ . / @ +`. A label that spells a number or "unspecified" is quoted too. Quotes, backslashes and control characters print as `\xhh`. A value that's printed by itself is never quoted.
 - Lists of names keep the catalog's order.
 - One invalid target fails the whole plan, and the error gives the position of the first such target, counting from 0.
 - `without` ignores a name that isn't in the catalog.

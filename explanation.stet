@@ -131,15 +131,17 @@ fn Catalog.names(self, stage: [Size]) -> List<Text> {
 
 pub Rejection is Shown {
   fn text(self) -> Text {
-    "{@variant} is incompatible on {@axis}: wanted {@wanted}, has {@offered}"
+    conflict = "wanted {quoting.value(@wanted)}, has {quoting.value(@offered)}"
+    "{quoting.name(@variant)} is incompatible on {quoting.name(@axis)}: {conflict}"
   }
 }
 
 pub Round is Shown {
   fn text(self) -> Text {
-    nearest = if @nearest is some(value) { "{value}" } else { "unspecified" }
-    dropped = if @dropped.is_empty() { "" } else { "; dropped {@dropped.join(", ")}" }
-    "{@axis}: wanted {@wanted}, nearest {nearest}; kept {@kept.join(", ")}{dropped}"
+    nearest = if @nearest is some(value) { quoting.value(value) } else { quoting.no_value }
+    search = "wanted {quoting.value(@wanted)}, nearest {nearest}"
+    dropped = if @dropped.is_empty() { "" } else { "; dropped {quoting.names(@dropped)}" }
+    "{quoting.name(@axis)}: {search}; kept {quoting.names(@kept)}{dropped}"
   }
 }
 
@@ -147,8 +149,8 @@ pub Explanation is Shown {
   fn text(self) -> Text {
     verdict: Text = match @chosen {
       none => "no variant is compatible"
-      some(name) if @tied.is_empty() => "chose {name}"
-      some(name) => "chose {name}, by name, in a tie with {@tied.join(", ")}"
+      some(name) if @tied.is_empty() => "chose {quoting.name(name)}"
+      some(name) => "chose {quoting.name(name)}, by name, in a tie with {quoting.names(@tied)}"
     }
 
     lines = @incompatible.map(rejection => "{rejection}") + @rounds.map(round => "{round}")

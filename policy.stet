@@ -5,6 +5,7 @@ must only panic explicitly
 // A place on an axis. Numbers are whole, so pick a unit that fits, such as 150 for a 1.5x density.
 pub type Value = number(Int) | label(Text)
 
+// A value prints bare, so that it can go in a file's name. A message uses `quoting.value` instead.
 pub Value is Shown {
   fn text(self) -> Text {
     match self {

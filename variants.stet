@@ -8,6 +8,7 @@ must only panic explicitly
 part elimination, explanation, shipping, rules, lemmas
 
 import ./policy
+import ./quoting
 
 pub type Value = policy.Value
 pub type Policy = policy.Policy
@@ -20,7 +21,7 @@ pub data Axis { name: Text, policy: Policy }
 pub data Qualifier { axis: Text, value: Value }
 
 pub Qualifier is Shown {
-  fn text(self) -> Text { "{@axis}={@value}" }
+  fn text(self) -> Text { "{quoting.name(@axis)}={quoting.value(@value)}" }
 }
 
 pub fn number(axis: Str, amount: Int) -> Qualifier {
@@ -66,11 +67,11 @@ pub type CatalogError = duplicate_axis(Text) | duplicate_variant(Text) | bad_var
 pub Flaw is Shown {
   fn text(self) -> Text {
     match self {
-      :unknown_axis(axis) => "there's no axis named {axis}"
-      :repeated_axis(axis) => "{axis} is given twice"
-      :needs_number(axis) => "{axis} needs a number"
-      :needs_label(axis) => "{axis} needs a label"
-      :missing_axis(axis) => "{axis} isn't given"
+      :unknown_axis(axis) => "there's no axis named {quoting.name(axis)}"
+      :repeated_axis(axis) => "{quoting.name(axis)} is given twice"
+      :needs_number(axis) => "{quoting.name(axis)} needs a number"
+      :needs_label(axis) => "{quoting.name(axis)} needs a label"
+      :missing_axis(axis) => "{quoting.name(axis)} isn't given"
     }
   }
 }
@@ -78,9 +79,9 @@ pub Flaw is Shown {
 pub CatalogError is Shown {
   fn text(self) -> Text {
     match self {
-      :duplicate_axis(name) => "two axes are named {name}"
-      :duplicate_variant(name) => "two variants are named {name}"
-      :bad_variant(name, flaw) => "in the variant {name}, {flaw}"
+      :duplicate_axis(name) => "two axes are named {quoting.name(name)}"
+      :duplicate_variant(name) => "two variants are named {quoting.name(name)}"
+      :bad_variant(name, flaw) => "in the variant {quoting.name(name)}, {flaw}"
     }
   }
 }

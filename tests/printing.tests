@@ -34,6 +34,12 @@ test "a name can't pass for two names, or for the choice" {
   expect "{catalog.explain([])}" == `chose a@2x.png, by name, in a tie with "b, c", "d\x0achose e"`
 }
 
+test "quoting keeps other alphabets readable, and leaves a value by itself alone" {
+  qualifier = label("größe", "\"ü\\\u{202e}")
+  expect "{qualifier}" == `"größe"="\x22ü\x5c\xe2\x80\xae"`
+  expect "{Value.label("high contrast")}-{Value.label("16")}.png" == "high contrast-16.png"
+}
+
 fn expect_lines(printed: Str, count: Int) {
   expect printed.split('\n').count() == count
   expect printed.chars.all(c => c == '\n' or not c.is_unsafe_to_print())
