@@ -1,3 +1,4 @@
+import tasks
 import variants { BadTarget, Catalog, Plan, Variant, combinations, labels, number, numbers }
 import ./icons { icons, screen }
 import ./model { Spot, World }
@@ -95,4 +96,13 @@ test "combinations of many lists come once each, with the last list changing fas
   expect combinations(bits) == List.filled_by(2048, count => {
     List.filled_by(11, place => number("bit {place}", (count >> (10 - place)) & 1))
   })
+}
+
+test "combinations builds nothing when its last list is empty" {
+  lists = List.filled_by(6, at => numbers("axis {at}", List.filled_by(10, digit => digit)))
+    + [numbers("size", [])]
+
+  expect tasks
+    .isolated(limits: tasks.Limits { memory: 4 << 20 }, () => combinations(lists))
+    .is_empty()
 }
