@@ -102,6 +102,9 @@ fn extended(starts: [Environment], choices: [Qualifier]) -> List<Environment> {
         and starts.has(environment[..environment.size - 1]))
   }
 
+  // Nothing that was built is thrown away, so no step holds more than the final answer does.
+  claim result.size >= starts.size
+
   starts.flat_map(start => choices.map(choice => start + [choice]))
 }
 
