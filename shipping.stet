@@ -87,6 +87,8 @@ pub fn combinations(options: [List<Qualifier>]) -> List<Environment> {
     result.has(environment) == takes_one_of_each(options, environment)
   }
 
+  if options.any(choices => choices.is_empty()) { return [] }
+
   var environments: List<Environment> = [[]]
   for choices in options { environments = extended(environments, choices) }
 
@@ -95,6 +97,8 @@ pub fn combinations(options: [List<Qualifier>]) -> List<Environment> {
 
 // Each of the starts, followed by each of the choices.
 fn extended(starts: [Environment], choices: [Qualifier]) -> List<Environment> {
+  proved require choices.size > 0
+
   claim every environment: Environment {
     result.has(environment)
       == (environment.last() is some(choice)
