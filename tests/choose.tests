@@ -8,6 +8,28 @@ test "the nearest variant is chosen, with its qualifiers" {
   expect chosen.name == "plain-32" and value_on(chosen.qualifiers, "size") == :number(32)
 }
 
+fn light_icon(catalog: Catalog, size: Int) -> read Variant? {
+  catalog.choose(screen("light", size, 1))
+}
+
+test "a choice outlives the environment that it was made for" {
+  catalog = icons()
+  expect light_icon(catalog, 20)?.name == "plain-32"
+
+  var environment = screen("dark", 16, 1)
+  before = catalog.choose(environment)
+  environment[0] = label("theme", "light")
+  expect before?.name == "dark-16" and catalog.choose(environment)?.name == "plain-16"
+}
+
+test "a value outlives the name that it was looked up by" {
+  environment = screen("dark", 16, 1)
+  var axis: Text = "theme"
+  theme = value_on(environment, axis)
+  axis = "size"
+  expect theme == :label("dark") and value_on(environment, axis) == :number(16)
+}
+
 test "a better fit on a higher axis beats a perfect fit on all the lower ones" {
   expect icons().choose(screen("dark", 32, 3))?.name == "dark-16"
 }
