@@ -4,6 +4,8 @@ part of variants
 
 // Returns the nearest compatible variant, or none if no variant is compatible.
 pub fn Catalog.choose(self, environment: [Qualifier]) -> read Variant? fails Flaw {
+  from self
+
   claim never panics
   claim terminates
   claim succeeds == @understands(environment)
