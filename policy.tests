@@ -37,6 +37,36 @@ test "font weights are searched in CSS's order" {
   expect order(:font_weight, 501, weights) == "600 900 500 450 400 300 100"
 }
 
+// CSS Fonts 4's search, written out as the weights that it tries.
+fn css_search(wanted: Int) -> List<Int> {
+  up = List.filled_by(1000 - wanted, step => wanted + step + 1)
+  down = List.filled_by(wanted - 1, step => wanted - step - 1)
+  if wanted < 400 { return [wanted] + down + up }
+  if wanted > 500 { return [wanted] + up + down }
+  [wanted] + up[..500 - wanted] + down + up[500 - wanted..]
+}
+
+test "every weight that CSS allows finds all the others in CSS's order" {
+  for wanted in 1..=1000 {
+    misfits = css_search(wanted).map(offer => {
+      Policy.font_weight.misfit(:number(wanted), Value.number(offer)) else panic("none is refused")
+    })
+
+    expect misfits.size == 1000 and misfits.is_sorted()
+  }
+}
+
+test "the README's table is right" {
+  offers = [8, 16, 32, 64]
+  expect order(:exact, 24, offers) == ""
+  expect order(:at_most, 24, offers) == "16 8"
+  expect order(:at_least, 24, offers) == "32 64"
+  expect order(:up_then_down, 24, offers) == "32 64 16 8"
+  expect order(:down_then_up, 24, offers) == "16 8 32 64"
+  expect order(:closest(:up), 24, offers) == "32 16 8 64"
+  expect order(:font_weight, 24, offers) == "16 8 32 64"
+}
+
 test "the ends of Int's range are compared exactly" {
   low = Int.min_value()
   high = Int.max_value()
