@@ -75,6 +75,7 @@ These hold for every catalog and environment, with any number of axes and varian
 **The choice**
 - An incompatible variant is never chosen, and if any variant is compatible, one is chosen.
 - The chosen variant fits better than each other compatible one on the highest axis where they differ, by the policies above. If they differ on none, its name sorts first.
+- Under every policy, the wanted value is nearer than any other. If a policy tries a number, it first tries each one between that and the wanted one.
 
 **The explanation**
 - `explain` ends in the same choice as `choose`.
@@ -96,7 +97,7 @@ These hold for every catalog and environment, with any number of axes and varian
 - `Catalog`, `choose`, `explain`, `plan` and `without` always end, and never panic, unless memory runs out.
 
 ## Where the proofs stop
-The claims are written in terms that the code doesn't use, which rules.stet and the end of policy.stet define. Nothing proves that those say what the table of policies does, or what CSS does. That's tested by examples, and against a separate plain model, on generated catalogs of up to eight axes with a few values on each.
+Most claims are written in terms that the code doesn't use, which rules.stet and the end of policy.stet define. Beyond the two facts above about every policy, nothing proves that those say what the table of policies does, or what CSS does. That's tested by examples, on every whole weight from 1 to 1000, and against a separate plain model, on generated catalogs of up to eight axes with a few values on each.
 
 These are only tested:
 - The printed text of an explanation, a qualifier or an error. The proofs end at the values that are returned.

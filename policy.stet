@@ -175,3 +175,23 @@ internal proof fn misfits_follow_the_policy(policy: Policy, wanted: Value, a: Va
     (x < y) == policy.prefers(wanted, a, b) and (x == y) == (a == b)
   }
 }
+
+// The next two hold whatever `accepts` and `prefers` say, so a slip that's made both there and in
+// the code can't hide from them.
+
+// Nobody gets a stand-in when the value that they wanted is there.
+pub proof fn the_wanted_value_is_never_passed_over(policy: Policy, wanted: Value, other: Value?) {
+  require other != wanted
+
+  claim policy.misfit(wanted, wanted) is some(best)
+    and (if policy.misfit(wanted, other) is some(rival) { best < rival })
+}
+
+// Nobody who wants 24 gets 64 when there's a 32, or 8 when there's a 16.
+pub proof fn a_search_never_skips_a_number(policy: Policy, wanted: Int, near: Int, far: Int) {
+  require wanted < near < far or far < near < wanted
+
+  claim if policy.misfit(:number(wanted), Value.number(far)) is some(worse) {
+    policy.misfit(:number(wanted), Value.number(near)) is some(better) and better < worse
+  }
+}
