@@ -88,7 +88,7 @@ These hold for every catalog and environment, with any number of axes and varian
 - A variant is needed just when some target chooses it, and all the others are unneeded. Each is listed once, in the catalog's order. The unserved targets are just those with no choice.
 - Removing the unneeded variants changes no target's choice.
 - `without` removes just the named variants, and keeps the axes and the order.
-- `combinations` makes every environment that takes one qualifier from each list, and no others.
+- `combinations` makes every environment that takes one qualifier from each list, and no others. If no list repeats a qualifier, it repeats no environment.
 
 **The input**
 - A catalog or an environment is refused just for the reasons above. `:exact` takes every value, `:substitutes` takes every label and no number, and the other policies take every number and no label.
@@ -101,7 +101,7 @@ Most claims are written in terms that the code doesn't use, which rules.stet and
 
 These are only tested:
 - The printed text of an explanation, a qualifier or an error. The proofs end at the values that are returned.
-- The order of `combinations`, and that it repeats no environment when its lists repeat no qualifier.
+- The order of `combinations`.
 - Size: test/large.stet runs a catalog of 10,000 variants. Nothing checks the time that's quoted above, which was measured by hand.
 
 If a catalog or an environment has several faults, which one is reported isn't promised.

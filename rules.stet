@@ -8,9 +8,9 @@ spec fn stated(qualifiers: [Qualifier], axis: Axis) -> Value? {
   qualifiers[try qualifiers.find_where(qualifier => qualifier.axis == axis.name)].value
 }
 
-spec fn are_distinct(names: [Text]) -> Bool {
-  every i in 0..names.size {
-    every j in 0..i { names[i] != names[j] }
+spec fn are_distinct<T: Equal>(items: [T]) -> Bool {
+  every i in 0..items.size {
+    every j in 0..i { items[i] != items[j] }
   }
 }
 

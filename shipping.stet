@@ -87,6 +87,8 @@ pub fn combinations(options: [List<Qualifier>]) -> List<Environment> {
     result.has(environment) == takes_one_of_each(options, environment)
   }
 
+  claim if every choices in options { are_distinct(choices) } { are_distinct(result) }
+
   if options.any(choices => choices.is_empty()) { return [] }
 
   var environments: List<Environment> = [[]]
@@ -105,6 +107,8 @@ fn extended(starts: [Environment], choices: [Qualifier]) -> List<Environment> {
         and choices.has(choice)
         and starts.has(environment[..environment.size - 1]))
   }
+
+  claim if are_distinct(starts) and are_distinct(choices) { are_distinct(result) }
 
   // Nothing that was built is thrown away, so no step holds more than the final answer does.
   claim result.size >= starts.size

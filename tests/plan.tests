@@ -1,5 +1,7 @@
 import tasks
-import variants { BadTarget, Catalog, Plan, Variant, combinations, labels, number, numbers }
+import variants {
+  BadTarget, Catalog, Environment, Plan, Variant, combinations, labels, number, numbers,
+}
 import ./icons { icons, screen }
 import ./model { Spot, World }
 
@@ -105,4 +107,17 @@ test "combinations builds nothing when its last list is empty" {
   expect tasks
     .isolated(limits: tasks.Limits { memory: 4 << 20 }, () => combinations(lists))
     .is_empty()
+}
+
+test "lists of different lengths are combined in that order too" {
+  sizes = [each(0..=3), each(0..=3), each(0..=3)]
+  lists = List.filled_by(3, at => numbers("axis {at}", [32, 16, 24][..sizes[at]]))
+  var expected = List<Environment>()
+  for a in lists[0] {
+    for b in lists[1] {
+      for c in lists[2] { expected.push([a, b, c]) }
+    }
+  }
+
+  expect combinations(lists) == expected
 }
