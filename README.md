@@ -67,7 +67,7 @@ A variant is incompatible if, on any axis, it has a value that the policy wouldn
 | `combinations(lists)` | Makes an environment of every way to take one qualifier from each list. |
 | `value_on(qualifiers, axis)` | Looks up a value, such as the size of the variant that was chosen. |
 
-A choice looks at every variant, and a plan makes one choice for each target. With four axes, 10,000 variants and 10,000 targets, a plan took about 7 seconds.
+A choice looks at every variant, and a plan makes one choice for each target. With four axes, 10,000 variants and 10,000 targets, a plan has taken from 7 to 13 seconds.
 
 ## What's proved
 These hold for every catalog and environment, with any number of axes and variants.
