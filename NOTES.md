@@ -1,21 +1,27 @@
 # Notes
 
 ## Open questions about the spec
-- **What if two variants tie on every axis?** The name that sorts first, byte by byte, wins. So the order of a folder's listing never decides what ships.
-- **What if a variant says nothing about an axis?** It suits every environment there, but as a last resort: any stated value that the policy accepts is nearer. So wanting size 1024 under `:up_then_down`, an 8-pixel bitmap beats an SVG that has no size, and a plan calls the SVG unneeded. The alternative is a value that fits every size, or a range of them, as a variable font would need too.
-- **What if an environment says nothing about an axis?** It's refused. Its author may mean "any value", and a guess would report variants as unneeded that some real device uses.
-- **What if nothing suits a target?** The shipping plan lists that target as unserved, and still covers the others. With no targets, every variant is unneeded, and one empty list given to `combinations` is enough for that. The alternative is to refuse such a plan.
-- **What if an `:exact` axis is given both numbers and labels?** They're accepted, and the number 16 isn't the label "16". So a target that was read as text matches no numbered variant. If some variant has no value on that axis, the plan calls the numbered ones unneeded, and lists nothing as unserved. The alternative is to refuse a mix on one axis.
+None.
 
 ## Rules that must always hold
 1. I never get an incompatible variant, even when it's the only one.
 2. If any variant is compatible, I get one.
 3. A better fit on a higher axis beats any fit on lower ones, and "better" means what that axis's policy says.
-4. Removing the variants reported as unneeded changes no target environment's choice.
+4. After I remove the variants reported as unneeded, every target is still accepted, and gets the same choice.
 5. Every variant that I'm told to ship is some target's choice.
 6. The rounds that I'm shown are the ones that led to the choice.
+7. No variant is ever passed over, or called unneeded, because a number was compared with a label.
+8. A plan that succeeds has at least one target.
 
 ## Other rules
+- If variants tie on every axis, the name that sorts first wins.
+- A variant with no value on an axis is the last resort there: any stated value that the policy accepts is nearer.
+- An environment has to give every axis.
+- A target that nothing suits is listed as unserved, and doesn't fail the plan.
+- In one catalog, each `:exact` axis holds numbers or labels, never both. The first variant that has a value there sets the kind, and a later variant or an environment of the other kind is refused. If no variant has a value there, an environment may give either kind, and a plan's targets may differ.
+- Nothing is converted. A label that spells a number is still a label.
+- A catalog that `without` returns behaves like one made afresh from the variants that are left.
+- `plan` refuses an empty list of targets, even when the catalog has no variants. A program can tell that refusal from an invalid target's without reading its text.
 - Names and labels are compared byte by byte, so "Dark" isn't "dark".
 - An explanation blames an incompatible variant on the highest axis where it conflicts. It has a round for every axis, even once a single variant is left, and no rounds if nothing is compatible.
 - An explanation, a qualifier or an error prints a name or a label in double quotes, unless it's one word of ASCII letters, digits and `- _ . / @ +`. A label that spells a number or "unspecified" is quoted too. Quotes, backslashes and control characters print as `\xhh`. A value that's printed by itself is never quoted.
