@@ -62,9 +62,9 @@ A variant is incompatible if, on any axis, it has a value that the policy wouldn
 | `Catalog(axes, variants)` | Holds one asset. It fails if two axes or two variants share a name, or a qualifier has an unknown axis, a repeated one or the wrong kind of value. |
 | `catalog.choose(environment)` | Returns the nearest variant, or none if none is compatible. An environment is a list of qualifiers, and this fails unless it has just one for each axis, of the right kind. |
 | `catalog.explain(environment)` | Returns the `incompatible` variants, the `rounds`, the `chosen` name and any that `tied` with it, to read or to print. |
-| `catalog.plan(targets)` | Returns the names that are `needed` and `unneeded`, and the targets that are `unserved`. An environment that you didn't list may still want an unneeded variant. |
+| `catalog.plan(targets)` | Returns the names that are `needed` and `unneeded`, and the targets that are `unserved`. An environment that you didn't list may still want an unneeded variant. It fails with `NoTargets` if the list is empty, and with `BadTarget`, which has a `position` and a `flaw`, if a target is invalid. |
 | `catalog.without(names)` | Returns the catalog less those variants. |
-| `combinations(lists)` | Makes an environment of every way to take one qualifier from each list. |
+| `combinations(lists)` | Makes an environment of every way to take one qualifier from each list. If a list is empty it makes none, which `plan` refuses with "a plan needs at least one target". |
 | `value_on(qualifiers, axis)` | Looks up a value, such as the size of the variant that was chosen. |
 
 A choice looks at every variant, and a plan makes one choice for each target. With four axes, 10,000 variants and 10,000 targets, a plan has taken from 7 to 13 seconds.
@@ -92,7 +92,7 @@ These hold for every catalog and environment, with any number of axes and varian
 
 **The input**
 - A catalog or an environment is refused just for the reasons above. `:exact` takes every value, `:substitutes` takes every label and no number, and the other policies take every number and no label.
-- The reason that a refusal gives is true of the input. A plan fails just when a target is invalid, and gives the position of the first one.
+- The reason that a refusal gives is true of the input. A plan fails just when it has no targets or an invalid one. It says which of those it was, and gives the position of the first invalid target.
 - `number`, `label`, `numbers`, `labels` and `Variant` pass on what they're given unchanged.
 - `Catalog`, `choose`, `explain`, `plan` and `without` always end, and never panic, unless memory runs out.
 

@@ -17,12 +17,20 @@ pub BadTarget is Shown {
   fn text(self) -> Text { "in the target at position {@position}, {@flaw}" }
 }
 
+// A plan for no targets would call every variant unneeded.
+pub data NoTargets {}
+
+pub NoTargets is Shown {
+  fn text(self) -> Text { "a plan needs at least one target" }
+}
+
 // A variant is needed if it's the choice of at least one target. The plan says nothing about an
 // environment that isn't listed, which may have chosen an unneeded variant.
-pub fn Catalog.plan(self, targets: [Environment]) -> Plan fails BadTarget {
+pub fn Catalog.plan(self, targets: [Environment]) -> Plan fails BadTarget | NoTargets {
   claim never panics
   claim terminates
-  claim succeeds == every target in targets { @understands(target) }
+  claim succeeds == (targets.size > 0 and every target in targets { @understands(target) })
+  claim (fails NoTargets) == (targets.size == 0)
   claim if fails BadTarget { position, flaw } {
     position < targets.size
       and has_flaw(@axes, targets[position], flaw)
@@ -46,6 +54,8 @@ pub fn Catalog.plan(self, targets: [Environment]) -> Plan fails BadTarget {
   claim if succeeds {
     result.unserved == targets.filter(target => @choose(target) is none)
   }
+
+  if targets.is_empty() { fail NoTargets {} }
 
   var chosen = Set<Text>(), unserved = List<Environment>()
   for position, target in targets {

@@ -1,6 +1,6 @@
 import tasks
 import variants {
-  BadTarget, Catalog, Environment, Plan, Variant, combinations, labels, number, numbers,
+  BadTarget, Catalog, Environment, NoTargets, Plan, Variant, combinations, labels, number, numbers,
 }
 import ./icons { icons, screen }
 import ./model { Spot, World }
@@ -31,9 +31,26 @@ test "one of two twins is needed" {
     == Plan { needed: ["a"], unneeded: ["b"], unserved: [] }
 }
 
-test "with no targets, nothing is needed" {
-  plan = icons().plan([])
-  expect plan.needed.is_empty() and plan.unneeded.size == 5
+test "a plan for no targets is refused, even if there are no variants" {
+  expect icons().plan([]) fails NoTargets {}
+  expect icons().plan(combinations([numbers("size", [])])) fails NoTargets {}
+  expect Catalog(icons().axes, []).plan([]) fails NoTargets {}
+}
+
+// The message that a plan for the icons is refused with.
+fn refusal(targets: [Environment]) -> Text {
+  _ = icons().plan(targets) catch e { return "{e}" }
+  "accepted"
+}
+
+test "either refusal of a plan can be printed as it's caught" {
+  expect refusal([]) == "a plan needs at least one target"
+  expect refusal([[]]) == "in the target at position 0, theme isn't given"
+}
+
+test "with no axes, one empty environment is a target" {
+  expect Catalog([], [Variant("b", []), Variant("a", [])]).plan([[]])
+    == Plan { needed: ["a"], unneeded: ["b"], unserved: [] }
 }
 
 test "one bad target fails the whole plan" {
@@ -49,6 +66,11 @@ test "one bad target fails the whole plan" {
 test "the plan is the model's" (world: World, spots: List<Spot>) {
   catalog = world.catalog()
   targets = spots.map(spot => world.environment(spot))
+  if targets.is_empty() {
+    expect catalog.plan(targets) fails NoTargets {}
+    return
+  }
+
   choices = targets.filter_map(target => model.choice(catalog, target))
   names = catalog.variants.map(variant => variant.name)
   expect catalog.plan(targets) == Plan {
@@ -64,6 +86,11 @@ test "removing the unneeded changes no choice, and removing one more does" (
 ) {
   catalog = world.catalog()
   targets = spots.map(spot => world.environment(spot))
+  if targets.is_empty() {
+    expect catalog.plan(targets) fails NoTargets {}
+    return
+  }
+
   plan = catalog.plan(targets)
   shipped = catalog.without(plan.unneeded)
   expect shipped.variants.map(variant => variant.name) == plan.needed
