@@ -45,7 +45,7 @@ A value is a label or a whole number, so write a density of 1.5x as 150. The wan
 
 | Policy | What it tries, in order | Wanting 24, of 8 16 32 64 |
 |-|-|-|
-| `:exact` | Nothing else. It takes numbers or labels. | nothing |
+| `:exact` | Nothing else. It takes numbers or labels, but not both. | nothing |
 | `:at_most` | Smaller numbers, from the largest | 16 8 |
 | `:at_least` | Larger numbers, from the smallest | 32 64 |
 | `:up_then_down` | Larger numbers, and then smaller ones | 32 64 16 8 |
@@ -56,6 +56,8 @@ A value is a label or a whole number, so write a density of 1.5x as 150. The wan
 
 A variant is incompatible if, on any axis, it has a value that the policy wouldn't try. A variant with no value on an axis suits every environment there, but comes after every value that the policy would try. If variants tie on every axis, the name that sorts first wins.
 
+In one catalog, the first variant that has a value on an `:exact` axis decides whether that axis holds numbers or labels. A later variant or an environment of the other kind is refused, as in "size needs a number", and nothing is converted, so the label "16" is no number. If no variant has a value there, an environment may give either kind.
+
 ## Calls
 | Call | What it does |
 |-|-|
@@ -63,7 +65,7 @@ A variant is incompatible if, on any axis, it has a value that the policy wouldn
 | `catalog.choose(environment)` | Returns the nearest variant, or none if none is compatible. An environment is a list of qualifiers, and this fails unless it has just one for each axis, of the right kind. |
 | `catalog.explain(environment)` | Returns the `incompatible` variants, the `rounds`, the `chosen` name and any that `tied` with it, to read or to print. |
 | `catalog.plan(targets)` | Returns the names that are `needed` and `unneeded`, and the targets that are `unserved`. An environment that you didn't list may still want an unneeded variant. It fails with `NoTargets` if the list is empty, and with `BadTarget`, which has a `position` and a `flaw`, if a target is invalid. |
-| `catalog.without(names)` | Returns the catalog less those variants. |
+| `catalog.without(names)` | Returns the catalog less those variants, as if it were made afresh from the rest. |
 | `combinations(lists)` | Makes an environment of every way to take one qualifier from each list. If a list is empty it makes none, which `plan` refuses with "a plan needs at least one target". |
 | `value_on(qualifiers, axis)` | Looks up a value, such as the size of the variant that was chosen. |
 
@@ -91,7 +93,7 @@ These hold for every catalog and environment, with any number of axes and varian
 - `combinations` makes every environment that takes one qualifier from each list, and no others. If no list repeats a qualifier, it repeats no environment.
 
 **The input**
-- A catalog or an environment is refused just for the reasons above. `:exact` takes every value, `:substitutes` takes every label and no number, and the other policies take every number and no label.
+- A catalog or an environment is refused just for the reasons above. `:exact` takes every value of the kind that its first variant with a value has, and every value at all if there's no such variant. `:substitutes` takes every label and no number, and the other policies take every number and no label.
 - The reason that a refusal gives is true of the input. A plan fails just when it has no targets or an invalid one. It says which of those it was, and gives the position of the first invalid target.
 - `number`, `label`, `numbers`, `labels` and `Variant` pass on what they're given unchanged.
 - `Catalog`, `choose`, `explain`, `plan` and `without` always end, and never panic, unless memory runs out.

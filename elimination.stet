@@ -9,7 +9,7 @@ pub fn Catalog.choose(self, environment: [Qualifier]) -> read Variant? fails Fla
   claim never panics
   claim terminates
   claim succeeds == @understands(environment)
-  claim if fails Flaw(flaw) { has_flaw(@axes, environment, flaw) }
+  claim if fails Flaw(flaw) { has_flaw(@axes, @variants, environment, flaw) }
   claim if succeeds {
     if result is some(chosen) {
       @is_nearest(@wanted_values(environment), chosen)

@@ -29,7 +29,7 @@ pub fn Catalog.explain(self, environment: [Qualifier]) -> Explanation fails Flaw
   claim never panics
   claim terminates
   claim succeeds == @understands(environment)
-  claim if fails Flaw(flaw) { has_flaw(@axes, environment, flaw) }
+  claim if fails Flaw(flaw) { has_flaw(@axes, @variants, environment, flaw) }
   claim if succeeds { result.chosen == @choose(environment)?.name }
   claim if succeeds {
     result.rounds.size == (if @serves(@wanted_values(environment)) { @axes.size } else { 0 })

@@ -15,6 +15,15 @@ pub Value is Shown {
   }
 }
 
+internal type Kind = number | label
+
+internal fn Value.kind(self) -> Kind {
+  match self {
+    :number(_) => :number
+    :label(_) => :label
+  }
+}
+
 pub type Direction = up | down
 
 // Under every policy, the wanted value itself is the nearest.
@@ -38,15 +47,14 @@ pub type Policy =
   // substitutes aren't tried.
   | substitutes(Map<Text, List<Text>>)
 
-// Whether this is the kind of value that the policy compares.
-internal fn Policy.can_compare(self, value: Value) -> Bool {
-  claim result == @takes(value)
+// The kind of value that the policy compares, or none if it can compare either.
+internal fn Policy.kind(self) -> Kind? {
+  claim every value: Value { @takes(value) == (result is none or result == value.kind()) }
 
   match self {
-    :exact => true
-    :substitutes(_) => value is :label(_)
-    :at_most | :at_least | :up_then_down | :down_then_up | :closest(_) | :font_weight =>
-      value is :number(_)
+    :exact => none
+    :substitutes(_) => :label
+    :at_most | :at_least | :up_then_down | :down_then_up | :closest(_) | :font_weight => :number
   }
 }
 

@@ -8,6 +8,31 @@ spec fn stated(qualifiers: [Qualifier], axis: Axis) -> Value? {
   qualifiers[try qualifiers.find_where(qualifier => qualifier.axis == axis.name)].value
 }
 
+// The value of the first variant that has one on an axis.
+spec fn first_stated(variants: [Variant], axis: Axis) -> Value? {
+  at = try variants.find_where(variant => stated(variant.qualifiers, axis) is not none)
+  stated(variants[at].qualifiers, axis)
+}
+
+// Whether both are numbers, or both are labels.
+spec fn are_comparable(a: Value, b: Value) -> Bool { (a is :number(_)) == (b is :number(_)) }
+
+// Whether a value is of the right kind for an axis, in a catalog of these variants.
+spec fn Axis.takes(self, variants: [Variant], value: Value) -> Bool {
+  @policy.takes(value)
+    and if @policy is :exact and first_stated(variants, self) is some(first) {
+      are_comparable(first, value)
+    }
+}
+
+spec fn are_kinds(axes: [Axis], variants: [Variant], kinds: [policy.Kind?]) -> Bool {
+  kinds.size == axes.size and every rank, axis in axes {
+    every value: Value {
+      axis.takes(variants, value) == (kinds[rank] is none or kinds[rank] == value.kind())
+    }
+  }
+}
+
 spec fn are_distinct<T: Equal>(items: [T]) -> Bool {
   every i in 0..items.size {
     every j in 0..i { items[i] != items[j] }
@@ -15,16 +40,17 @@ spec fn are_distinct<T: Equal>(items: [T]) -> Bool {
 }
 
 // Each qualifier is for an axis of its own, and has the kind of value that the axis compares.
-spec fn are_valid(axes: [Axis], qualifiers: [Qualifier]) -> Bool {
+spec fn are_valid(axes: [Axis], variants: [Variant], qualifiers: [Qualifier]) -> Bool {
   every i, qualifier in qualifiers {
     axes.find_where(axis => axis.name == qualifier.axis) is some(rank)
-      and axes[rank].policy.takes(qualifier.value)
+      and axes[rank].takes(variants, qualifier.value)
       and every j in 0..i { qualifiers[j].axis != qualifier.axis }
   }
 }
 
 spec fn Catalog.understands(self, environment: [Qualifier]) -> Bool {
-  are_valid(@axes, environment) and every axis in @axes { stated(environment, axis) is not none }
+  are_valid(@axes, @variants, environment)
+    and every axis in @axes { stated(environment, axis) is not none }
 }
 
 spec fn is_repeated(names: [Text], name: Str) -> Bool {
@@ -34,7 +60,7 @@ spec fn is_repeated(names: [Text], name: Str) -> Bool {
 }
 
 // Whether what a flaw says is true of these qualifiers.
-spec fn has_flaw(axes: [Axis], qualifiers: [Qualifier], flaw: Flaw) -> Bool {
+spec fn has_flaw(axes: [Axis], variants: [Variant], qualifiers: [Qualifier], flaw: Flaw) -> Bool {
   match flaw {
     :unknown_axis(name) => (any qualifier in qualifiers { qualifier.axis == name })
       and every axis in axes { axis.name != name }
@@ -42,17 +68,21 @@ spec fn has_flaw(axes: [Axis], qualifiers: [Qualifier], flaw: Flaw) -> Bool {
       and every qualifier in qualifiers { qualifier.axis != name }
     :repeated_axis(name) => is_repeated(qualifiers.map(qualifier => qualifier.axis), name)
     :needs_number(name) => any qualifier in qualifiers {
-      qualifier.axis == name and qualifier.value is :label(_) and is_wrong_kind(axes, qualifier)
+      qualifier.axis == name
+        and qualifier.value is :label(_)
+        and is_wrong_kind(axes, variants, qualifier)
     }
     :needs_label(name) => any qualifier in qualifiers {
-      qualifier.axis == name and qualifier.value is :number(_) and is_wrong_kind(axes, qualifier)
+      qualifier.axis == name
+        and qualifier.value is :number(_)
+        and is_wrong_kind(axes, variants, qualifier)
     }
   }
 }
 
-spec fn is_wrong_kind(axes: [Axis], qualifier: Qualifier) -> Bool {
+spec fn is_wrong_kind(axes: [Axis], variants: [Variant], qualifier: Qualifier) -> Bool {
   any axis in axes {
-    axis.name == qualifier.axis and not axis.policy.takes(qualifier.value)
+    axis.name == qualifier.axis and not axis.takes(variants, qualifier.value)
   }
 }
 

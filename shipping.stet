@@ -33,7 +33,7 @@ pub fn Catalog.plan(self, targets: [Environment]) -> Plan fails BadTarget | NoTa
   claim (fails NoTargets) == (targets.size == 0)
   claim if fails BadTarget { position, flaw } {
     position < targets.size
-      and has_flaw(@axes, targets[position], flaw)
+      and has_flaw(@axes, @variants, targets[position], flaw)
       and every earlier in targets[..position] { @understands(earlier) }
   }
 
@@ -86,7 +86,9 @@ pub fn Catalog.without(self, names: [Text]) -> Catalog {
   }
 
   removed = Set.of(names)
-  Catalog { axes: @axes, variants: @variants.filter(variant => not removed.has(variant.name)) }
+  variants = @variants.filter(variant => not removed.has(variant.name))
+  kinds = kinds_of(@axes, variants)
+  Catalog { axes: @axes, variants, kinds }
 }
 
 // Every environment that takes one qualifier from each list, with the last list changing fastest.

@@ -50,8 +50,16 @@ pub fn Variant.new(name: Str, take qualifiers: List<Qualifier>) -> Variant {
 pub type Environment = List<Qualifier>
 
 // The variants of one asset, and the axes that decide among them, most important first.
-pub type Catalog { pub readonly axes: List<Axis>, pub readonly variants: List<Variant> }
+pub type Catalog {
+  pub readonly axes: List<Axis>,
+  pub readonly variants: List<Variant>,
+  // These are kept so that checking an environment doesn't search the variants.
+  kinds: List<policy.Kind?>,
+}
   claim are_distinct(@variants.map(variant => variant.name))
+  claim are_kinds(@axes, @variants, @kinds)
+
+pub Catalog is Equal
 
 // What's wrong with a list of qualifiers. Each case holds the name of an axis.
 pub type Flaw =
@@ -93,7 +101,7 @@ pub fn Catalog.new(take axes: List<Axis>, take variants: List<Variant>) -> Catal
   claim succeeds
     == (are_distinct(old axes.map(axis => axis.name))
       and are_distinct(old variants.map(variant => variant.name))
-      and every variant in old variants { are_valid(old axes, variant.qualifiers) })
+      and every variant in old variants { are_valid(old axes, old variants, variant.qualifiers) })
   claim if succeeds {
     identical(result.axes, old axes) and result.variants == old variants
   }
@@ -105,7 +113,7 @@ pub fn Catalog.new(take axes: List<Axis>, take variants: List<Variant>) -> Catal
 
   claim if fails :bad_variant(name, flaw) {
     flaw is not :missing_axis(_) and any variant in old variants {
-      variant.name == name and has_flaw(old axes, variant.qualifiers, flaw)
+      variant.name == name and has_flaw(old axes, old variants, variant.qualifiers, flaw)
     }
   }
 
@@ -116,11 +124,28 @@ pub fn Catalog.new(take axes: List<Axis>, take variants: List<Variant>) -> Catal
     fail :duplicate_variant(name)
   }
 
+  kinds = kinds_of(axes, variants)
   for variant in variants {
-    if first_flaw(axes, variant.qualifiers) is some(flaw) { fail :bad_variant(variant.name, flaw) }
+    if first_flaw(axes, kinds, variant.qualifiers) is some(flaw) {
+      fail :bad_variant(variant.name, flaw)
+    }
   }
 
-  Catalog { axes, variants }
+  Catalog { axes, variants, kinds }
+}
+
+// The kind of value that each axis takes, or none if it takes either. Where the policy leaves that
+// open, the first variant with a value there decides.
+fn kinds_of(axes: [Axis], variants: [Variant]) -> List<policy.Kind?> {
+  claim are_kinds(axes, variants, result)
+
+  axes.map(axis => axis.policy.kind() else axis.first_offer(variants)?.kind())
+}
+
+fn Axis.first_offer(self, variants: [Variant]) -> read Value? {
+  claim result == first_stated(variants, self)
+
+  @offer(try variants.first_where(variant => @offer(variant) is not none))
 }
 
 fn first_repeat(names: [Text]) -> Text? {
@@ -141,13 +166,13 @@ fn first_repeat(names: [Text]) -> Text? {
 // The environment's values, in the order of the axes.
 fn Catalog.wanted_values(self, environment: [Qualifier]) -> List<Value> fails Flaw {
   claim succeeds == @understands(environment)
-  claim if fails Flaw(flaw) { has_flaw(@axes, environment, flaw) }
+  claim if fails Flaw(flaw) { has_flaw(@axes, @variants, environment, flaw) }
   claim if succeeds {
     result.size == @axes.size
       and every rank, axis in @axes { stated(environment, axis) == result[rank] }
   }
 
-  if first_flaw(@axes, environment) is some(flaw) { fail flaw }
+  if first_flaw(@axes, @kinds, environment) is some(flaw) { fail flaw }
   @axes.map(axis => value_on(environment, axis.name) else fail Flaw.missing_axis(axis.name))
 }
 
@@ -157,17 +182,26 @@ pub fn value_on(qualifiers: [Qualifier], axis: Str) -> read Value? {
 }
 
 // A misspelled axis is a flaw, since ignoring it would make a variant suit every environment.
-fn first_flaw(axes: [Axis], qualifiers: [Qualifier]) -> Flaw? {
-  claim (result is none) == are_valid(axes, qualifiers)
-  claim if result is some(flaw) {
-    has_flaw(axes, qualifiers, flaw) and flaw is not :missing_axis(_)
+fn first_flaw(axes: [Axis], kinds: [policy.Kind?], qualifiers: [Qualifier]) -> Flaw? {
+  proved require kinds.size == axes.size
+
+  claim every variants: List<Variant> {
+    if are_kinds(axes, variants, kinds) {
+      (result is none) == are_valid(axes, variants, qualifiers)
+    }
+  }
+
+  claim every variants: List<Variant> {
+    if are_kinds(axes, variants, kinds) and result is some(flaw) {
+      has_flaw(axes, variants, qualifiers, flaw) and flaw is not :missing_axis(_)
+    }
   }
 
   for at, qualifier in qualifiers {
     name = qualifier.axis
-    axis = axes.first_where(axis => axis.name == name) else return :unknown_axis(name)
+    rank = axes.find_where(axis => axis.name == name) else return :unknown_axis(name)
     if qualifiers[..at].any(earlier => earlier.axis == name) { return :repeated_axis(name) }
-    if not axis.policy.can_compare(qualifier.value) {
+    if kinds[rank] is some(kind) and qualifier.value.kind() != kind {
       return match qualifier.value {
         :number(_) => :needs_label(name)
         :label(_) => :needs_number(name)

@@ -73,7 +73,7 @@ test "names and labels are compared byte by byte" {
 test "a number isn't the label that spells it" {
   catalog = Catalog([Axis { name: "size", policy: :exact }], [Variant("a", [number("size", 16)])])
   expect catalog.choose([number("size", 16)])?.name == "a"
-  expect catalog.choose([label("size", "16")]) is none
+  expect catalog.choose([label("size", "16")]) fails :needs_number("size")
 }
 
 test "a catalog may have no variants, or no axes" {

@@ -34,8 +34,8 @@ pub data World { scales: Scales, offers: List<Offer> }
 
 fn World.qualifier(self, rank: Int, point: Point) -> Qualifier {
   value: Value = match @scales[rank].kind {
-    // These print just as some of the labels do.
-    :exact if point >= 4 => :number(point % 4)
+    // An exact axis holds one kind of value, so its usual point picks which.
+    :exact if @scales[rank].usual >= 4 => :number(point % 4)
     :exact | :substitutes => :label("{point % 4}")
     else => :number(300 + 50 * point)
   }

@@ -4,13 +4,16 @@ import variants {
 }
 
 test "a label isn't printed as the number that it spells" {
-  catalog = Catalog([Axis { name: "size", policy: :exact }], [Variant("a", [number("size", 16)])])
+  catalog = Catalog([Axis { name: "size", policy: :exact }], [Variant("a", [label("size", "32")])])
   expect "{catalog.explain([label("size", "16")])}" == """
-    a is incompatible on size: wanted "16", has 16
+    a is incompatible on size: wanted "16", has "32"
     no variant is compatible
     """
 
   expect "{catalog.plan([[label("size", "16")]]).unserved[0]}" == `[size="16"]`
+
+  mixed = Rejection { variant: "a", axis: "size", wanted: :label("16"), offered: :number(16) }
+  expect "{mixed}" == `a is incompatible on size: wanted "16", has 16`
 }
 
 test "a label isn't printed as the lack of one" {

@@ -1,0 +1,93 @@
+// An `:exact` axis holds numbers or labels, never both.
+
+import variants {
+  Axis, BadTarget, Catalog, Environment, NoTargets, Plan, Variant, combinations, label, number,
+  numbers,
+}
+
+fn exact(names: [Str]) -> List<Axis> { names.map(name => Axis { name, policy: :exact }) }
+
+fn size(amount: Int) -> Environment { [number("size", amount)] }
+
+fn size_label(word: Str) -> Environment { [label("size", word)] }
+
+fn pictures() -> Catalog {
+  Catalog(exact(["size"]), [
+    Variant("16.png", size(16)),
+    Variant("32.png", size(32)),
+    Variant("any.svg", []),
+  ])
+}
+
+test "an axis of numbers refuses an environment's label" {
+  expect pictures().choose(size(16))?.name == "16.png"
+  expect pictures().choose(size(24))?.name == "any.svg"
+  expect pictures().choose(size_label("16")) fails :needs_number("size")
+  expect pictures().explain(size_label("16")) fails :needs_number("size")
+}
+
+test "an axis of labels refuses an environment's number, even one that a label spells" {
+  catalog = Catalog(exact(["size"]), [
+    Variant("16.png", size_label("16")),
+    Variant("any.svg", size_label("scalable")),
+  ])
+  expect catalog.choose(size_label("16"))?.name == "16.png"
+  expect catalog.choose(size(16)) fails :needs_label("size")
+}
+
+test "neither slip gets a plan that drops the bitmaps" {
+  expect pictures().plan([size(16), size_label("32"), size_label("16")]) fails BadTarget {
+    position: 1,
+    flaw: :needs_number("size"),
+  }
+
+  expect pictures().plan(combinations([numbers("size", [])])) fails NoTargets {}
+  expect pictures().plan([size(16), size(32)])
+    == Plan { needed: ["16.png", "32.png"], unneeded: ["any.svg"], unserved: [] }
+}
+
+test "a target of the right kind that nothing suits is only unserved" {
+  expect pictures().without(["any.svg"]).plan([size(24)])
+    == Plan { needed: [], unneeded: ["16.png", "32.png"], unserved: [size(24)] }
+}
+
+test "the first variant with a value sets the kind" {
+  listed = [
+    Variant("any.svg", []),
+    Variant("16.png", size(16)),
+    Variant("32.png", size_label("32")),
+  ]
+  expect Catalog(exact(["size"]), listed) fails :bad_variant("32.png", :needs_number("size"))
+  expect Catalog(exact(["size"]), listed.reversed()) fails :bad_variant(
+    "16.png",
+    :needs_label("size"),
+  )
+}
+
+test "a first variant that gives both kinds has repeated the axis" {
+  expect Catalog(exact(["size"]), [Variant("a", size(16) + size_label("16"))]) fails :bad_variant(
+    "a",
+    :repeated_axis("size"),
+  )
+}
+
+test "each axis has its own kind" {
+  catalog = Catalog(exact(["theme", "size"]), [
+    Variant("32.png", size(32)),
+    Variant("dark-16.png", [label("theme", "dark"), number("size", 16)]),
+  ])
+
+  expect catalog.choose([label("theme", "dark"), number("size", 32)])?.name == "32.png"
+  expect catalog.choose([number("theme", 1), number("size", 32)]) fails :needs_label("theme")
+}
+
+test "an axis takes either kind once its last value has been removed" {
+  expect pictures().without(["16.png"]).choose(size_label("16")) fails :needs_number("size")
+
+  rest = pictures().without(["16.png", "32.png"])
+  expect rest == Catalog(exact(["size"]), [Variant("any.svg", [])])
+  expect rest.choose(size(16))?.name == "any.svg"
+  expect rest.choose(size_label("16"))?.name == "any.svg"
+  expect rest.plan([size(16), size_label("16")])
+    == Plan { needed: ["any.svg"], unneeded: [], unserved: [] }
+}
