@@ -151,4 +151,6 @@ pub proof fn only_the_chosen_variant_matters(
   require if catalog.choose(environment) is some(chosen) { not names.has(chosen.name) }
 
   claim catalog.without(names).choose(environment) == catalog.choose(environment)
+
+  prove catalog.without(names).understands(environment)
 }

@@ -57,6 +57,7 @@ pub type Catalog {
   kinds: List<policy.Kind?>,
 }
   claim are_distinct(@variants.map(variant => variant.name))
+  claim every variant in @variants { are_valid(@axes, @variants, variant.qualifiers) }
   claim are_kinds(@axes, @variants, @kinds)
 
 pub Catalog is Equal
