@@ -95,6 +95,7 @@ These hold for every catalog and environment, with any number of axes and varian
 **The input**
 - A catalog or an environment is refused just for the reasons above. `:exact` takes every value of the kind that its first variant with a value has, and every value at all if there's no such variant. `:substitutes` takes every label and no number, and the other policies take every number and no label.
 - The reason that a refusal gives is true of the input. A plan fails just when it has no targets or an invalid one. It says which of those it was, and gives the position of the first invalid target.
+- A number is never compared with a label: if `choose`, `explain` or `plan` accepts an environment, then on each axis it has the same kind of value as every variant that has one there.
 - `number`, `label`, `numbers`, `labels` and `Variant` pass on what they're given unchanged.
 - `Catalog`, `choose`, `explain`, `plan` and `without` always end, and never panic, unless memory runs out.
 

@@ -85,3 +85,16 @@ spec fn Catalog.losing_round(self, count: Int, wanted: [Value], variant: Variant
   if count <= 0 or @leads(count - 1, wanted, variant) { return count - 1 }
   @losing_round(count - 1, wanted, variant)
 }
+
+proof fn valid_lists_have_like_kinds(
+  axes: [Axis],
+  variants: [Variant],
+  environment: [Qualifier],
+  variant: Variant,
+) {
+  require variants.has(variant) and are_valid(axes, variants, variant.qualifiers)
+
+  claim if are_valid(axes, variants, environment) {
+    have_like_kinds(environment, variant.qualifiers)
+  }
+}

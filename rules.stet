@@ -17,6 +17,15 @@ spec fn first_stated(variants: [Variant], axis: Axis) -> Value? {
 // Whether both are numbers, or both are labels.
 spec fn are_comparable(a: Value, b: Value) -> Bool { (a is :number(_)) == (b is :number(_)) }
 
+// Whether there's no axis on which one list has a number, and the other a label.
+spec fn have_like_kinds(these: [Qualifier], those: [Qualifier]) -> Bool {
+  every a in these {
+    every b in those {
+      if a.axis == b.axis { are_comparable(a.value, b.value) }
+    }
+  }
+}
+
 // Whether a value is of the right kind for an axis, in a catalog of these variants.
 spec fn Axis.takes(self, variants: [Variant], value: Value) -> Bool {
   @policy.takes(value)

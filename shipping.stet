@@ -154,3 +154,21 @@ pub proof fn only_the_chosen_variant_matters(
 
   prove catalog.without(names).understands(environment)
 }
+
+// No variant is passed over, or called unneeded, because a number was compared with a label. This
+// looks at every qualifier under every policy, and doesn't go by which variant sets a kind.
+pub proof fn no_number_meets_a_label(
+  catalog: Catalog,
+  environment: Environment,
+  targets: [Environment],
+  variant: Variant,
+) {
+  require catalog.variants.has(variant)
+
+  spec is_like_for_like = have_like_kinds(environment, variant.qualifiers)
+  claim if catalog.choose(environment) returns _ { is_like_for_like }
+  claim if catalog.explain(environment) returns _ { is_like_for_like }
+  claim if catalog.plan(targets) returns _ and targets.has(environment) { is_like_for_like }
+
+  valid_lists_have_like_kinds(catalog.axes, catalog.variants, environment, variant)
+}
