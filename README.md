@@ -88,8 +88,8 @@ These hold for every catalog and environment, with any number of axes and varian
 
 **The plan**
 - A variant is needed just when some target chooses it, and all the others are unneeded. Each is listed once, in the catalog's order. The unserved targets are just those with no choice.
-- Removing the unneeded variants changes no target's choice.
-- `without` removes just the named variants, and keeps the axes and the order.
+- Once the unneeded variants are removed, every target is still accepted, and gets the same choice.
+- `without` removes just the named variants, and keeps the axes and the order. Its result equals a catalog that's made afresh from the rest.
 - `combinations` makes every environment that takes one qualifier from each list, and no others. If no list repeats a qualifier, it repeats no environment.
 
 **The input**

@@ -13,3 +13,11 @@ pub fn unneeded_variants_can_go(catalog: Catalog, targets: [Environment], positi
   proof variants.only_the_chosen_variant_matters(catalog, plan.unneeded, target)
   catalog.without(plan.unneeded).choose(target) == catalog.choose(target)
 }
+
+// A smaller catalog remembers nothing of the variants that were removed, such as their kinds.
+pub fn a_smaller_catalog_is_as_new(catalog: Catalog, names: [Text]) -> Bool {
+  claim succeeds and result
+
+  smaller = catalog.without(names)
+  smaller == Catalog(catalog.axes, smaller.variants)
+}

@@ -56,6 +56,7 @@ pub type Catalog {
   // These are kept so that checking an environment doesn't search the variants.
   kinds: List<policy.Kind?>,
 }
+  claim are_distinct(@axes.map(axis => axis.name))
   claim are_distinct(@variants.map(variant => variant.name))
   claim every variant in @variants { are_valid(@axes, @variants, variant.qualifiers) }
   claim are_kinds(@axes, @variants, @kinds)
