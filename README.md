@@ -100,7 +100,7 @@ These hold for every catalog and environment, with any number of axes and varian
 - `Catalog`, `choose`, `explain`, `plan` and `without` always end, and never panic, unless memory runs out.
 
 ## Where the proofs stop
-Most claims are written in terms that the code doesn't use, which rules.stet and the end of policy.stet define. Beyond the two facts above about every policy, nothing proves that those say what the table of policies does, or what CSS does. That's tested by examples, on every whole weight from 1 to 1000, and against a separate plain model, on generated catalogs of up to eight axes with a few values on each.
+Most claims are written in terms that the code doesn't use, which rules.stet and the end of policy.stet define. Beyond the two facts above about every policy, nothing proves that those say what the table of policies does, or what CSS does. That's tested by examples, on every whole weight from 1 to 1000, and against a separate plain model, on generated catalogs of up to eight axes with a few values on each. The model also checks which kinds are refused, in every catalog of three variants on two `:exact` axes that have two numbers and two labels to choose from.
 
 These are only tested:
 - The printed text of an explanation, a qualifier or an error. The proofs end at the values that are returned.

@@ -1,9 +1,10 @@
 // An `:exact` axis holds numbers or labels, never both.
 
 import variants {
-  Axis, BadTarget, Catalog, Environment, NoTargets, Plan, Variant, combinations, label, number,
-  numbers,
+  Axis, BadTarget, Catalog, Environment, NoTargets, Plan, Variant, combinations, label, labels,
+  number, numbers,
 }
+import ./model
 
 fn exact(names: [Str]) -> List<Axis> { names.map(name => Axis { name, policy: :exact }) }
 
@@ -90,4 +91,62 @@ test "an axis takes either kind once its last value has been removed" {
   expect rest.choose(size_label("16"))?.name == "any.svg"
   expect rest.plan([size(16), size_label("16")])
     == Plan { needed: ["any.svg"], unneeded: [], unserved: [] }
+}
+
+// No value, two numbers and the labels that spell them.
+fn offers_on(axis: Str) -> List<Environment> {
+  [Environment()] + combinations([numbers(axis, [1, 2]) + labels(axis, ["1", "2"])])
+}
+
+// The message that a call is refused with.
+fn refusal<E: Shown>(call: fn() fails E) -> Text {
+  call() catch e { return "{e}" }
+  "accepted"
+}
+
+test "the refusals are in the words that the other policies use" {
+  listed = [Variant("16.png", size(16)), Variant("32.png", size_label("32"))]
+  expect refusal(() => { _ = Catalog(exact(["size"]), listed) })
+    == "in the variant 32.png, size needs a number"
+  expect refusal(() => { _ = Catalog(exact(["size"]), listed.reversed()) })
+    == "in the variant 16.png, size needs a label"
+
+  catalog = pictures()
+  expect refusal(() => { _ = catalog.choose(size_label("16")) }) == "size needs a number"
+  expect refusal(() => { _ = catalog.plan([size(16), size_label("32")]) })
+    == "in the target at position 1, size needs a number"
+}
+
+fn expect_the_models_answers(catalog: Catalog, targets: [Environment]) {
+  for target in targets {
+    if model.clash(catalog.variants, target) is some(flaw) {
+      expect refusal(() => { _ = catalog.choose(target) }) == "{flaw}"
+      expect refusal(() => { _ = catalog.explain(target) }) == "{flaw}"
+      expect refusal(() => { _ = catalog.plan([target]) }) == "in the target at position 0, {flaw}"
+    } else {
+      expect catalog.choose(target)?.name == model.choice(catalog, target)
+    }
+  }
+}
+
+test "any three variants on two exact axes are refused or served as the model says" {
+  axes = exact(["a", "b"])
+  offers = offers_on("a").flat_map(a => offers_on("b").map(b => b + a))
+  targets = offers.filter(offer => offer.size == axes.size)
+  listed = [Variant("z", each(offers)), Variant("y", each(offers)), Variant("x", each(offers))]
+  for variant in listed {
+    if model.clash(listed, variant.qualifiers) is some(flaw) {
+      expect refusal(() => { _ = Catalog(axes, listed) }) == "in the variant {variant.name}, {flaw}"
+      return
+    }
+  }
+
+  catalog = Catalog(axes, listed)
+  expect_the_models_answers(catalog, targets)
+
+  // Where the axis has no kind, these targets differ in theirs.
+  accepted = targets.filter(target => model.clash(listed, target) is none)
+  shipped = catalog.without(catalog.plan(accepted).unneeded)
+  expect accepted.all(target => shipped.choose(target) == catalog.choose(target))
+  expect_the_models_answers(catalog.without(["z"]), targets)
 }

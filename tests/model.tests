@@ -2,7 +2,7 @@
 // the values in the order that a policy would try them, and compares whole variants with each
 // other.
 
-import variants { Axis, Catalog, Environment, Policy, Qualifier, Value, Variant }
+import variants { Axis, Catalog, Environment, Flaw, Policy, Qualifier, Value, Variant }
 
 // With few values, variants often tie. A point stands for a label, or for a number from 300 to 600.
 pub type Point = Int where 0 <= it <= 6
@@ -136,4 +136,19 @@ pub fn leaders(catalog: Catalog, environment: [Qualifier], axis_count: Int) -> L
 
 pub fn choice(catalog: Catalog, environment: [Qualifier]) -> Text? {
   leaders(catalog, environment, catalog.axes.size).min()
+}
+
+// What's wrong with the first qualifier whose kind isn't that of the first value on its axis.
+pub fn clash(listed: [Variant], qualifiers: [Qualifier]) -> Flaw? {
+  offers = listed.flat_map(variant => variant.qualifiers)
+  for qualifier in qualifiers {
+    first = offers.first_where(offer => offer.axis == qualifier.axis) else continue
+    match (first.value, qualifier.value) {
+      (:number(_), :label(_)) => return :needs_number(qualifier.axis)
+      (:label(_), :number(_)) => return :needs_label(qualifier.axis)
+      else => {}
+    }
+  }
+
+  none
 }
