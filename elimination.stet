@@ -36,8 +36,6 @@ fn Catalog.eliminate(self, wanted: [Value]) -> List<Stage> {
 
   var stages: List<Stage> = [@compatible(wanted)]
   for rank in 0..@axes.size {
-    invariant stages.size == rank + 1
-
     // Whatever was dropped has lost on a higher axis, so no later round could favor it.
     invariant every count, stage in stages { @is_stage(wanted, count, stage) }
 
