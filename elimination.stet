@@ -80,21 +80,30 @@ fn Catalog.first_conflict(self, wanted: [Value], variant: Variant) -> Size? {
 // Keeps the contenders that are nearest on one axis.
 fn Catalog.narrow(self, contenders: [Size], axis: Axis, wanted: Value) -> Stage {
   proved require every at in contenders {
-    at < @variants.size and axis.policy.accepts(wanted, stated(@variants[at].qualifiers, axis))
+    at < @variants.size and axis.policy.accepts(wanted, axis.offered(wanted, @variants[at]))
   }
 
   claim @is_narrowed(contenders, axis, wanted, result)
   claim if is_ascending(contenders) { is_ascending(result) }
 
-  nearest = contenders.min_by(at => axis.misfit_of_contender(wanted, @variants[at])) else return []
-  offer = axis.offer(@variants[nearest])
-  prove every at in contenders {
-    axis.offer(@variants[at]) == offer or axis.prefers(wanted, @variants[nearest], @variants[at])
-  } by {
-    policy.misfits_follow_the_policy(axis.policy, wanted, offer, axis.offer(@variants[at]))
+  all_least(contenders, at => axis.misfit_of_contender(wanted, @variants[at]))
+}
+
+// Every contender that has the least cost. Each cost is only worked out once.
+fn all_least<Cost: Ordered + Equal + Plain>(
+  contenders: [Size],
+  cost_of: fn(Size) -> Cost,
+) -> Stage {
+  var kept = Stage(), least: Cost? = none
+  for at in contenders {
+    cost = cost_of(at)
+    if least is some(best) and best < cost { continue }
+    if least != cost { kept.clear() }
+    least = cost
+    kept.push(at)
   }
 
-  contenders.filter(at => axis.offer(@variants[at]) == offer)
+  kept
 }
 
 // The finalists tie on every axis. Going by name keeps the order of the list from mattering.
@@ -110,14 +119,20 @@ fn Catalog.winner(self, finalists: [Size]) -> Size? {
   finalists.min_by(at => @variants[at].name[..])
 }
 
-fn Axis.offer(self, variant: Variant) -> read Value? {
+fn Axis.value(self, variant: Variant) -> read Value? {
   claim result == stated(variant.qualifiers, self)
 
   value_on(variant.qualifiers, @name)
 }
 
+fn Axis.offer(self, wanted: Value, variant: Variant) -> Value? {
+  claim result == @offered(wanted, variant)
+
+  (try @value(variant)).offer(wanted)
+}
+
 fn Axis.misfit(self, wanted: Value, variant: Variant) -> policy.Misfit? {
-  @policy.misfit(wanted, @offer(variant))
+  @policy.misfit(wanted, @value(variant))
 }
 
 fn Axis.misfit_of_contender(self, wanted: Value, variant: Variant) -> policy.Misfit {

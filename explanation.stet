@@ -13,12 +13,13 @@ pub data Explanation {
 }
 
 // A variant that was removed before the rounds, and the highest axis on which it's incompatible.
+// `offered` is its own value there, so a range is given whole.
 pub data Rejection { variant: Text, axis: Text, wanted: Value, offered: Value }
 
 pub data Round {
   axis: Text,
   wanted: Value,
-  // What the kept variants offer, which is none if they have no value on this axis.
+  // What the kept variants offer, which is never a range. It's none if they have no value here.
   nearest: Value?,
   kept: List<Text>,
   dropped: List<Text>,
@@ -107,7 +108,7 @@ fn Catalog.round(self, wanted: [Value], rank: Size, contenders: [Size], kept: [S
   Round {
     axis: @axes[rank].name,
     wanted: wanted[rank],
-    nearest: @axes[rank].offer(@variants[kept[0]]),
+    nearest: @axes[rank].offer(wanted[rank], @variants[kept[0]]),
     kept: @names(kept),
     dropped: @names(dropped),
   }
@@ -119,7 +120,7 @@ fn Catalog.rejection(self, wanted: [Value], variant: Variant) -> Rejection? {
   claim result == @blame(wanted, variant)
 
   rank = try @first_conflict(wanted, variant)
-  offered = @axes[rank].offer(variant) else panic("having no value is never a conflict")
+  offered = @axes[rank].value(variant) else panic("having no value is never a conflict")
   Rejection { variant: variant.name, axis: @axes[rank].name, wanted: wanted[rank], offered }
 }
 

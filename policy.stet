@@ -3,7 +3,11 @@
 must only panic explicitly
 
 // A place on an axis. Numbers are whole, so pick a unit that fits, such as 150 for a 1.5x density.
-pub type Value = number(Int) | label(Text)
+pub type Value =
+  | number(Int)
+  | label(Text)
+  // A low end, a high end and every number between them. Only a variant may have one.
+  | range(Int, Int)
 
 // A value prints bare, so that it can go in a file's name. A message uses `quoting.value` instead.
 pub Value is Shown {
@@ -11,6 +15,7 @@ pub Value is Shown {
     match self {
       :number(amount) => "{amount}"
       :label(word) => word
+      :range(low, high) => "{low} to {high}"
     }
   }
 }
@@ -19,9 +24,25 @@ internal type Kind = number | label
 
 internal fn Value.kind(self) -> Kind {
   match self {
-    :number(_) => :number
+    :number(_) | :range(_, _) => :number
     :label(_) => :label
   }
+}
+
+// The single value that a variant offers, when it has this one.
+internal fn Value.offer(self, wanted: Value) -> Value {
+  claim result == offer_of(wanted, self)
+
+  if self is :range(low, high) and wanted is :number(goal) {
+    return :number(nearest_within(low, high, goal))
+  }
+
+  self
+}
+
+// No policy skips a number, so this is the one in the range that any of them would try first.
+fn nearest_within(low: Int, high: Int, wanted: Int) -> Int {
+  if wanted < low { low } else { min(wanted, high) }
 }
 
 pub type Direction = up | down
@@ -66,15 +87,20 @@ internal type Misfit = (Int, i128, Bool)
 // A variant with no value on an axis is only found after every search has come up empty.
 const last_pass = 3
 
-// Returns none if the offer is incompatible. An offer of none is a variant that has no value here.
-internal fn Policy.misfit(self, wanted: Value, offer: Value?) -> Misfit? {
-  claim (result is not none) == @accepts(wanted, offer)
+// Returns none if the value is incompatible. A value of none is a variant that has no value here.
+internal fn Policy.misfit(self, wanted: Value, value: Value?) -> Misfit? {
+  claim (result is not none) == @accepts(wanted, offer_of(wanted, value))
 
-  offered = offer else return (last_pass, 0, false)
-  if offered == wanted { return (0, 0, false) }
+  stated = value else return (last_pass, 0, false)
+  if stated == wanted { return (0, 0, false) }
 
-  if wanted is :number(goal) and offered is :number(amount) { return @number_misfit(goal, amount) }
-  if self is :substitutes(lists) and wanted is :label(goal) and offered is :label(word) {
+  if wanted is :number(goal) and stated is :number(amount) { return @number_misfit(goal, amount) }
+  if wanted is :number(goal) and stated is :range(low, high) {
+    amount = nearest_within(low, high, goal)
+    return if amount == goal { (0, 0, false) } else { @number_misfit(goal, amount) }
+  }
+
+  if self is :substitutes(lists) and wanted is :label(goal) and stated is :label(word) {
     position = try (try lists.get(goal)).find(word)
     return (1, position, false)
   }
@@ -108,8 +134,17 @@ fn font_weight_pass(wanted: Int, offered: Int) -> Int {
 // Only a value's kind matters, so no number is too large or too small, and no label is too odd.
 internal spec fn Policy.takes(self, value: Value) -> Bool {
   match value {
-    :number(_) => self is not :substitutes(_)
+    :number(_) | :range(_, _) => self is not :substitutes(_)
     :label(_) => self is :exact | :substitutes(_)
+  }
+}
+
+// What a variant's value puts forward, for `accepts` and `prefers` to judge.
+internal spec fn offer_of(wanted: Value, value: Value?) -> Value? {
+  if wanted is :number(goal) and value is some(:range(low, high)) {
+    if goal < low { Value.number(low) } else if goal > high { Value.number(high) } else { wanted }
+  } else {
+    value
   }
 }
 
@@ -180,7 +215,8 @@ spec fn Policy.prefers_number(self, wanted: Int, a: Int, b: Int) -> Bool {
 // Misfits put offers in the order that the policy describes, and two different offers never tie.
 internal proof fn misfits_follow_the_policy(policy: Policy, wanted: Value, a: Value?, b: Value?) {
   claim if policy.misfit(wanted, a) is some(x) and policy.misfit(wanted, b) is some(y) {
-    (x < y) == policy.prefers(wanted, a, b) and (x == y) == (a == b)
+    (x < y) == policy.prefers(wanted, offer_of(wanted, a), offer_of(wanted, b))
+      and (x == y) == (offer_of(wanted, a) == offer_of(wanted, b))
   }
 }
 
@@ -189,7 +225,7 @@ internal proof fn misfits_follow_the_policy(policy: Policy, wanted: Value, a: Va
 
 // Nobody gets a stand-in when the value that they wanted is there.
 pub proof fn the_wanted_value_is_never_passed_over(policy: Policy, wanted: Value, other: Value?) {
-  require other != wanted
+  require offer_of(wanted, other) != wanted
 
   claim policy.misfit(wanted, wanted) is some(best)
     and (if policy.misfit(wanted, other) is some(rival) { best < rival })

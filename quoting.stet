@@ -21,7 +21,7 @@ internal fn names(texts: [Text]) -> Text { texts.map(text => name(text)).join(",
 
 internal fn value(shown: Value) -> Text {
   match shown {
-    :number(amount) => "{amount}"
+    :number(_) | :range(_, _) => "{shown}"
     :label(word) if word == no_value or word.to_int() is not none => quoted(word)
     :label(word) => name(word)
   }

@@ -14,8 +14,8 @@ spec fn first_stated(variants: [Variant], axis: Axis) -> Value? {
   stated(variants[at].qualifiers, axis)
 }
 
-// Whether both are numbers, or both are labels.
-spec fn are_comparable(a: Value, b: Value) -> Bool { (a is :number(_)) == (b is :number(_)) }
+// Whether both are numbers, or both are labels. A range counts as a number.
+spec fn are_comparable(a: Value, b: Value) -> Bool { (a is :label(_)) == (b is :label(_)) }
 
 // Whether there's no axis on which one list has a number, and the other a label.
 spec fn have_like_kinds(these: [Qualifier], those: [Qualifier]) -> Bool {
@@ -83,7 +83,7 @@ spec fn has_flaw(axes: [Axis], variants: [Variant], qualifiers: [Qualifier], fla
     }
     :needs_label(name) => any qualifier in qualifiers {
       qualifier.axis == name
-        and qualifier.value is :number(_)
+        and qualifier.value is not :label(_)
         and is_wrong_kind(axes, variants, qualifier)
     }
   }
@@ -95,9 +95,13 @@ spec fn is_wrong_kind(axes: [Axis], variants: [Variant], qualifier: Qualifier) -
   }
 }
 
+spec fn Axis.offered(self, wanted: Value, variant: Variant) -> Value? {
+  policy.offer_of(wanted, stated(variant.qualifiers, self))
+}
+
 spec fn Catalog.is_compatible(self, wanted: [Value], variant: Variant) -> Bool {
   wanted.size == @axes.size and every rank, axis in @axes {
-    axis.policy.accepts(wanted[rank], stated(variant.qualifiers, axis))
+    axis.policy.accepts(wanted[rank], axis.offered(wanted[rank], variant))
   }
 }
 
@@ -106,20 +110,22 @@ spec fn Catalog.serves(self, wanted: [Value]) -> Bool {
 }
 
 spec fn Axis.prefers(self, wanted: Value, a: Variant, b: Variant) -> Bool {
-  @policy.prefers(wanted, stated(a.qualifiers, self), stated(b.qualifiers, self))
+  @policy.prefers(wanted, @offered(wanted, a), @offered(wanted, b))
 }
 
-// Whether a and b are alike on the highest `count` axes.
-spec fn Catalog.ties(self, count: Int, a: Variant, b: Variant) -> Bool {
-  every rank, axis in @axes {
-    if rank < count { stated(a.qualifiers, axis) == stated(b.qualifiers, axis) }
+// Whether a and b offer the same on the highest `count` axes.
+spec fn Catalog.ties(self, count: Int, wanted: [Value], a: Variant, b: Variant) -> Bool {
+  wanted.size == @axes.size and every rank, axis in @axes {
+    if rank < count {
+      axis.offered(wanted[rank], a) == axis.offered(wanted[rank], b)
+    }
   }
 }
 
 // Whether a and b differ on one of the highest `count` axes, and a fits better on the first such.
 spec fn Catalog.beats(self, count: Int, wanted: [Value], a: Variant, b: Variant) -> Bool {
   wanted.size == @axes.size and any rank in 0..@axes.size {
-    rank < count and @ties(rank, a, b) and @axes[rank].prefers(wanted[rank], a, b)
+    rank < count and @ties(rank, wanted, a, b) and @axes[rank].prefers(wanted[rank], a, b)
   }
 }
 
@@ -127,7 +133,7 @@ spec fn Catalog.is_nearest(self, wanted: [Value], chosen: Variant) -> Bool {
   @variants.has(chosen) and @is_compatible(wanted, chosen) and every rival in @variants {
     if @is_compatible(wanted, rival) {
       @beats(@axes.size, wanted, chosen, rival)
-        or (@ties(@axes.size, chosen, rival) and chosen.name <= rival.name)
+        or (@ties(@axes.size, wanted, chosen, rival) and chosen.name <= rival.name)
     }
   }
 }
@@ -158,7 +164,7 @@ spec fn Catalog.is_round(self, wanted: [Value], rank: Int, round: Round) -> Bool
     })
     and every variant in @variants {
       if @leads(rank + 1, wanted, variant) {
-        round.nearest == stated(variant.qualifiers, @axes[rank])
+        round.nearest == @axes[rank].offered(wanted[rank], variant)
       }
     }
 }
@@ -168,7 +174,7 @@ spec fn Catalog.conflict(self, wanted: [Value], variant: Variant) -> Int? {
   if wanted.size != @axes.size { return none }
 
   range_list(0, @axes.size).find_where(rank => {
-    not @axes[rank].policy.accepts(wanted[rank], stated(variant.qualifiers, @axes[rank]))
+    not @axes[rank].policy.accepts(wanted[rank], @axes[rank].offered(wanted[rank], variant))
   })
 }
 
@@ -204,7 +210,7 @@ spec fn Catalog.is_stage(self, wanted: [Value], count: Int, stage: [Size]) -> Bo
       every other, rival in @variants {
         if @is_compatible(wanted, rival) {
           if stage.has(other) {
-            @ties(count, @variants[at], rival)
+            @ties(count, wanted, @variants[at], rival)
           } else {
             @beats(count, wanted, @variants[at], rival)
           }
@@ -224,7 +230,7 @@ spec fn Catalog.is_narrowed(
   (if contenders.size > 0 { kept.size > 0 }) and every at in kept {
     contenders.has(at) and at < @variants.size and every other, rival in @variants {
       if kept.has(other) {
-        stated(@variants[at].qualifiers, axis) == stated(rival.qualifiers, axis)
+        axis.offered(wanted, @variants[at]) == axis.offered(wanted, rival)
       } else if contenders.has(other) {
         axis.prefers(wanted, @variants[at], rival)
       } else {

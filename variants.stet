@@ -36,6 +36,13 @@ pub fn label(axis: Str, word: Str) -> Qualifier {
   Qualifier { axis, value: :label(word) }
 }
 
+// For a variant that covers both ends and every number between, as a variable font does.
+pub fn range(axis: Str, low: Int, high: Int) -> Qualifier {
+  claim result.axis == axis and result.value == :range(low, high)
+
+  Qualifier { axis, value: :range(low, high) }
+}
+
 // One form of the asset, under a name such as its file's. On an axis that it has no qualifier for,
 // it suits every environment, but only as a last resort.
 pub data Variant { name: Text, qualifiers: List<Qualifier> }
@@ -141,13 +148,13 @@ pub fn Catalog.new(take axes: List<Axis>, take variants: List<Variant>) -> Catal
 fn kinds_of(axes: [Axis], variants: [Variant]) -> List<policy.Kind?> {
   claim are_kinds(axes, variants, result)
 
-  axes.map(axis => axis.policy.kind() else axis.first_offer(variants)?.kind())
+  axes.map(axis => axis.policy.kind() else axis.first_value(variants)?.kind())
 }
 
-fn Axis.first_offer(self, variants: [Variant]) -> read Value? {
+fn Axis.first_value(self, variants: [Variant]) -> read Value? {
   claim result == first_stated(variants, self)
 
-  @offer(try variants.first_where(variant => @offer(variant) is not none))
+  @value(try variants.first_where(variant => @value(variant) is not none))
 }
 
 fn first_repeat(names: [Text]) -> Text? {
@@ -205,7 +212,7 @@ fn first_flaw(axes: [Axis], kinds: [policy.Kind?], qualifiers: [Qualifier]) -> F
     if qualifiers[..at].any(earlier => earlier.axis == name) { return :repeated_axis(name) }
     if kinds[rank] is some(kind) and qualifier.value.kind() != kind {
       return match qualifier.value {
-        :number(_) => :needs_label(name)
+        :number(_) | :range(_, _) => :needs_label(name)
         :label(_) => :needs_number(name)
       }
     }

@@ -88,6 +88,7 @@ fn search_order(policy: Policy, wanted: Value) -> List<Value> {
       words = lists.get(goal) else return [wanted]
       [wanted] + words.map(word => Value.label(word))
     }
+    :range(_, _) => panic("an environment has no ranges")
   }
 }
 

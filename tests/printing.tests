@@ -67,7 +67,9 @@ fn awkward_words() -> List<Text> {
 }
 
 fn awkward_values() -> List<Value> {
-  awkward_words().map(word => Value.label(word)) + [-1, 1, 11].map(n => Value.number(n))
+  awkward_words().map(word => Value.label(word))
+    + [-1, 1, 11].map(n => Value.number(n))
+    + [Value.range(1, 1), Value.range(-1, 1), Value.range(1, 11), Value.label("1 to 11")]
 }
 
 fn expect_told_apart<T: Shown>(things: [T]) {

@@ -1,0 +1,89 @@
+// A variant may cover a range of numbers.
+
+import variants { Axis, Catalog, Environment, Plan, Policy, Variant, label, number, range }
+
+pub fn weight(amount: Int) -> Environment { [number("weight", amount)] }
+
+pub fn size(amount: Int) -> Environment { [number("size", amount)] }
+
+pub fn weights(name: Str, low: Int, high: Int) -> Variant {
+  Variant(name, [range("weight", low, high)])
+}
+
+pub fn sizes(name: Str, low: Int, high: Int) -> Variant {
+  Variant(name, [range("size", low, high)])
+}
+
+pub fn by_weight(listed: [Variant]) -> Catalog {
+  Catalog([Axis { name: "weight", policy: :font_weight }], listed)
+}
+
+pub fn by_size(policy: Policy, listed: [Variant]) -> Catalog {
+  Catalog([Axis { name: "size", policy }], listed)
+}
+
+pub fn typeface() -> Catalog {
+  by_weight([Variant("Bold", weight(700)), weights("Variable", 100, 900)])
+}
+
+pub fn small_and_large(policy: Policy) -> Catalog {
+  by_size(policy, [sizes("small", 8, 16), sizes("large", 32, 64)])
+}
+
+pub fn bitmap_and_drawing() -> Catalog {
+  Catalog(
+    [Axis { name: "size", policy: :up_then_down }, Axis { name: "theme", policy: :exact }],
+    [
+      Variant("16.png", size(16)),
+      Variant("dark.svg", [range("size", 1, 1024), label("theme", "dark")]),
+    ],
+  )
+}
+
+test "a variable font beats a static one that's further from the weight" {
+  expect typeface().choose(weight(400))?.name == "Variable"
+  expect typeface().choose(weight(950))?.name == "Variable"
+  expect typeface().plan([weight(400), weight(700)])
+    == Plan { needed: ["Bold", "Variable"], unneeded: [], unserved: [] }
+}
+
+test "a round gives the number that's offered, and a rejection the whole range" {
+  expect "{small_and_large(:at_most).explain(size(24))}" == """
+    large is incompatible on size: wanted 24, has 32 to 64
+    size: wanted 24, nearest 16; kept small
+    chose small
+    """
+}
+
+test "an exact axis takes just the numbers that a range covers" {
+  expect small_and_large(:exact).plan([24, 32, 64, 65].map(size))
+    == Plan { needed: ["large"], unneeded: ["small"], unserved: [size(24), size(65)] }
+}
+
+test "variants that offer the same number go on to the next axis together" {
+  expect "{bitmap_and_drawing().explain(size(16) + [label("theme", "dark")])}" == """
+    size: wanted 16, nearest 16; kept 16.png, dark.svg
+    theme: wanted dark, nearest dark; kept dark.svg; dropped 16.png
+    chose dark.svg
+    """
+}
+
+test "a range with equal ends ties with that number, and still prints as a range" {
+  listed =
+    each([Variant("b", size(16)), sizes("a", 16, 16)], [sizes("b", 16, 16), Variant("a", size(16))])
+
+  expect "{by_size(:up_then_down, listed).explain(size(16))}" == """
+    size: wanted 16, nearest 16; kept b, a
+    chose a, by name, in a tie with b
+    """
+
+  expect "{range("size", 16, 16)}" == "size=16 to 16"
+}
+
+test "a range counts as a number" {
+  listed = [sizes("any.svg", 1, 1024), Variant("big.png", [label("size", "big")])]
+  expect by_size(:exact, listed) fails :bad_variant("big.png", :needs_number("size"))
+  expect by_size(:exact, listed.reversed()) fails :bad_variant("any.svg", :needs_label("size"))
+  expect by_size(:substitutes(Map()), listed) fails :bad_variant("any.svg", :needs_label("size"))
+  expect by_size(:exact, listed[..1]).choose([label("size", "big")]) fails :needs_number("size")
+}
