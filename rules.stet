@@ -57,8 +57,15 @@ spec fn are_valid(axes: [Axis], variants: [Variant], qualifiers: [Qualifier]) ->
   }
 }
 
+spec fn run_forwards(qualifiers: [Qualifier]) -> Bool {
+  every qualifier in qualifiers {
+    if qualifier.value is :range(low, high) { low <= high }
+  }
+}
+
 spec fn Catalog.understands(self, environment: [Qualifier]) -> Bool {
   are_valid(@axes, @variants, environment)
+    and (every qualifier in environment { qualifier.value is not :range(_, _) })
     and every axis in @axes { stated(environment, axis) is not none }
 }
 
@@ -85,6 +92,12 @@ spec fn has_flaw(axes: [Axis], variants: [Variant], qualifiers: [Qualifier], fla
       qualifier.axis == name
         and qualifier.value is not :label(_)
         and is_wrong_kind(axes, variants, qualifier)
+    }
+    :needs_single_value(name) => any qualifier in qualifiers {
+      qualifier.axis == name and qualifier.value is :range(_, _)
+    }
+    :backwards_range(name) => any qualifier in qualifiers {
+      qualifier.axis == name and qualifier.value is :range(low, high) and high < low
     }
   }
 }

@@ -53,7 +53,7 @@ pub fn Variant.new(name: Str, take qualifiers: List<Qualifier>) -> Variant {
   Variant { name, qualifiers }
 }
 
-// What a device or a user wants: one qualifier for each axis, in any order.
+// What a device or a user wants: one qualifier for each axis, in any order, and no ranges.
 pub type Environment = List<Qualifier>
 
 // The variants of one asset, and the axes that decide among them, most important first.
@@ -66,6 +66,7 @@ pub type Catalog {
   claim are_distinct(@axes.map(axis => axis.name))
   claim are_distinct(@variants.map(variant => variant.name))
   claim every variant in @variants { are_valid(@axes, @variants, variant.qualifiers) }
+  claim every variant in @variants { run_forwards(variant.qualifiers) }
   claim are_kinds(@axes, @variants, @kinds)
 
 pub Catalog is Equal
@@ -78,6 +79,10 @@ pub type Flaw =
   | needs_label(Text)
   // Only an environment has to give every axis.
   | missing_axis(Text)
+  // An environment has a range.
+  | needs_single_value(Text)
+  // A variant has a range whose low end is above its high end.
+  | backwards_range(Text)
 
 pub type CatalogError = duplicate_axis(Text) | duplicate_variant(Text) | bad_variant(Text, Flaw)
 
@@ -89,6 +94,8 @@ pub Flaw is Shown {
       :needs_number(axis) => "{quoting.name(axis)} needs a number"
       :needs_label(axis) => "{quoting.name(axis)} needs a label"
       :missing_axis(axis) => "{quoting.name(axis)} isn't given"
+      :needs_single_value(axis) => "{quoting.name(axis)} needs a single value"
+      :backwards_range(axis) => "{quoting.name(axis)} has a backwards range"
     }
   }
 }
@@ -110,7 +117,10 @@ pub fn Catalog.new(take axes: List<Axis>, take variants: List<Variant>) -> Catal
   claim succeeds
     == (are_distinct(old axes.map(axis => axis.name))
       and are_distinct(old variants.map(variant => variant.name))
-      and every variant in old variants { are_valid(old axes, old variants, variant.qualifiers) })
+      and every variant in old variants {
+        are_valid(old axes, old variants, variant.qualifiers) and run_forwards(variant.qualifiers)
+      })
+
   claim if succeeds {
     identical(result.axes, old axes) and result.variants == old variants
   }
@@ -121,7 +131,7 @@ pub fn Catalog.new(take axes: List<Axis>, take variants: List<Variant>) -> Catal
   }
 
   claim if fails :bad_variant(name, flaw) {
-    flaw is not :missing_axis(_) and any variant in old variants {
+    flaw is not :missing_axis(_) | :needs_single_value(_) and any variant in old variants {
       variant.name == name and has_flaw(old axes, old variants, variant.qualifiers, flaw)
     }
   }
@@ -138,9 +148,17 @@ pub fn Catalog.new(take axes: List<Axis>, take variants: List<Variant>) -> Catal
     if first_flaw(axes, kinds, variant.qualifiers) is some(flaw) {
       fail :bad_variant(variant.name, flaw)
     }
+
+    if variant.qualifiers.first_where(is_backwards) is some(qualifier) {
+      fail :bad_variant(variant.name, :backwards_range(qualifier.axis))
+    }
   }
 
   Catalog { axes, variants, kinds }
+}
+
+fn is_backwards(qualifier: Qualifier) -> Bool {
+  qualifier.value is :range(low, high) and low > high
 }
 
 // The kind of value that each axis takes, or none if it takes either. Where the policy leaves that
@@ -181,6 +199,10 @@ fn Catalog.wanted_values(self, environment: [Qualifier]) -> List<Value> fails Fl
       and every rank, axis in @axes { stated(environment, axis) == result[rank] }
   }
 
+  if environment.first_where(qualifier => qualifier.value is :range(_, _)) is some(ranged) {
+    fail Flaw.needs_single_value(ranged.axis)
+  }
+
   if first_flaw(@axes, @kinds, environment) is some(flaw) { fail flaw }
   @axes.map(axis => value_on(environment, axis.name) else fail Flaw.missing_axis(axis.name))
 }
@@ -202,7 +224,8 @@ fn first_flaw(axes: [Axis], kinds: [policy.Kind?], qualifiers: [Qualifier]) -> F
 
   claim every variants: List<Variant> {
     if are_kinds(axes, variants, kinds) and result is some(flaw) {
-      has_flaw(axes, variants, qualifiers, flaw) and flaw is not :missing_axis(_)
+      has_flaw(axes, variants, qualifiers, flaw)
+        and flaw is not :missing_axis(_) | :needs_single_value(_)
     }
   }
 

@@ -99,7 +99,7 @@ fn offers_on(axis: Str) -> List<Environment> {
 }
 
 // The message that a call is refused with.
-fn refusal<E: Shown>(call: fn() fails E) -> Text {
+pub fn refusal<E: Shown>(call: fn() fails E) -> Text {
   call() catch e { return "{e}" }
   "accepted"
 }

@@ -1,6 +1,9 @@
 // A variant may cover a range of numbers.
 
-import variants { Axis, Catalog, Environment, Plan, Policy, Variant, label, number, range }
+import variants {
+  Axis, BadTarget, Catalog, Environment, Plan, Policy, Variant, label, number, range,
+}
+import ./kinds { refusal }
 
 pub fn weight(amount: Int) -> Environment { [number("weight", amount)] }
 
@@ -86,4 +89,43 @@ test "a range counts as a number" {
   expect by_size(:exact, listed.reversed()) fails :bad_variant("any.svg", :needs_label("size"))
   expect by_size(:substitutes(Map()), listed) fails :bad_variant("any.svg", :needs_label("size"))
   expect by_size(:exact, listed[..1]).choose([label("size", "big")]) fails :needs_number("size")
+
+  expect refusal(() => { _ = by_size(:exact, listed) })
+    == "in the variant big.png, size needs a number"
+  expect refusal(() => { _ = by_size(:exact, listed.reversed()) })
+    == "in the variant any.svg, size needs a label"
+}
+
+test "a backwards range gets the catalog refused" {
+  (low, high) = each((900, 100), (1, 0), (Int.max_value(), Int.min_value()))
+  listed = [Variant("Bold", weight(700)), weights("Variable", low, high)]
+  expect by_weight(listed) fails :bad_variant("Variable", :backwards_range("weight"))
+  expect refusal(() => { _ = by_weight(listed) })
+    == "in the variant Variable, weight has a backwards range"
+}
+
+test "an environment or a target can't hold a range, even one with equal ends" {
+  catalog = typeface()
+  ranged: Environment = [range("weight", 400, each(700, 400, 100))]
+  expect catalog.choose(ranged) fails :needs_single_value("weight")
+  expect catalog.explain(ranged) fails :needs_single_value("weight")
+  expect catalog.plan([weight(400), ranged]) fails BadTarget {
+    position: 1,
+    flaw: :needs_single_value("weight"),
+  }
+
+  expect refusal(() => { _ = catalog.plan([weight(400), ranged]) })
+    == "in the target at position 1, weight needs a single value"
+}
+
+test "an environment's range is refused on an axis of labels, or one of no kind" {
+  catalog = by_size(each(Policy.exact, :substitutes(Map())), [Variant("plain", [])])
+  expect catalog.choose([range("size", 1, 2)]) fails :needs_single_value("size")
+}
+
+test "a backwards range on an axis of labels needs a label" {
+  expect by_size(:substitutes(Map()), [sizes("a", 2, 1)]) fails :bad_variant(
+    "a",
+    :needs_label("size"),
+  )
 }
