@@ -20,7 +20,7 @@ pub fn Catalog.choose(self, environment: [Qualifier]) -> read Variant? fails Fla
 
   wanted = @wanted_values(environment)
   stages = @eliminate(wanted)
-  @variants[try @winner(stages[@axes.size])]
+  @variants[try @winner(@narrowest(stages[@axes.size]))]
 }
 
 // The positions of the variants that are still in the running, in the catalog's order.
@@ -89,6 +89,20 @@ fn Catalog.narrow(self, contenders: [Size], axis: Axis, wanted: Value) -> Stage 
   all_least(contenders, at => axis.misfit_of_contender(wanted, @variants[at]))
 }
 
+// Keeps the finalists with the least spans. This waits until after the last round, so that being
+// narrower never beats a better fit.
+fn Catalog.narrowest(self, finalists: [Size]) -> Stage {
+  proved require every at in finalists { at < @variants.size }
+
+  claim @is_span_stage(finalists, @axes.size, result)
+  claim if is_ascending(finalists) { is_ascending(result) }
+
+  var kept = copy finalists
+  for axis in @axes { kept = all_least(kept, at => axis.span(@variants[at])) }
+
+  kept
+}
+
 // Every contender that has the least cost. Each cost is only worked out once.
 fn all_least<Cost: Ordered + Equal + Plain>(
   contenders: [Size],
@@ -106,7 +120,7 @@ fn all_least<Cost: Ordered + Equal + Plain>(
   kept
 }
 
-// The finalists tie on every axis. Going by name keeps the order of the list from mattering.
+// These tie in fit and in span. Going by name keeps the order of the list from mattering.
 fn Catalog.winner(self, finalists: [Size]) -> Size? {
   proved require every at in finalists { at < @variants.size }
 
@@ -129,6 +143,13 @@ fn Axis.offer(self, wanted: Value, variant: Variant) -> Value? {
   claim result == @offered(wanted, variant)
 
   (try @value(variant)).offer(wanted)
+}
+
+// A span needn't fit in an Int.
+fn Axis.span(self, variant: Variant) -> i128 {
+  claim result == @width(variant)
+
+  if @value(variant) is some(:range(low, high)) { i128(high) - low } else { 0 }
 }
 
 fn Axis.misfit(self, wanted: Value, variant: Variant) -> policy.Misfit? {

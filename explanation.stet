@@ -2,13 +2,16 @@
 
 part of variants
 
-// Printing one gives a line for each incompatible variant, each round and the choice.
+// Printing one gives a line for each incompatible variant, each round, any tiebreak and the
+// choice.
 pub data Explanation {
   incompatible: List<Rejection>,
   // One for each axis, in order, or none at all if no variant is compatible.
   rounds: List<Round>,
+  // This is none unless some variant lost only by its spans.
+  narrowest: Tiebreak? = none,
   chosen: Text?,
-  // The variants that lasted through every round too, but whose names sort later.
+  // The variants that lasted through every round too and are as narrow, but whose names sort later.
   tied: List<Text>,
 }
 
@@ -24,6 +27,9 @@ pub data Round {
   kept: List<Text>,
   dropped: List<Text>,
 }
+
+// The variants that lasted through every round: the narrowest, and then the rest.
+pub data Tiebreak { kept: List<Text>, dropped: List<Text> }
 
 // Makes the same choice as `choose`, and says what happened to every variant.
 pub fn Catalog.explain(self, environment: [Qualifier]) -> Explanation fails Flaw {
@@ -42,16 +48,19 @@ pub fn Catalog.explain(self, environment: [Qualifier]) -> Explanation fails Flaw
       == @variants.filter_map(variant => @blame(@wanted_values(environment), variant))
   }
 
+  claim if succeeds { @is_tiebreak(@wanted_values(environment), result.narrowest) }
   claim if succeeds {
     result.tied == @names_where(variant => {
-      @leads(@axes.size, @wanted_values(environment), variant) and variant.name != result.chosen
+      @is_narrowest(@wanted_values(environment), variant) and variant.name != result.chosen
     })
   }
 
   wanted = @wanted_values(environment)
   stages = @eliminate(wanted)
   incompatible = @variants.filter_map(variant => @rejection(wanted, variant))
-  winner = @winner(stages[@axes.size])
+  finalists = stages[@axes.size]
+  narrowest = @narrowest(finalists)
+  winner = @winner(narrowest)
     else return Explanation { incompatible, rounds: [], chosen: none, tied: [] }
 
   var rounds = List<Round>()
@@ -62,23 +71,53 @@ pub fn Catalog.explain(self, environment: [Qualifier]) -> Explanation fails Flaw
     rounds.push(@round(wanted, rank, stages[rank], kept))
   }
 
-  tied = @tied(wanted, stages[@axes.size], winner)
-  Explanation { incompatible, rounds, chosen: @variants[winner].name, tied }
+  Explanation {
+    incompatible,
+    rounds,
+    narrowest: @tiebreak(wanted, finalists, narrowest),
+    chosen: @variants[winner].name,
+    tied: @tied(wanted, narrowest, winner),
+  }
 }
 
-fn Catalog.tied(self, wanted: [Value], finalists: [Size], winner: Size) -> List<Text> {
+fn Catalog.tiebreak(self, wanted: [Value], finalists: [Size], kept: [Size]) -> Tiebreak? {
   proved require @is_stage(wanted, @axes.size, finalists) and is_ascending(finalists)
+  proved require selects(kept, @variants, variant => @is_narrowest(wanted, variant))
+
+  claim @is_tiebreak(wanted, result)
+
+  is_kept = Set.of(kept)
+  dropped = finalists.filter(at => not is_kept.has(at))
+  proof a_stage_holds_the_leaders(self, wanted, @axes.size, finalists)
+  proof selecting_is_filtering(
+    kept,
+    @variants,
+    @variants.size,
+    variant => @is_narrowest(wanted, variant),
+  )
+  proof selecting_is_filtering(
+    dropped,
+    @variants,
+    @variants.size,
+    variant => @is_too_wide(wanted, variant),
+  )
+
+  if dropped.is_empty() { return none }
+  Tiebreak { kept: @names(kept), dropped: @names(dropped) }
+}
+
+fn Catalog.tied(self, wanted: [Value], narrowest: [Size], winner: Size) -> List<Text> {
+  proved require selects(narrowest, @variants, variant => @is_narrowest(wanted, variant))
   proved require winner < @variants.size
 
   claim result == @names_where(variant => {
-    @leads(@axes.size, wanted, variant) and variant.name != @variants[winner].name
+    @is_narrowest(wanted, variant) and variant.name != @variants[winner].name
   })
 
   spec chosen = @variants[winner].name
-  others = finalists.filter(at => at != winner)
-  proof a_stage_holds_the_leaders(self, wanted, @axes.size, finalists)
+  others = narrowest.filter(at => at != winner)
   proof selecting_is_filtering(others, @variants, @variants.size, variant => {
-    @leads(@axes.size, wanted, variant) and variant.name != chosen
+    @is_narrowest(wanted, variant) and variant.name != chosen
   })
 
   @names(others)
@@ -146,6 +185,12 @@ pub Round is Shown {
   }
 }
 
+pub Tiebreak is Shown {
+  fn text(self) -> Text {
+    "narrowest: kept {quoting.names(@kept)}; dropped {quoting.names(@dropped)}"
+  }
+}
+
 pub Explanation is Shown {
   fn text(self) -> Text {
     verdict: Text = match @chosen {
@@ -154,7 +199,8 @@ pub Explanation is Shown {
       some(name) => "chose {quoting.name(name)}, by name, in a tie with {quoting.names(@tied)}"
     }
 
-    lines = @incompatible.map(rejection => "{rejection}") + @rounds.map(round => "{round}")
+    var lines = @incompatible.map(rejection => "{rejection}") + @rounds.map(round => "{round}")
+    if @narrowest is some(tiebreak) { lines.push("{tiebreak}") }
     (lines + [verdict]).join("\n")
   }
 }
@@ -167,6 +213,9 @@ pub proof fn the_choice_is_never_ruled_out(catalog: Catalog, environment: [Quali
       and (every round in shown.rounds {
         round.kept.has(chosen.name) and not round.dropped.has(chosen.name)
       })
+      and if shown.narrowest is some(tiebreak) {
+        tiebreak.kept.has(chosen.name) and not tiebreak.dropped.has(chosen.name)
+      }
   }
 
   if catalog.explain(environment) returns shown
@@ -189,6 +238,7 @@ pub proof fn no_variant_vanishes(catalog: Catalog, environment: [Qualifier], var
   claim if catalog.explain(environment) returns shown and shown.chosen != variant.name {
     (any rejection in shown.incompatible { rejection.variant == variant.name })
       or (any round in shown.rounds { round.dropped.has(variant.name) })
+      or (shown.narrowest is some(tiebreak) and tiebreak.dropped.has(variant.name))
       or shown.tied.has(variant.name)
   }
 

@@ -142,11 +142,34 @@ spec fn Catalog.beats(self, count: Int, wanted: [Value], a: Variant, b: Variant)
   }
 }
 
+spec fn Axis.width(self, variant: Variant) -> Int {
+  :range(low, high) = stated(variant.qualifiers, self) else return 0
+  high - low
+}
+
+// Whether a and b have equal spans on the highest `count` axes.
+spec fn Catalog.are_as_wide(self, count: Int, a: Variant, b: Variant) -> Bool {
+  every rank, axis in @axes {
+    if rank < count { axis.width(a) == axis.width(b) }
+  }
+}
+
+// Whether their spans differ on one of the highest `count` axes, and a's is less on the first such.
+spec fn Catalog.is_narrower(self, count: Int, a: Variant, b: Variant) -> Bool {
+  any rank in 0..@axes.size {
+    rank < count and @are_as_wide(rank, a, b) and @axes[rank].width(a) < @axes[rank].width(b)
+  }
+}
+
+spec fn Catalog.wins_tie(self, a: Variant, b: Variant) -> Bool {
+  @is_narrower(@axes.size, a, b) or (@are_as_wide(@axes.size, a, b) and a.name <= b.name)
+}
+
 spec fn Catalog.is_nearest(self, wanted: [Value], chosen: Variant) -> Bool {
   @variants.has(chosen) and @is_compatible(wanted, chosen) and every rival in @variants {
     if @is_compatible(wanted, rival) {
       @beats(@axes.size, wanted, chosen, rival)
-        or (@ties(@axes.size, wanted, chosen, rival) and chosen.name <= rival.name)
+        or (@ties(@axes.size, wanted, chosen, rival) and @wins_tie(chosen, rival))
     }
   }
 }
@@ -157,6 +180,17 @@ spec fn Catalog.leads(self, count: Int, wanted: [Value], variant: Variant) -> Bo
   @is_compatible(wanted, variant) and every rival in @variants {
     not (@is_compatible(wanted, rival) and @beats(count, wanted, rival, variant))
   }
+}
+
+// Whether a variant lasts through every round, and no other that does is narrower.
+spec fn Catalog.is_narrowest(self, wanted: [Value], variant: Variant) -> Bool {
+  @leads(@axes.size, wanted, variant) and every rival in @variants {
+    not (@leads(@axes.size, wanted, rival) and @is_narrower(@axes.size, rival, variant))
+  }
+}
+
+spec fn Catalog.is_too_wide(self, wanted: [Value], variant: Variant) -> Bool {
+  @leads(@axes.size, wanted, variant) and not @is_narrowest(wanted, variant)
 }
 
 spec fn Catalog.all_names(self) -> [Text] { @variants.map(variant => variant.name) }
@@ -180,6 +214,15 @@ spec fn Catalog.is_round(self, wanted: [Value], rank: Int, round: Round) -> Bool
         round.nearest == @axes[rank].offered(wanted[rank], variant)
       }
     }
+}
+
+// Whether there's a tiebreak just when some variant loses only by its spans, with the right names.
+spec fn Catalog.is_tiebreak(self, wanted: [Value], shown: Tiebreak?) -> Bool {
+  too_wide = @names_where(variant => @is_too_wide(wanted, variant))
+  tiebreak = shown else return too_wide.size == 0
+  too_wide.size > 0
+    and tiebreak.dropped == too_wide
+    and tiebreak.kept == @names_where(variant => @is_narrowest(wanted, variant))
 }
 
 // The rank of the highest axis on which a variant is incompatible.
@@ -246,6 +289,22 @@ spec fn Catalog.is_narrowed(
         axis.offered(wanted, @variants[at]) == axis.offered(wanted, rival)
       } else if contenders.has(other) {
         axis.prefers(wanted, @variants[at], rival)
+      } else {
+        true
+      }
+    }
+  }
+}
+
+// What holds once spans have been compared on `count` axes. Those that are kept are as wide as each
+// other so far, and narrower than every other finalist.
+spec fn Catalog.is_span_stage(self, finalists: [Size], count: Int, kept: [Size]) -> Bool {
+  (if finalists.size > 0 { kept.size > 0 }) and every at in kept {
+    finalists.has(at) and at < @variants.size and every other, rival in @variants {
+      if kept.has(other) {
+        @are_as_wide(count, @variants[at], rival)
+      } else if finalists.has(other) {
+        @is_narrower(count, @variants[at], rival)
       } else {
         true
       }

@@ -1,6 +1,6 @@
 import variants {
-  Axis, BadTarget, Catalog, CatalogError, Explanation, Qualifier, Rejection, Round, Value, Variant,
-  label, number,
+  Axis, BadTarget, Catalog, CatalogError, Explanation, Qualifier, Rejection, Round, Tiebreak, Value,
+  Variant, label, number,
 }
 
 test "a label isn't printed as the number that it spells" {
@@ -54,7 +54,8 @@ test "no name or label adds a line, or moves the cursor" (
   refusal: CatalogError,
   bad_target: BadTarget,
 ) {
-  expect_lines("{shown}", shown.incompatible.size + shown.rounds.size + 1)
+  tiebreaks = if shown.narrowest is none { 0 } else { 1 }
+  expect_lines("{shown}", shown.incompatible.size + shown.rounds.size + tiebreaks + 1)
   expect_lines("{qualifier}", 1)
   expect_lines("{refusal}", 1)
   expect_lines("{bad_target}", 1)
@@ -108,6 +109,8 @@ test "different lists of names never print alike, wherever they stand" {
   })))
 
   expect_told_apart(lists.map(dropped => Round { ..round, dropped }))
+  expect_told_apart(lists.flat_map(kept => lists[..3].map(dropped => Tiebreak { kept, dropped })))
+  expect_told_apart(lists.map(dropped => Tiebreak { kept: ["a"], dropped }))
   expect_told_apart(lists.map(tied => Explanation {
     incompatible: [],
     rounds: [],

@@ -1,7 +1,7 @@
 // A variant may cover a range of numbers.
 
 import variants {
-  Axis, BadTarget, Catalog, Environment, Plan, Policy, Variant, label, number, range,
+  Axis, BadTarget, Catalog, Environment, Plan, Policy, Tiebreak, Variant, label, number, range,
 }
 import ./kinds { refusal }
 
@@ -41,6 +41,29 @@ pub fn bitmap_and_drawing() -> Catalog {
       Variant("dark.svg", [range("size", 1, 1024), label("theme", "dark")]),
     ],
   )
+}
+
+fn three_faces() -> Catalog {
+  axes: List<Axis> = [
+    Axis { name: "weight", policy: :font_weight },
+    Axis { name: "width", policy: :closest(:down) },
+  ]
+
+  Catalog(axes, [
+    Variant("a", [range("weight", 100, 900), number("width", 100)]),
+    Variant("c", [range("weight", 400, 700), range("width", 50, 200)]),
+    Variant("b", [range("weight", 300, 600), range("width", 50, 200)]),
+  ])
+}
+
+fn face(amount: Int, width: Int) -> Environment { weight(amount) + [number("width", width)] }
+
+fn widest_ranges() -> Catalog {
+  by_size(:up_then_down, [
+    sizes("all", Int.min_value(), Int.max_value()),
+    sizes("most", Int.min_value() + 1, Int.max_value()),
+    Variant("plain", []),
+  ])
 }
 
 test "a variable font beats a static one that's further from the weight" {
@@ -128,4 +151,46 @@ test "a backwards range on an axis of labels needs a label" {
     "a",
     :needs_label("size"),
   )
+}
+
+test "of the variants that fit equally well, the narrowest wins" {
+  shown = typeface().explain(weight(700))
+  expect shown.narrowest == Tiebreak { kept: ["Bold"], dropped: ["Variable"] }
+  expect "{shown}" == """
+    weight: wanted 700, nearest 700; kept Bold, Variable
+    narrowest: kept Bold; dropped Variable
+    chose Bold
+    """
+
+  expect typeface().plan([weight(700)])
+    == Plan { needed: ["Bold"], unneeded: ["Variable"], unserved: [] }
+}
+
+test "spans are compared from the highest axis down, and then names" {
+  expect "{three_faces().explain(face(500, 100))}" == """
+    weight: wanted 500, nearest 500; kept a, c, b
+    width: wanted 100, nearest 100; kept a, c, b
+    narrowest: kept c, b; dropped a
+    chose b, by name, in a tie with c
+    """
+
+  expect three_faces().plan([face(500, 100), face(800, 120)])
+    == Plan { needed: ["a", "b"], unneeded: ["c"], unserved: [] }
+}
+
+test "a lower axis's spans decide when the higher one's are equal" {
+  catalog = three_faces()
+  slim = Variant("slim", [range("weight", 500, 800), range("width", 90, 110)])
+  expect Catalog(catalog.axes, catalog.variants + [slim]).explain(face(500, 100)).narrowest
+    == Tiebreak { kept: ["slim"], dropped: ["a", "c", "b"] }
+}
+
+test "spans that are too large for an Int are compared exactly" {
+  expect widest_ranges().explain(size(0)).narrowest == Tiebreak { kept: ["most"], dropped: ["all"] }
+}
+
+test "the narrowest line quotes names as a round does" {
+  catalog = by_size(:exact, [sizes("wide, too", 1, 9), sizes("just so", 1, 2)])
+  tiebreak = catalog.explain(size(1)).narrowest else panic("one is wider")
+  expect "{tiebreak}" == `narrowest: kept "just so"; dropped "wide, too"`
 }
