@@ -112,6 +112,10 @@ spec fn Axis.offered(self, wanted: Value, variant: Variant) -> Value? {
   policy.offer_of(wanted, stated(variant.qualifiers, self))
 }
 
+spec fn Axis.due_setting(self, environment: [Qualifier], variant: Variant) -> Qualifier? {
+  Qualifier { axis: @name, value: try @offered(try stated(environment, self), variant) }
+}
+
 spec fn Catalog.is_compatible(self, wanted: [Value], variant: Variant) -> Bool {
   wanted.size == @axes.size and every rank, axis in @axes {
     axis.policy.accepts(wanted[rank], axis.offered(wanted[rank], variant))

@@ -1,39 +1,38 @@
 // A variant may cover a range of numbers.
 
 import variants {
-  Axis, BadTarget, Catalog, Environment, Plan, Policy, Tiebreak, Variant, label, number, range,
+  Axis, BadTarget, Catalog, Choice, Environment, Plan, Policy, Qualifier, Tiebreak, Variant, label,
+  number, range,
 }
 import ./kinds { refusal }
 
-pub fn weight(amount: Int) -> Environment { [number("weight", amount)] }
+fn weight(amount: Int) -> Environment { [number("weight", amount)] }
 
-pub fn size(amount: Int) -> Environment { [number("size", amount)] }
+fn size(amount: Int) -> Environment { [number("size", amount)] }
 
-pub fn weights(name: Str, low: Int, high: Int) -> Variant {
+fn weights(name: Str, low: Int, high: Int) -> Variant {
   Variant(name, [range("weight", low, high)])
 }
 
-pub fn sizes(name: Str, low: Int, high: Int) -> Variant {
-  Variant(name, [range("size", low, high)])
-}
+fn sizes(name: Str, low: Int, high: Int) -> Variant { Variant(name, [range("size", low, high)]) }
 
-pub fn by_weight(listed: [Variant]) -> Catalog {
+fn by_weight(listed: [Variant]) -> Catalog {
   Catalog([Axis { name: "weight", policy: :font_weight }], listed)
 }
 
-pub fn by_size(policy: Policy, listed: [Variant]) -> Catalog {
+fn by_size(policy: Policy, listed: [Variant]) -> Catalog {
   Catalog([Axis { name: "size", policy }], listed)
 }
 
-pub fn typeface() -> Catalog {
+fn typeface() -> Catalog {
   by_weight([Variant("Bold", weight(700)), weights("Variable", 100, 900)])
 }
 
-pub fn small_and_large(policy: Policy) -> Catalog {
+fn small_and_large(policy: Policy) -> Catalog {
   by_size(policy, [sizes("small", 8, 16), sizes("large", 32, 64)])
 }
 
-pub fn bitmap_and_drawing() -> Catalog {
+fn bitmap_and_drawing() -> Catalog {
   Catalog(
     [Axis { name: "size", policy: :up_then_down }, Axis { name: "theme", policy: :exact }],
     [
@@ -193,4 +192,64 @@ test "the narrowest line quotes names as a round does" {
   catalog = by_size(:exact, [sizes("wide, too", 1, 9), sizes("just so", 1, 2)])
   tiebreak = catalog.explain(size(1)).narrowest else panic("one is wider")
   expect "{tiebreak}" == `narrowest: kept "just so"; dropped "wide, too"`
+}
+
+// The chosen variant's name and its settings, as in "Variable [weight=400]".
+fn set_for(catalog: Catalog, environment: [Qualifier]) -> Text {
+  choice = catalog.choose_with_settings(environment) else return "nothing"
+  "{choice.variant.name} {choice.settings}"
+}
+
+test "a range is set to the number that it offers, and a single number to itself" {
+  expect typeface().choose_with_settings(weight(400))
+    == Choice { variant: weights("Variable", 100, 900), settings: weight(400) }
+  expect set_for(typeface(), weight(950)) == "Variable [weight=900]"
+  expect set_for(typeface(), weight(700)) == "Bold [weight=700]"
+}
+
+test "the font weight policy searches ranges in its own order" {
+  listed = [weights("Thin", 100, 300), weights("Heavy", 600, 900)]
+  expect set_for(by_weight(listed), weight(450)) == "Thin [weight=300]"
+  expect set_for(by_weight(listed), weight(550)) == "Heavy [weight=600]"
+
+  with_text = by_weight(listed + [weights("Text", 480, 700)])
+  expect set_for(with_text, weight(450)) == "Text [weight=480]"
+  expect set_for(with_text, weight(650)) == "Text [weight=650]"
+}
+
+test "between two ranges, each policy goes its own way" {
+  expect set_for(small_and_large(:at_most), size(24)) == "small [size=16]"
+  expect set_for(small_and_large(:at_least), size(24)) == "large [size=32]"
+  expect set_for(small_and_large(:closest(:up)), size(24)) == "large [size=32]"
+  expect set_for(small_and_large(:closest(:down)), size(24)) == "small [size=16]"
+  expect [24, 65, 32, 64].map(amount => set_for(small_and_large(:exact), size(amount)))
+    == ["nothing", "nothing", "large [size=32]", "large [size=64]"]
+}
+
+test "there's a setting for each axis where the variant has a value, in the axes' order" {
+  catalog = bitmap_and_drawing()
+  expect set_for(catalog, [label("theme", "dark")] + size(16)) == "dark.svg [size=16, theme=dark]"
+  expect set_for(catalog, [label("theme", "light")] + size(256)) == "16.png [size=16]"
+  expect set_for(three_faces(), face(800, 120)) == "a [weight=800, width=100]"
+  expect set_for(by_weight([Variant("plain", [])]), weight(400)) == "plain []"
+}
+
+test "a substitute is set to its own label" {
+  policy = Policy.substitutes(Map.of_pairs([("huge", ["big"])]))
+  catalog = by_size(policy, [Variant("a", [label("size", "big")])])
+  expect set_for(catalog, [label("size", "huge")]) == "a [size=big]"
+}
+
+test "a range may reach both ends of Int" {
+  expect set_for(widest_ranges(), size(0)) == "most [size=0]"
+  expect set_for(widest_ranges(), size(Int.min_value())) == "all [size=-9223372036854775808]"
+}
+
+test "asking for settings refuses what choosing does, even if there are no variants" {
+  catalog = each(typeface(), by_weight([]))
+  expect catalog.choose_with_settings([]) fails :missing_axis("weight")
+  expect catalog.choose_with_settings(size(1)) fails :unknown_axis("size")
+  expect catalog.choose_with_settings(weight(1) + weight(2)) fails :repeated_axis("weight")
+  expect catalog.choose_with_settings([label("weight", "bold")]) fails :needs_number("weight")
+  expect catalog.choose_with_settings([range("weight", 1, 1)]) fails :needs_single_value("weight")
 }
