@@ -101,6 +101,8 @@ test "the choice is the model's, in whichever order the variants are listed" (
     expected = model.choice(catalog, environment)
     expect catalog.choose(environment)?.name == expected
     expect reversed.choose(environment)?.name == expected
+    expect catalog.choose_with_settings(environment)
+      == model.choice_with_settings(catalog, environment)
   }
 }
 
@@ -118,6 +120,32 @@ test "every policy decides between any two offers as the model does" {
       for wanted in 0..=6 {
         environment = world.environment([(0, wanted)])
         expect catalog.choose(environment)?.name == model.choice(catalog, environment)
+      }
+    }
+  }
+}
+
+test "every policy decides between any two ranges, and sets the winner, as the model does" {
+  ends: List<Point> = [0, 1, 2, 3, 4, 5, 6]
+  ranges = ends.flat_map(low => ends[low..].map(high => (low, high)))
+
+  // This usual point gives an exact axis numbers.
+  scales: List<Scale> = [
+    Scale { kind: each(Kind.all.filter(kind => kind != :substitutes)), usual: 4 },
+  ]
+  for a in ranges {
+    for b in ranges {
+      world = World {
+        scales,
+        offers: [[(0, a.0)], [(0, b.0)]],
+        stretches: [[(0, a.1)], [(0, b.1)]],
+      }
+
+      catalog = world.catalog()
+      for wanted in ends {
+        environment = world.environment([(0, wanted)])
+        expect catalog.choose_with_settings(environment)
+          == model.choice_with_settings(catalog, environment)
       }
     }
   }

@@ -1,4 +1,4 @@
-import variants { Axis, Catalog, Rejection, Variant, number }
+import variants { Axis, Catalog, Rejection, Tiebreak, Variant, number }
 import ./icons { icons, screen }
 import ./model { Spot, World }
 
@@ -73,7 +73,10 @@ test "the rejections and rounds are the model's" (world: World, spot: Spot) {
   explanation = catalog.explain(environment)
   expect explanation.chosen == model.choice(catalog, environment)
   finalists = model.leaders(catalog, environment, catalog.axes.size)
-  expect explanation.tied == finalists.filter(name => name != explanation.chosen)
+  kept = model.narrowest(catalog, environment)
+  dropped = finalists.filter(name => not kept.has(name))
+  expect explanation.narrowest == if dropped.is_empty() { none } else { Tiebreak { kept, dropped } }
+  expect explanation.tied == kept.filter(name => name != explanation.chosen)
 
   expect explanation.incompatible == catalog.variants.filter_map(variant => {
     axis = try catalog.axes.first_where(axis => model.turn(axis, environment, variant) is none)
@@ -94,7 +97,7 @@ test "the rejections and rounds are the model's" (world: World, spot: Spot) {
     expect round.kept == after and round.dropped == before.filter(name => not after.has(name))
     for variant in catalog.variants {
       if after.has(variant.name) {
-        expect model.value_of(variant.qualifiers, axis) == round.nearest
+        expect model.first_covered(axis, environment, variant) == round.nearest
       }
     }
   }

@@ -2,7 +2,7 @@
 // the values in the order that a policy would try them, and compares whole variants with each
 // other.
 
-import variants { Axis, Catalog, Environment, Flaw, Policy, Qualifier, Value, Variant }
+import variants { Axis, Catalog, Choice, Environment, Flaw, Policy, Qualifier, Value, Variant }
 
 // With few values, variants often tie. A point stands for a label, or for a number from 300 to 600.
 pub type Point = Int where 0 <= it <= 6
@@ -15,6 +15,9 @@ const max_axes = 8
 pub type Rank = Int where 0 <= it < max_axes
 pub type Offer = List<(Rank, Point?)> where it.size <= 3
 pub type Spot = List<(Rank, Point)> where it.size <= 3
+
+// Each of these turns a variant's number on an axis into a range, from there to another point.
+pub type Stretches = List<(Rank, Point)> where it.size <= 3
 
 pub table Kind | policy: Policy {
   exact        | :exact
@@ -30,7 +33,13 @@ pub table Kind | policy: Policy {
 
 pub data Scale { kind: Kind, usual: Point }
 pub type Scales = List<Scale> where it.size <= max_axes
-pub data World { scales: Scales, offers: List<Offer> }
+
+pub data World {
+  scales: Scales,
+  offers: List<Offer>,
+  // These belong to the first few variants. The rest have no ranges.
+  stretches: List<Stretches> = [],
+}
 
 fn World.qualifier(self, rank: Int, point: Point) -> Qualifier {
   value: Value = match @scales[rank].kind {
@@ -58,6 +67,17 @@ fn World.qualifiers(self, departures: [(Rank, Point?)]) -> List<Qualifier> {
   qualifiers
 }
 
+fn World.stretched(self, qualifier: Qualifier, stretches: [(Rank, Point)]) -> Qualifier {
+  for (at, point) in stretches {
+    end = @qualifier(at % @scales.size, point)
+    if end.axis == qualifier.axis and qualifier.value is :number(a) and end.value is :number(b) {
+      return variants.range(end.axis, min(a, b), max(a, b))
+    }
+  }
+
+  qualifier
+}
+
 pub fn World.catalog(self) -> Catalog {
   axes = List.filled_by(@scales.size, rank => {
     Axis { name: "axis {rank}", policy: @scales[rank].kind.policy }
@@ -65,7 +85,11 @@ pub fn World.catalog(self) -> Catalog {
 
   var listed = List<Variant>()
   for at, offer in @offers {
-    qualifiers = @qualifiers(offer)
+    var qualifiers = @qualifiers(offer)
+    if @stretches.get(at) is some(stretches) {
+      qualifiers = qualifiers.map(qualifier => @stretched(qualifier, stretches))
+    }
+
     middle = qualifiers.size / 2
 
     // The names aren't in the list's order, and the qualifiers aren't in the axes'.
@@ -117,11 +141,27 @@ pub fn value_of(qualifiers: [Qualifier], axis: Axis) -> Value? {
   none
 }
 
+fn covers(stated: Value, tried: Value) -> Bool {
+  :range(low, high) = stated else return stated == tried
+  tried is :number(amount) and low <= amount <= high
+}
+
+fn tries(axis: Axis, environment: [Qualifier]) -> List<Value> {
+  wanted = value_of(environment, axis) else panic("an environment gives every axis")
+  search_order(axis.policy, wanted)
+}
+
+// The first value in the axis's search that the variant covers.
+pub fn first_covered(axis: Axis, environment: [Qualifier], variant: Variant) -> Value? {
+  stated = try value_of(variant.qualifiers, axis)
+  tries(axis, environment).filter(tried => covers(stated, tried)).first()
+}
+
 // How soon the axis's search reaches the variant, or none if it never does.
 pub fn turn(axis: Axis, environment: [Qualifier], variant: Variant) -> Int? {
-  wanted = value_of(environment, axis) else panic("an environment gives every axis")
-  order = search_order(axis.policy, wanted)
-  order.find(value_of(variant.qualifiers, axis) else return order.size)
+  order = tries(axis, environment)
+  stated = value_of(variant.qualifiers, axis) else return order.size
+  order.find_where(tried => covers(stated, tried))
 }
 
 // The names of the compatible variants that are best on the first few axes, in the catalog's order.
@@ -135,8 +175,34 @@ pub fn leaders(catalog: Catalog, environment: [Qualifier], axis_count: Int) -> L
   scored.filter(entry => scored.all(rival => entry.1 <= rival.1)).map(entry => entry.0)
 }
 
+fn spans(catalog: Catalog, variant: Variant) -> List<Int> {
+  catalog.axes.map(axis => {
+    if value_of(variant.qualifiers, axis) is some(:range(low, high)) { high - low } else { 0 }
+  })
+}
+
+// The names of the narrowest variants that are best on every axis, in the catalog's order.
+pub fn narrowest(catalog: Catalog, environment: [Qualifier]) -> List<Text> {
+  names = leaders(catalog, environment, catalog.axes.size)
+  scored = catalog.variants
+    .filter(variant => names.has(variant.name))
+    .map(variant => (variant.name, spans(catalog, variant)))
+
+  scored.filter(entry => scored.all(rival => entry.1 <= rival.1)).map(entry => entry.0)
+}
+
 pub fn choice(catalog: Catalog, environment: [Qualifier]) -> Text? {
-  leaders(catalog, environment, catalog.axes.size).min()
+  narrowest(catalog, environment).min()
+}
+
+pub fn choice_with_settings(catalog: Catalog, environment: [Qualifier]) -> Choice? {
+  name = try choice(catalog, environment)
+  variant = try catalog.variants.first_where(listed => listed.name == name)
+  settings = catalog.axes.filter_map(axis => {
+    Qualifier { axis: axis.name, value: try first_covered(axis, environment, variant) }
+  })
+
+  Choice { variant, settings }
 }
 
 // What's wrong with the first qualifier whose kind isn't that of the first value on its axis.
@@ -145,8 +211,8 @@ pub fn clash(listed: [Variant], qualifiers: [Qualifier]) -> Flaw? {
   for qualifier in qualifiers {
     first = offers.first_where(offer => offer.axis == qualifier.axis) else continue
     match (first.value, qualifier.value) {
-      (:number(_), :label(_)) => return :needs_number(qualifier.axis)
-      (:label(_), :number(_)) => return :needs_label(qualifier.axis)
+      (:number(_) | :range(_, _), :label(_)) => return :needs_number(qualifier.axis)
+      (:label(_), :number(_) | :range(_, _)) => return :needs_label(qualifier.axis)
       else => {}
     }
   }

@@ -95,6 +95,9 @@ test "removing the unneeded changes no choice, and removing one more does" (
   shipped = catalog.without(plan.unneeded)
   expect shipped.variants.map(variant => variant.name) == plan.needed
   expect targets.all(target => shipped.choose(target) == catalog.choose(target))
+  expect targets.all(
+    target => shipped.choose_with_settings(target) == catalog.choose_with_settings(target)
+  )
 
   for name in plan.needed {
     smaller = shipped.without([name])
