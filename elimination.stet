@@ -86,7 +86,25 @@ fn Catalog.narrow(self, contenders: [Size], axis: Axis, wanted: Value) -> Stage 
   claim @is_narrowed(contenders, axis, wanted, result)
   claim if is_ascending(contenders) { is_ascending(result) }
 
-  all_least(contenders, at => axis.misfit_of_contender(wanted, @variants[at]))
+  kept = all_least(contenders, at => axis.misfit_of_contender(wanted, @variants[at]))
+  prove every at in kept {
+    every other in contenders {
+      if kept.has(other) {
+        axis.offered(wanted, @variants[at]) == axis.offered(wanted, @variants[other])
+      } else {
+        axis.prefers(wanted, @variants[at], @variants[other])
+      }
+    }
+  } by {
+    policy.misfits_follow_the_policy(
+      axis.policy,
+      wanted,
+      axis.value(@variants[at]),
+      axis.value(@variants[other]),
+    )
+  }
+
+  kept
 }
 
 // Keeps the finalists with the least spans. This waits until after the last round, so that being
@@ -98,7 +116,12 @@ fn Catalog.narrowest(self, finalists: [Size]) -> Stage {
   claim if is_ascending(finalists) { is_ascending(result) }
 
   var kept = copy finalists
-  for axis in @axes { kept = all_least(kept, at => axis.span(@variants[at])) }
+  for rank, axis in @axes {
+    invariant @is_span_stage(finalists, rank, kept)
+    invariant if is_ascending(finalists) { is_ascending(kept) }
+
+    kept = all_least(kept, at => axis.span(@variants[at]))
+  }
 
   kept
 }
@@ -108,8 +131,25 @@ fn all_least<Cost: Ordered + Equal + Plain>(
   contenders: [Size],
   cost_of: fn(Size) -> Cost,
 ) -> Stage {
+  claim (result.size > 0) == (contenders.size > 0)
+  claim every at in result {
+    contenders.has(at) and every other in contenders {
+      if result.has(other) { cost_of(at) == cost_of(other) } else { cost_of(at) < cost_of(other) }
+    }
+  }
+
+  claim if is_ascending(contenders) { is_ascending(result) }
+
   var kept = Stage(), least: Cost? = none
-  for at in contenders {
+  for done, at in contenders {
+    invariant (kept.size > 0) == (done > 0) and (least is none) == (done == 0)
+    invariant every held in kept { contenders[..done].has(held) and least == cost_of(held) }
+    invariant every other in contenders[..done] {
+      kept.has(other) or (least is some(best) and best < cost_of(other))
+    }
+
+    invariant if is_ascending(contenders) { is_ascending(kept) }
+
     cost = cost_of(at)
     if least is some(best) and best < cost { continue }
     if least != cost { kept.clear() }

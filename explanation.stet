@@ -63,6 +63,8 @@ pub fn Catalog.explain(self, environment: [Qualifier]) -> Explanation fails Flaw
   winner = @winner(narrowest)
     else return Explanation { incompatible, rounds: [], chosen: none, tied: [] }
 
+  proof the_last_stage_holds_the_narrowest(self, wanted, finalists, narrowest)
+
   var rounds = List<Round>()
   for rank in 0..@axes.size {
     invariant rounds.size == rank
@@ -227,6 +229,11 @@ pub proof fn the_choice_is_never_ruled_out(catalog: Catalog, environment: [Quali
     } by {
       the_nearest_always_leads(catalog, wanted, rank + 1, chosen)
       a_round_names_its_variants(catalog, wanted, rank, round, chosen)
+    }
+
+    if shown.narrowest is some(tiebreak) {
+      the_nearest_is_narrowest(catalog, wanted, chosen)
+      a_tiebreak_names_its_variants(catalog, wanted, tiebreak, chosen)
     }
   }
 }

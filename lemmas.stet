@@ -24,6 +24,22 @@ proof fn a_stage_holds_the_leaders(catalog: Catalog, wanted: [Value], count: Int
   }
 }
 
+proof fn the_last_stage_holds_the_narrowest(
+  catalog: Catalog,
+  wanted: [Value],
+  finalists: [Size],
+  kept: [Size],
+) {
+  require catalog.is_stage(wanted, catalog.axes.size, finalists)
+  require catalog.is_span_stage(finalists, catalog.axes.size, kept)
+
+  claim every at, variant in catalog.variants {
+    kept.has(at) == catalog.is_narrowest(wanted, variant)
+  }
+
+  a_stage_holds_the_leaders(catalog, wanted, catalog.axes.size, finalists)
+}
+
 // This goes by induction on `count`, the number of variants that have been looked at.
 proof fn selecting_is_filtering(
   positions: [Size],
@@ -50,6 +66,26 @@ proof fn the_nearest_always_leads(catalog: Catalog, wanted: [Value], count: Int,
   require catalog.is_nearest(wanted, chosen)
 
   claim catalog.leads(count, wanted, chosen)
+}
+
+proof fn the_nearest_is_narrowest(catalog: Catalog, wanted: [Value], chosen: Variant) {
+  require catalog.is_nearest(wanted, chosen)
+
+  claim catalog.is_narrowest(wanted, chosen)
+
+  the_nearest_always_leads(catalog, wanted, catalog.axes.size, chosen)
+}
+
+proof fn a_tiebreak_names_its_variants(
+  catalog: Catalog,
+  wanted: [Value],
+  tiebreak: Tiebreak,
+  variant: Variant,
+) {
+  require catalog.is_tiebreak(wanted, tiebreak) and catalog.variants.has(variant)
+
+  claim tiebreak.kept.has(variant.name) == catalog.is_narrowest(wanted, variant)
+  claim tiebreak.dropped.has(variant.name) == catalog.is_too_wide(wanted, variant)
 }
 
 proof fn the_compatible_are_not_blamed(catalog: Catalog, wanted: [Value], variant: Variant) {
