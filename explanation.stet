@@ -127,6 +127,7 @@ fn Catalog.tied(self, wanted: [Value], narrowest: [Size], winner: Size) -> List<
 
 fn Catalog.round(self, wanted: [Value], rank: Size, contenders: [Size], kept: [Size]) -> Round {
   proved require wanted.size == @axes.size and rank < @axes.size and kept.size > 0
+  proved require wanted[rank] is not :range(_, _)
   proved require @is_stage(wanted, rank, contenders) and is_ascending(contenders)
   proved require @is_stage(wanted, rank + 1, kept) and is_ascending(kept)
 
@@ -257,6 +258,13 @@ pub proof fn no_variant_vanishes(catalog: Catalog, environment: [Qualifier], var
         and not catalog.leads(catalog.axes.size, wanted, variant) {
       rank = catalog.losing_round(catalog.axes.size, wanted, variant)
       a_round_names_its_variants(catalog, wanted, rank, shown.rounds[rank], variant)
+    }
+
+    // A finalist is either tied, or too wide.
+    prove if catalog.is_narrowest(wanted, variant) { shown.tied.has(variant.name) }
+    prove if catalog.is_too_wide(wanted, variant) { shown.narrowest is not none }
+    if shown.narrowest is some(tiebreak) {
+      a_tiebreak_names_its_variants(catalog, wanted, tiebreak, variant)
     }
   }
 }

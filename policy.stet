@@ -139,6 +139,12 @@ internal spec fn Policy.takes(self, value: Value) -> Bool {
   }
 }
 
+// Whether a variant with this value can be set to a single value.
+internal spec fn Value.covers(self, single: Value) -> Bool {
+  :range(low, high) = self else return single == self
+  single is :number(amount) and low <= amount <= high
+}
+
 // What a variant's value puts forward, for `accepts` and `prefers` to judge.
 internal spec fn offer_of(wanted: Value, value: Value?) -> Value? {
   if wanted is :number(goal) and value is some(:range(low, high)) {
@@ -220,7 +226,20 @@ internal proof fn misfits_follow_the_policy(policy: Policy, wanted: Value, a: Va
   }
 }
 
-// The next two hold whatever `accepts` and `prefers` say, so a slip that's made both there and in
+// Of all that a value covers, it offers the one that the policy would try first. So if the policy
+// refuses that one, it refuses them all.
+pub proof fn a_range_offers_its_best(policy: Policy, wanted: Value, value: Value, other: Value) {
+  require wanted is not :range(_, _)
+
+  claim if value.covers(other) and policy.accepts(wanted, other) {
+    offer_of(wanted, value) is some(offer)
+      and value.covers(offer)
+      and policy.accepts(wanted, offer)
+      and (offer == other or policy.prefers(wanted, offer, other))
+  }
+}
+
+// The next three hold whatever `accepts` and `prefers` say, so a slip that's made both there and in
 // the code can't hide from them.
 
 // Nobody gets a stand-in when the value that they wanted is there.
@@ -229,6 +248,14 @@ pub proof fn the_wanted_value_is_never_passed_over(policy: Policy, wanted: Value
 
   claim policy.misfit(wanted, wanted) is some(best)
     and (if policy.misfit(wanted, other) is some(rival) { best < rival })
+}
+
+// Nor when a range covers it.
+pub proof fn a_covered_number_fits_perfectly(policy: Policy, wanted: Int, low: Int, high: Int) {
+  require low <= wanted <= high
+
+  claim policy.misfit(:number(wanted), Value.range(low, high))
+    == policy.misfit(:number(wanted), Value.number(wanted))
 }
 
 // Nobody who wants 24 gets 64 when there's a 32, or 8 when there's a 16.

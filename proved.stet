@@ -2,7 +2,7 @@
 
 import ./variants { Catalog, Environment }
 
-// Removing the variants reported as unneeded changes no target environment's choice.
+// Removing the variants reported as unneeded changes no target environment's choice or settings.
 pub fn unneeded_variants_can_go(catalog: Catalog, targets: [Environment], position: Size) -> Bool {
   require position < targets.size
 
@@ -11,7 +11,9 @@ pub fn unneeded_variants_can_go(catalog: Catalog, targets: [Environment], positi
   plan = catalog.plan(targets) catch _ { return true }
   target = targets[position]
   proof variants.only_the_chosen_variant_matters(catalog, plan.unneeded, target)
-  catalog.without(plan.unneeded).choose(target) == catalog.choose(target)
+  shipped = catalog.without(plan.unneeded)
+  shipped.choose(target) == catalog.choose(target)
+    and shipped.choose_with_settings(target) == catalog.choose_with_settings(target)
 }
 
 // A smaller catalog remembers nothing of the variants that were removed, such as their kinds.

@@ -209,6 +209,7 @@ spec fn Catalog.is_round(self, wanted: [Value], rank: Int, round: Round) -> Bool
     and 0 <= rank < @axes.size
     and round.axis == @axes[rank].name
     and round.wanted == wanted[rank]
+    and round.nearest is not some(:range(_, _))
     and round.kept == @names_where(variant => @leads(rank + 1, wanted, variant))
     and round.dropped == @names_where(variant => {
       @leads(rank, wanted, variant) and not @leads(rank + 1, wanted, variant)

@@ -167,6 +167,7 @@ pub proof fn no_number_meets_a_label(
 
   spec is_like_for_like = have_like_kinds(environment, variant.qualifiers)
   claim if catalog.choose(environment) returns _ { is_like_for_like }
+  claim if catalog.choose_with_settings(environment) returns _ { is_like_for_like }
   claim if catalog.explain(environment) returns _ { is_like_for_like }
   claim if catalog.plan(targets) returns _ and targets.has(environment) { is_like_for_like }
 

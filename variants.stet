@@ -197,6 +197,7 @@ fn Catalog.wanted_values(self, environment: [Qualifier]) -> List<Value> fails Fl
   claim if succeeds {
     result.size == @axes.size
       and every rank, axis in @axes { stated(environment, axis) == result[rank] }
+      and every value in result { value is not :range(_, _) }
   }
 
   if environment.first_where(qualifier => qualifier.value is :range(_, _)) is some(ranged) {
