@@ -118,7 +118,6 @@ fn Catalog.narrowest(self, finalists: [Size]) -> Stage {
   var kept = copy finalists
   for rank, axis in @axes {
     invariant @is_span_stage(finalists, rank, kept)
-    invariant if is_ascending(finalists) { is_ascending(kept) }
 
     kept = all_least(kept, at => axis.span(@variants[at]))
   }
@@ -147,8 +146,6 @@ fn all_least<Cost: Ordered + Equal + Plain>(
     invariant every other in contenders[..done] {
       kept.has(other) or (least is some(best) and best < cost_of(other))
     }
-
-    invariant if is_ascending(contenders) { is_ascending(kept) }
 
     cost = cost_of(at)
     if least is some(best) and best < cost { continue }

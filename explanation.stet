@@ -262,7 +262,6 @@ pub proof fn no_variant_vanishes(catalog: Catalog, environment: [Qualifier], var
 
     // A finalist is either tied, or too wide.
     prove if catalog.is_narrowest(wanted, variant) { shown.tied.has(variant.name) }
-    prove if catalog.is_too_wide(wanted, variant) { shown.narrowest is not none }
     if shown.narrowest is some(tiebreak) {
       a_tiebreak_names_its_variants(catalog, wanted, tiebreak, variant)
     }

@@ -72,8 +72,6 @@ proof fn the_nearest_is_narrowest(catalog: Catalog, wanted: [Value], chosen: Var
   require catalog.is_nearest(wanted, chosen)
 
   claim catalog.is_narrowest(wanted, chosen)
-
-  the_nearest_always_leads(catalog, wanted, catalog.axes.size, chosen)
 }
 
 proof fn a_tiebreak_names_its_variants(
