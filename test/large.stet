@@ -1,6 +1,6 @@
-// Chooses, explains and plans with a catalog of 10,000 variants.
+// Chooses, explains and plans with a catalog of 10,000 variants, with and without ranges.
 
-import variants { Axis, Catalog, Environment, Variant, combinations, number, numbers }
+import variants { Axis, Catalog, Environment, Variant, combinations, number, numbers, range }
 
 const axis_names: List<Text> = ["a", "b", "c", "d"]
 
@@ -13,6 +13,24 @@ fn name_of(point: Environment) -> Text { point.map(qualifier => "{qualifier.valu
 
 fn check(holds: Bool, what: Str) {
   if not holds { panic("wrong {what}") }
+}
+
+// Every range covers nearly all of Int, and the greater its digit, the later it starts.
+fn check_ranges(axes: [Axis]) {
+  options = axis_names.map(axis => {
+    List.filled_by(10, digit => range(axis, Int.min_value() + digit, Int.max_value()))
+  })
+
+  points = combinations(options)
+  catalog = Catalog(axes, List.filled_by(points.size, at => Variant(at.zero_pad(4), points[at])))
+
+  middle = axis_names.map(axis => number(axis, 0))
+  shown = catalog.explain(middle)
+  check(shown.narrowest?.kept == ["9999"] and shown.narrowest?.dropped.size == 9999, "tiebreak")
+  check(catalog.choose_with_settings(middle)?.settings == middle, "settings")
+
+  plan = catalog.plan(grid([Int.min_value(), Int.min_value() + 3, Int.max_value()]))
+  check(plan.needed == grid([0, 3, 9]).map(name_of), "plan for ranges")
 }
 
 fn main() {
@@ -29,4 +47,6 @@ fn main() {
   plan = catalog.plan(grid([-1, 3, 5, 1024]))
   check(plan.needed == grid([0, 3, 5, 9]).map(name_of), "plan")
   check(catalog.without(plan.unneeded).variants.size == 256, "number shipped")
+
+  check_ranges(catalog.axes)
 }
