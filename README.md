@@ -54,57 +54,100 @@ A value is a label or a whole number, so write a density of 1.5x as 150. The wan
 | `:font_weight` | As in CSS: down first below 400, and up first above 500. From 400 to 500, up as far as 500, then down, and then the rest | 16 8 32 64 |
 | `:substitutes(lists)` | The labels listed for the wanted one, as in `Map.of_pairs([("italic", ["oblique", "normal"])])`, but not their own substitutes | |
 
-A variant is incompatible if, on any axis, it has a value that the policy wouldn't try. A variant with no value on an axis suits every environment there, but comes after every value that the policy would try. If variants tie on every axis, the name that sorts first wins.
+A variant is incompatible if, on any axis, it has a value that the policy wouldn't try. A variant with no value on an axis suits every environment there, but comes after every value that the policy would try. If variants tie on every axis, the narrowest wins (see Ranges), and then the name that sorts first.
 
 In one catalog, the first variant that has a value on an `:exact` axis decides whether that axis holds numbers or labels. A later variant or an environment of the other kind is refused, as in "size needs a number", and nothing is converted, so the label "16" is no number. If no variant has a value there, an environment may give either kind.
+
+## Ranges
+A variable font covers many weights, so give it a range in place of one number, and ask which weight to draw it at:
+
+```stet
+import assets/variants { Axis, Catalog, Variant, number, range }
+
+fn main() {
+  typeface = Catalog([Axis { name: "weight", policy: :font_weight }], [
+    Variant("Bold", [number("weight", 700)]),
+    Variant("Variable", [range("weight", 100, 900)]),
+  ])
+
+  for weight in [400, 950] {
+    if typeface.choose_with_settings([number("weight", weight)]) is some(choice) {
+      Console.print("for {weight}, use {choice.variant.name} with {choice.settings}")
+    }
+  }
+
+  Console.print("{typeface.explain([number("weight", 700)])}")
+}
+```
+```text
+for 400, use Variable with [weight=400]
+for 950, use Variable with [weight=900]
+weight: wanted 700, nearest 700; kept Bold, Variable
+narrowest: kept Bold; dropped Variable
+chose Bold
+```
+A range covers both ends and every number between, and counts as a number wherever the kind of value matters. It offers the one of its numbers that the policy would try first, and fits just as that number would. If the policy would try none of them, the variant is incompatible.
+
+Among the variants that last through every round, the narrowest wins. A range's span is its high end less its low end, and anything else has a span of 0. Spans are compared on the highest axis, then on the next if they're equal, and so on.
+
+A low end above the high end gets the catalog refused, with the flaw `:backwards_range`. An environment or a target can't hold a range, even one with equal ends, and gets `:needs_single_value`.
 
 ## Calls
 | Call | What it does |
 |-|-|
-| `Catalog(axes, variants)` | Holds one asset. It fails if two axes or two variants share a name, or a qualifier has an unknown axis, a repeated one or the wrong kind of value. |
-| `catalog.choose(environment)` | Returns the nearest variant, or none if none is compatible. An environment is a list of qualifiers, and this fails unless it has just one for each axis, of the right kind. |
-| `catalog.explain(environment)` | Returns the `incompatible` variants, the `rounds`, the `chosen` name and any that `tied` with it, to read or to print. |
+| `Catalog(axes, variants)` | Holds one asset. It fails if two axes or two variants share a name, or a qualifier has an unknown axis, a repeated one, the wrong kind of value or a backwards range. |
+| `catalog.choose(environment)` | Returns the nearest variant, or none if none is compatible. An environment is a list of qualifiers, and this fails unless it has just one for each axis, of the right kind, and no range. |
+| `catalog.choose_with_settings(environment)` | Chooses and fails as `choose` does, and returns the `variant` with its `settings`. There's a qualifier for each axis where the variant has a value, in the axes' order: the number that its range offers, or else its own value. |
+| `catalog.explain(environment)` | Returns the `incompatible` variants, the `rounds`, the `chosen` name and any that `tied` with it, to read or to print. If some variant lost only by its spans, `narrowest` has the names that were `kept` and `dropped`, and otherwise it's none. |
 | `catalog.plan(targets)` | Returns the names that are `needed` and `unneeded`, and the targets that are `unserved`. An environment that you didn't list may still want an unneeded variant. It fails with `NoTargets` if the list is empty, and with `BadTarget`, which has a `position` and a `flaw`, if a target is invalid. |
 | `catalog.without(names)` | Returns the catalog less those variants, as if it were made afresh from the rest. |
 | `combinations(lists)` | Makes an environment of every way to take one qualifier from each list. If a list is empty it makes none, which `plan` refuses with "a plan needs at least one target". |
-| `value_on(qualifiers, axis)` | Looks up a value, such as the size of the variant that was chosen. |
+| `value_on(qualifiers, axis)` | Looks up a value, such as one of a choice's settings. A variant's own value may be a range. |
 
-A choice looks at every variant, and a plan makes one choice for each target. With four axes, 10,000 variants and 10,000 targets, a plan has taken from 7 to 13 seconds.
+A choice looks at every variant, and a plan makes one choice for each target. With four axes, 10,000 variants and 10,000 targets, a plan has taken from 7 to 13 seconds. When every variant had four ranges and lasted through every round, it took 15, whether they were narrow or wide.
 
 ## What's proved
 These hold for every catalog and environment, with any number of axes and variants.
 
 **The choice**
 - An incompatible variant is never chosen, and if any variant is compatible, one is chosen.
-- The chosen variant fits better than each other compatible one on the highest axis where they differ, by the policies above. If they differ on none, its name sorts first.
-- Under every policy, the wanted value is nearer than any other. If a policy tries a number, it first tries each one between that and the wanted one.
+- The chosen variant fits better than each other compatible one on the highest axis where they differ, by the policies above. If they differ on none, it has the smaller span on the highest axis where their spans differ, and failing that, its name sorts first.
+- Of the numbers that a range covers, it offers the one that the policy would try first, and it's only incompatible if the policy would try none.
+- Being narrower never beats a better fit: if a compatible variant ties with the chosen one on the higher axes, nothing that it covers on the next is nearer.
+- Under every policy, the wanted value is nearer than any other, and a range that covers it fits just as well. If a policy tries a number, it first tries each one between that and the wanted one.
+
+**The settings**
+- `choose_with_settings` gives the same variant as `choose`, and refuses the same environments for the same reasons.
+- There's one setting for each axis where that variant has a value, in the axes' order.
+- A setting is a single value that the variant covers and the policy accepts, and it's nearer than any other such value.
 
 **The explanation**
 - `explain` ends in the same choice as `choose`.
 - It rejects just the incompatible variants, each with the highest axis where it conflicts and the two values there.
-- If any variant is compatible, there's a round for each axis, in order, and otherwise there are none. A round keeps just the compatible variants that no other compatible one beats on the axes so far, and drops just those that first lose there. It gives the wanted value, and the one that the kept variants have.
-- The tied variants are just the others that last through every round. All of these lists keep the catalog's order.
+- If any variant is compatible, there's a round for each axis, in order, and otherwise there are none. A round keeps just the compatible variants that no other compatible one beats on the axes so far, and drops just those that first lose there. It gives the wanted value, and the one that the kept variants offer, which is never a range.
+- `narrowest` is there just when some variant lasts through every round and another that does is narrower. It drops just those, and keeps the rest that lasted.
+- The tied variants are just the others that last through every round and are as narrow as the chosen one. All of these lists keep the catalog's order.
 - The chosen variant is never shown as rejected or dropped, and every other is shown as rejected, dropped or tied.
 
 **The plan**
 - A variant is needed just when some target chooses it, and all the others are unneeded. Each is listed once, in the catalog's order. The unserved targets are just those with no choice.
-- Once the unneeded variants are removed, every target is still accepted, and gets the same choice.
+- Once the unneeded variants are removed, every target is still accepted, and gets the same choice and the same settings.
 - `without` removes just the named variants, and keeps the axes and the order. Its result equals a catalog that's made afresh from the rest.
 - `combinations` makes every environment that takes one qualifier from each list, and no others. If no list repeats a qualifier, it repeats no environment.
 
 **The input**
-- A catalog or an environment is refused just for the reasons above. `:exact` takes every value of the kind that its first variant with a value has, and every value at all if there's no such variant. `:substitutes` takes every label and no number, and the other policies take every number and no label.
+- A catalog or an environment is refused just for the reasons above. `:exact` takes every value of the kind that its first variant with a value has, and every value at all if there's no such variant. `:substitutes` takes every label and no number, and the other policies take every number and no label. A variant may have any range that isn't backwards wherever it may have a number.
 - The reason that a refusal gives is true of the input. A plan fails just when it has no targets or an invalid one. It says which of those it was, and gives the position of the first invalid target.
-- A number is never compared with a label: if `choose`, `explain` or `plan` accepts an environment, then on each axis it has the same kind of value as every variant that has one there.
-- `number`, `label`, `numbers`, `labels` and `Variant` pass on what they're given unchanged.
-- `Catalog`, `choose`, `explain`, `plan` and `without` always end, and never panic, unless memory runs out.
+- A number is never compared with a label: if `choose`, `choose_with_settings`, `explain` or `plan` accepts an environment, then on each axis it has the same kind of value as every variant that has one there.
+- `number`, `label`, `range`, `numbers`, `labels` and `Variant` pass on what they're given unchanged.
+- `Catalog`, `choose`, `choose_with_settings`, `explain`, `plan` and `without` always end, and never panic, unless memory runs out.
 
 ## Where the proofs stop
-Most claims are written in terms that the code doesn't use, which rules.stet and the end of policy.stet define. Beyond the two facts above about every policy, nothing proves that those say what the table of policies does, or what CSS does. That's tested by examples, on every whole weight from 1 to 1000, and against a separate plain model, on generated catalogs of up to eight axes with a few values on each. The model also checks which kinds are refused, in every catalog of three variants on two `:exact` axes that have two numbers and two labels to choose from.
+Most claims are written in terms that the code doesn't use, which rules.stet and the end of policy.stet define. Beyond the two facts above about every policy, nothing proves that those say what the table of policies does, or what CSS does. That's tested by examples, on every whole weight from 1 to 1000, and against a separate plain model, on generated catalogs of up to eight axes with a few values and ranges on each. The model also checks which kinds are refused, in every catalog of three variants on two `:exact` axes that have two numbers and two labels to choose from.
 
 These are only tested:
 - The printed text of an explanation, a qualifier or an error. The proofs end at the values that are returned.
 - The order of `combinations`.
-- Size: test/large.stet runs a catalog of 10,000 variants. Nothing checks the time that's quoted above, which was measured by hand.
+- Size: test/large.stet runs two catalogs of 10,000 variants, one of them with ranges that cover nearly every Int. Nothing checks the times that are quoted above, which were measured by hand.
 
 If a catalog or an environment has several faults, which one is reported isn't promised.
