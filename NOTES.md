@@ -1,19 +1,21 @@
 # Notes
 
 ## Open questions about the spec
-None.
+- **What if trimming a variant would win it another variant's target?** The narrowest wins a tie, and trimming changes spans. Take Text (weight 100 to 500, width 100) and Flex (weight 100 to 900, width 50 to 200), with the targets 100/100, 500/100, 400/75 and 600/125. The target 500/100 chooses Text, but it would choose Flex once Flex's weight was trimmed to 400 to 600. The ticket doesn't mention this, and it would break rule 4, so Flex ships untrimmed. That costs a larger download. The alternative is to trim every range, and let such a target get a different font with the same settings.
 
 ## Rules that must always hold
 1. I never get an incompatible variant, even when it's the only one.
 2. If any variant is compatible, I get one.
 3. A better fit on a higher axis beats any fit on lower ones, and "better" means what that axis's policy says.
-4. After I remove the variants reported as unneeded, every target is still accepted, and gets the same choice and the same settings.
+4. After I remove the variants reported as unneeded, every target is still accepted, and gets the same choice and the same settings. That goes for a trimmed catalog too.
 5. Every variant that I'm told to ship is some target's choice.
 6. The rounds that I'm shown are the ones that led to the choice.
 7. No variant is ever passed over, or called unneeded, because a number was compared with a label.
 8. A plan that succeeds has at least one target.
 9. A setting is always one that the chosen variant covers and the policy accepts, and nothing else that it covers is nearer.
 10. Being narrower never beats a better fit, on any axis.
+11. A trimmed range never covers a number that the original didn't.
+12. A trimmed range still covers every setting that my targets used from it.
 
 ## Other rules
 - A variant may have a range of whole numbers in place of one number. It covers both ends, and counts as a number, also in setting an `:exact` axis's kind.
@@ -29,6 +31,10 @@ None.
 - In one catalog, each `:exact` axis holds numbers or labels, never both. The first variant that has a value there sets the kind, and a later variant or an environment of the other kind is refused. If no variant has a value there, an environment may give either kind, and a plan's targets may differ.
 - Nothing is converted. A label that spells a number is still a label.
 - A catalog that `without` returns behaves like one made afresh from the variants that are left.
+- `trimmed` removes the variants that a plan calls unneeded, and returns an ordinary catalog. The axes stay, and so do the other variants' names and order, their single numbers and labels, and the order of their qualifiers.
+- A range is trimmed to run from the lowest to the highest setting on its axis, among the targets that choose its variant. It's never split, and stays a range if its ends are equal.
+- A variant keeps all of its ranges whole if, once trimmed, it would take a target from another variant as that one ships. Every other variant is trimmed.
+- `trimmed` refuses just the lists of targets that `plan` does, for the same reasons. An unserved target uses nothing, so if all are unserved, no variants are left.
 - `plan` refuses an empty list of targets, even when the catalog has no variants. A program can tell that refusal from an invalid target's without reading its text.
 - Names and labels are compared byte by byte, so "Dark" isn't "dark".
 - An explanation blames an incompatible variant on the highest axis where it conflicts. It has a round for every axis, even once a single variant is left, and no rounds if nothing is compatible.
