@@ -18,9 +18,21 @@ pub fn Catalog.choose(self, environment: [Qualifier]) -> read Variant? fails Fla
     }
   }
 
-  wanted = @wanted_values(environment)
+  @variants[try @nearest(@wanted_values(environment))]
+}
+
+// The position of the variant to choose.
+fn Catalog.nearest(self, wanted: [Value]) -> Size? {
+  proved require wanted.size == @axes.size
+
+  claim if result is some(at) {
+    at < @variants.size and @is_nearest(wanted, @variants[at])
+  } else {
+    not @serves(wanted)
+  }
+
   stages = @eliminate(wanted)
-  @variants[try @winner(@narrowest(stages[@axes.size]))]
+  @winner(@narrowest(stages[@axes.size]))
 }
 
 // The positions of the variants that are still in the running, in the catalog's order.

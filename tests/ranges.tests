@@ -6,29 +6,31 @@ import variants {
 }
 import ./kinds { refusal }
 
-fn weight(amount: Int) -> Environment { [number("weight", amount)] }
+pub fn weight(amount: Int) -> Environment { [number("weight", amount)] }
 
-fn size(amount: Int) -> Environment { [number("size", amount)] }
+pub fn size(amount: Int) -> Environment { [number("size", amount)] }
 
-fn weights(name: Str, low: Int, high: Int) -> Variant {
+pub fn weights(name: Str, low: Int, high: Int) -> Variant {
   Variant(name, [range("weight", low, high)])
 }
 
-fn sizes(name: Str, low: Int, high: Int) -> Variant { Variant(name, [range("size", low, high)]) }
+pub fn sizes(name: Str, low: Int, high: Int) -> Variant {
+  Variant(name, [range("size", low, high)])
+}
 
-fn by_weight(listed: [Variant]) -> Catalog {
+pub fn by_weight(listed: [Variant]) -> Catalog {
   Catalog([Axis { name: "weight", policy: :font_weight }], listed)
 }
 
-fn by_size(policy: Policy, listed: [Variant]) -> Catalog {
+pub fn by_size(policy: Policy, listed: [Variant]) -> Catalog {
   Catalog([Axis { name: "size", policy }], listed)
 }
 
-fn typeface() -> Catalog {
+pub fn typeface() -> Catalog {
   by_weight([Variant("Bold", weight(700)), weights("Variable", 100, 900)])
 }
 
-fn small_and_large(policy: Policy) -> Catalog {
+pub fn small_and_large(policy: Policy) -> Catalog {
   by_size(policy, [sizes("small", 8, 16), sizes("large", 32, 64)])
 }
 
@@ -55,7 +57,7 @@ fn three_faces() -> Catalog {
   ])
 }
 
-fn face(amount: Int, width: Int) -> Environment { weight(amount) + [number("width", width)] }
+pub fn face(amount: Int, width: Int) -> Environment { weight(amount) + [number("width", width)] }
 
 fn widest_ranges() -> Catalog {
   by_size(:up_then_down, [
