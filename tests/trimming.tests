@@ -116,3 +116,86 @@ test "an exact axis takes either kind once trimming has removed its last value" 
   expect full.trimmed([size(24)]).choose([label("size", "big")])?.name == "plain"
   expect full.trimmed([size(8)]).choose([label("size", "big")]) fails :needs_number("size")
 }
+
+fn flex(name: Str, weight_ends: (Int, Int), width_ends: (Int, Int)) -> Variant {
+  Variant(name, [
+    range("weight", weight_ends.0, weight_ends.1),
+    range("width", width_ends.0, width_ends.1),
+  ])
+}
+
+fn expect_the_same_answers(full: Catalog, shipped: Catalog, targets: [Environment]) {
+  for target in targets {
+    before = full.choose_with_settings(target)
+    after = shipped.choose_with_settings(target)
+    expect after?.variant.name == before?.variant.name
+    expect after?.settings == before?.settings
+  }
+}
+
+// Every target has to get the same answers from the trimmed catalog.
+fn trimmed_faces(listed: [Variant], targets: [Environment]) -> List<Variant> {
+  full = by_weight_and_width(listed)
+  shipped = full.trimmed(targets)
+  expect_the_same_answers(full, shipped, targets)
+  shipped.variants
+}
+
+test "a variant stays whole if trimming it would win it another's target, and the rest are trimmed" {
+  text = Variant("Text", [range("weight", 50, 500), number("width", 100)])
+  wide = flex("Flex", (100, 900), (50, 200))
+  targets = [face(100, 100), face(500, 100), face(400, 75), face(600, 125)]
+  expect trimmed_faces([text, wide], targets)
+    == [Variant("Text", [range("weight", 100, 500), number("width", 100)]), wide]
+}
+
+test "a variant that becomes the narrower is trimmed if it covers none of the other's targets" {
+  text = flex("Text", (100, 500), (100, 100))
+  targets = [face(100, 100), face(500, 100), face(501, 75), face(600, 125)]
+  expect trimmed_faces([text, flex("Flex", (100, 900), (50, 200))], targets)
+    == [text, flex("Flex", (501, 600), (75, 125))]
+}
+
+test "a variant that covers another's target is trimmed if the other is trimmed narrower still" {
+  listed = [flex("Text", (100, 500), (100, 100)), flex("Flex", (100, 900), (50, 200))]
+  expect trimmed_faces(listed, [face(450, 100), face(500, 100), face(400, 75), face(600, 125)])
+    == [flex("Text", (450, 500), (100, 100)), flex("Flex", (400, 600), (75, 125))]
+}
+
+test "if trimming makes the spans equal, the name decides whether a variant stays whole" {
+  owner = flex("m", (100, 300), (50, 100))
+  targets = [face(100, 50), face(300, 100), face(200, 125), face(400, 75)]
+  expect trimmed_faces([owner, flex("z", (100, 900), (50, 200))], targets)
+    == [owner, flex("z", (200, 400), (75, 125))]
+
+  first = flex("a", (100, 900), (50, 200))
+  expect trimmed_faces([owner, first], targets) == [owner, first]
+}
+
+test "a variant that stays whole doesn't lose its own targets to one that's trimmed" {
+  listed = [
+    flex("a", (100, 500), (100, 100)),
+    flex("b", (100, 700), (75, 125)),
+    flex("c", (100, 900), (50, 200)),
+  ]
+
+  // Trimmed, b would take the second target. c would take the fourth, but only from a whole b.
+  targets = [
+    face(100, 100),
+    face(500, 100),
+    face(400, 75),
+    face(600, 125),
+    face(550, 200),
+    face(900, 110),
+  ]
+
+  ordered =
+    each([0, 1, 2], [0, 2, 1], [1, 0, 2], [1, 2, 0], [2, 0, 1], [2, 1, 0]).map(at => listed[at])
+
+  expect trimmed_faces(ordered, targets) == ordered
+  expect trimmed_faces(listed, targets[1..]) == [
+    flex("a", (500, 500), (100, 100)),
+    flex("b", (400, 600), (75, 125)),
+    flex("c", (550, 900), (110, 200)),
+  ]
+}
