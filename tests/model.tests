@@ -219,3 +219,38 @@ pub fn clash(listed: [Variant], qualifiers: [Qualifier]) -> Flaw? {
 
   none
 }
+
+// The variant, with each range running from the least to the greatest of its targets' settings.
+fn cut(variant: Variant, choices: [Choice]) -> Variant {
+  used = choices.filter(made => made.variant == variant).flat_map(made => made.settings)
+  Variant(variant.name, variant.qualifiers.map(qualifier => {
+    amounts = used
+      .filter(setting => setting.axis == qualifier.axis)
+      .filter_map(setting => {
+        if setting.value is :number(amount) { amount } else { none }
+      })
+      .sorted()
+
+    if qualifier.value is not :range(_, _) { return qualifier }
+    variants.range(qualifier.axis, amounts[0], amounts[amounts.size - 1])
+  }))
+}
+
+// Cuts every variant that's chosen. Then, for as long as some target's choice has changed, it puts
+// back whole the variant that took that target.
+pub fn trimmed(catalog: Catalog, targets: [Environment]) -> Catalog {
+  choices = targets.filter_map(target => choice_with_settings(catalog, target))
+  needed = catalog.variants.filter(variant => choices.any(made => made.variant == variant))
+  var listed = needed.map(variant => cut(variant, choices))
+  loop {
+    shipped = Catalog(catalog.axes, listed) catch e { panic("{e}") }
+    moved = targets.first_where(target => choice(shipped, target) != choice(catalog, target))
+      else return shipped
+
+    at = listed.find_where(variant => variant.name == choice(shipped, moved))
+      else panic("a target is no longer served")
+
+    if listed[at] == needed[at] { panic("a whole variant took a target") }
+    listed[at] = needed[at]
+  }
+}

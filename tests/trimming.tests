@@ -1,8 +1,12 @@
 // A catalog can be cut down to what its targets use.
 
-import variants { Axis, BadTarget, Catalog, Environment, NoTargets, Variant, label, number, range }
+import random
+import variants {
+  Axis, BadTarget, Catalog, Environment, NoTargets, Plan, Variant, label, number, range,
+}
 import ./icons { icons, screen }
 import ./kinds { refusal }
+import ./model { Spot, World }
 import ./ranges {
   by_size, by_weight, face, size, sizes, small_and_large, typeface, weight, weights,
 }
@@ -198,4 +202,40 @@ test "a variant that stays whole doesn't lose its own targets to one that's trim
     flex("b", (400, 600), (75, 125)),
     flex("c", (550, 900), (110, 200)),
   ]
+}
+
+fn expect_the_models_catalog(full: Catalog, targets: [Environment]) {
+  if targets.is_empty() {
+    expect full.trimmed(targets) fails NoTargets {}
+    return
+  }
+
+  shipped = full.trimmed(targets)
+  expect shipped == model.trimmed(full, targets)
+  expect_the_same_answers(full, shipped, targets)
+  expect shipped.plan(targets) == Plan { ..full.plan(targets), unneeded: [] }
+}
+
+test "the trimmed catalog is the model's" (world: World, spots: List<Spot>) {
+  expect_the_models_catalog(world.catalog(), spots.map(spot => world.environment(spot)))
+}
+
+// A variant only takes a target where ranges overlap on several axes, which a World's seldom do.
+// With these sizes it happens for many seeds, and for a few, one whole variant leads to another.
+test "so is that of a crowd of variants whose ranges overlap" {
+  var rng = random.new(each(0..200))
+  axes = ["a", "b", "c"].map(name => {
+    Axis { name, policy: model.Kind.all[1 + rng.below(7)].policy }
+  })
+
+  listed = List.filled_by(12, at => {
+    Variant("{rng.below(5)}-{at}", axes.map(axis => {
+      range(axis.name, 450 - 50 * rng.below(4), 450 + 50 * rng.below(4))
+    }))
+  })
+
+  targets =
+    List.filled_by(40, _ => { axes.map(axis => number(axis.name, 300 + 50 * rng.below(7))) })
+
+  expect_the_models_catalog(Catalog(axes, listed), targets)
 }
