@@ -70,7 +70,7 @@ fn Catalog.keeping_choices(self, cuts: [Variant], demands: [Demand]) -> List<Var
 // Whether a rival would tie with the owner for one of the owner's targets, and win. A cut never
 // fits better than the whole did, so that's the only way for it to take one.
 fn Catalog.takes_from(self, rival: Variant, owner: Variant, demand: Demand) -> Bool {
-  @breaks_tie_for(rival, owner) and demand.any(wanted => @offer_the_same(wanted, rival, owner))
+  demand.any(wanted => @offer_the_same(wanted, rival, owner)) and @breaks_tie_for(rival, owner)
 }
 
 fn Catalog.offer_the_same(self, wanted: [Value], a: Variant, b: Variant) -> Bool {

@@ -1,4 +1,4 @@
-// Chooses, explains and plans with a catalog of 10,000 variants, with and without ranges.
+// Chooses, explains, plans and trims with a catalog of 10,000 variants, with and without ranges.
 
 import variants { Axis, Catalog, Environment, Variant, combinations, number, numbers, range }
 
@@ -29,8 +29,41 @@ fn check_ranges(axes: [Axis]) {
   check(shown.narrowest?.kept == ["9999"] and shown.narrowest?.dropped.size == 9999, "tiebreak")
   check(catalog.choose_with_settings(middle)?.settings == middle, "settings")
 
-  plan = catalog.plan(grid([Int.min_value(), Int.min_value() + 3, Int.max_value()]))
+  targets = grid([Int.min_value(), Int.min_value() + 3, Int.max_value()])
+  plan = catalog.plan(targets)
   check(plan.needed == grid([0, 3, 9]).map(name_of), "plan for ranges")
+
+  // Each of those variants has one target, so it's trimmed to just that point.
+  expected = List.filled_by(targets.size, at => {
+    Variant(plan.needed[at], targets[at].map(wanted => {
+      :number(amount) = wanted.value else panic("a grid holds numbers")
+      range(wanted.axis, amount, amount)
+    }))
+  })
+
+  check(catalog.trimmed(targets) == Catalog(axes, expected), "trimmed ranges")
+}
+
+fn point(a: Int, b: Int, c: Int) -> Environment { [number("a", a), number("b", b), number("c", c)] }
+
+// Each variant would take a target from the one before, if that one were left whole. So once the
+// first uses all of its ranges, they all have to stay whole, one after another.
+fn check_chain(axes: [Axis], size: Int) {
+  catalog = Catalog(axes[..3], List.filled_by(size, at => {
+    Variant("{at}", [range("a", 0, 9), range("b", at - 1, at), range("c", 0, at)])
+  }))
+
+  targets =
+    List.filled_by(size, at => [point(5, at - 1, at), point(5, at, 0)]).flat_map(pair => pair)
+  check(
+    catalog.trimmed(targets).variants.all(variant => variant.qualifiers[0] == range("a", 5, 5)),
+    "chain that's trimmed",
+  )
+
+  check(
+    catalog.trimmed(targets + [point(0, 0, 0), point(9, 0, 0)]) == catalog,
+    "chain that's whole",
+  )
 }
 
 fn main() {
@@ -49,4 +82,5 @@ fn main() {
   check(catalog.without(plan.unneeded).variants.size == 256, "number shipped")
 
   check_ranges(catalog.axes)
+  check_chain(catalog.axes, 1000)
 }
