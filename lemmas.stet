@@ -132,3 +132,161 @@ proof fn valid_lists_have_like_kinds(
     have_like_kinds(environment, variant.qualifiers)
   }
 }
+
+proof fn a_part_has_the_same_axes(part: Variant, whole: Variant, axis: Axis) {
+  require is_part_of(part, whole)
+
+  claim if stated(whole.qualifiers, axis) is some(outer) {
+    stated(part.qualifiers, axis) is some(inner) and lies_within(inner, outer)
+  } else {
+    stated(part.qualifiers, axis) is none
+  }
+}
+
+proof fn parts_take_the_same_kinds(parts: [Variant], wholes: [Variant], axis: Axis) {
+  require are_parts_of(parts, wholes)
+
+  claim every value: Value { axis.takes(parts, value) == axis.takes(wholes, value) }
+
+  prove every at, whole in wholes {
+    if stated(whole.qualifiers, axis) is some(outer) {
+      stated(parts[at].qualifiers, axis) is some(inner) and are_comparable(inner, outer)
+    } else {
+      stated(parts[at].qualifiers, axis) is none
+    }
+  } by {
+    a_part_has_the_same_axes(parts[at], whole, axis)
+  }
+}
+
+proof fn parts_make_a_catalog(catalog: Catalog, parts: [Variant]) {
+  require are_parts_of(parts, catalog.variants)
+
+  claim are_distinct(parts.map(variant => variant.name))
+  claim every variant in parts { are_valid(catalog.axes, parts, variant.qualifiers) }
+  claim every variant in parts { run_forwards(variant.qualifiers) }
+  claim are_kinds(catalog.axes, parts, catalog.kinds)
+
+  prove parts.map(variant => variant.name) == catalog.variants.map(variant => variant.name)
+  prove every axis in catalog.axes {
+    every value: Value {
+      axis.takes(parts, value) == axis.takes(catalog.variants, value)
+    }
+  } by {
+    parts_take_the_same_kinds(parts, catalog.variants, axis)
+  }
+
+  prove every at, whole in catalog.variants {
+    are_valid(catalog.axes, catalog.variants, parts[at].qualifiers)
+  } by {
+    a_part_is_valid(catalog.axes, catalog.variants, parts[at], whole)
+  }
+}
+
+proof fn a_part_is_valid(axes: [Axis], variants: [Variant], part: Variant, whole: Variant) {
+  require is_part_of(part, whole) and are_valid(axes, variants, whole.qualifiers)
+
+  claim are_valid(axes, variants, part.qualifiers)
+}
+
+proof fn a_winner_can_be_cut(
+  catalog: Catalog,
+  variant: Variant,
+  qualifier: Qualifier,
+  demand: Demand,
+) {
+  require catalog.variants.has(variant) and variant.qualifiers.has(qualifier)
+  require demand.size > 0 and catalog.wins_all(variant, demand)
+
+  claim catalog.can_cut(qualifier, demand)
+
+  prove are_valid(catalog.axes, catalog.variants, variant.qualifiers)
+
+  if catalog.axes.find_where(axis => axis.name == qualifier.axis) is some(rank) {
+    prove stated(variant.qualifiers, catalog.axes[rank]) == qualifier.value
+    prove every wanted in demand {
+      catalog.axes[rank].policy.accepts(
+        wanted[rank],
+        policy.offer_of(wanted[rank], qualifier.value),
+      )
+    }
+  }
+}
+
+proof fn nearness_is_an_order(rule: Policy, wanted: Value, a: Value?, b: Value?, c: Value?) {
+  require rule.accepts(wanted, a) and rule.accepts(wanted, b) and rule.accepts(wanted, c)
+
+  claim not rule.prefers(wanted, a, a)
+  claim not (rule.prefers(wanted, a, b) and rule.prefers(wanted, b, a))
+  claim if rule.prefers(wanted, a, b) and rule.prefers(wanted, b, c) { rule.prefers(wanted, a, c) }
+}
+
+proof fn a_tie_has_one_winner(catalog: Catalog, a: Variant, b: Variant) {
+  require catalog.wins_tie(a, b) and catalog.wins_tie(b, a)
+
+  claim a.name == b.name
+}
+
+proof fn only_one_is_nearest(catalog: Catalog, wanted: [Value], a: Variant, b: Variant) {
+  require catalog.is_nearest(wanted, a) and catalog.is_nearest(wanted, b)
+
+  claim a == b
+
+  prove every rank, axis in catalog.axes {
+    not (axis.prefers(wanted[rank], a, b) and axis.prefers(wanted[rank], b, a))
+      and not axis.prefers(wanted[rank], a, a)
+      and not axis.prefers(wanted[rank], b, b)
+  } by {
+    nearness_is_an_order(
+      axis.policy,
+      wanted[rank],
+      axis.offered(wanted[rank], a),
+      axis.offered(wanted[rank], b),
+      none,
+    )
+    nearness_is_an_order(axis.policy, wanted[rank], axis.offered(wanted[rank], b), none, none)
+  }
+
+  prove not catalog.beats(catalog.axes.size, wanted, a, b)
+  prove not catalog.beats(catalog.axes.size, wanted, b, a)
+
+  a_tie_has_one_winner(catalog, a, b)
+}
+
+// `fewer` has the same axes, and some of the variants.
+proof fn fewer_variants_take_no_fewer_kinds(
+  catalog: Catalog,
+  fewer: Catalog,
+  environment: [Qualifier],
+) {
+  require identical(fewer.axes, catalog.axes)
+  require every variant in fewer.variants { catalog.variants.has(variant) }
+  require catalog.understands(environment)
+
+  claim fewer.understands(environment)
+
+  prove every variant in fewer.variants { have_like_kinds(environment, variant.qualifiers) } by {
+    valid_lists_have_like_kinds(catalog.axes, catalog.variants, environment, variant)
+  }
+}
+
+proof fn the_needed_serve_as_all_did(catalog: Catalog, needed: Catalog, targets: [Environment]) {
+  require identical(needed.axes, catalog.axes)
+  require every target in targets { catalog.understands(target) }
+  require every variant: Variant {
+    needed.variants.has(variant)
+      == (catalog.variants.has(variant) and catalog.is_needed(targets, variant))
+  }
+
+  claim needed.is_all_needed(targets)
+
+  prove every target in targets { needed.understands(target) } by {
+    fewer_variants_take_no_fewer_kinds(catalog, needed, target)
+  }
+
+  prove every target in targets {
+    every variant in needed.variants {
+      if catalog.chooses(target, variant) { needed.chooses(target, variant) }
+    }
+  }
+}

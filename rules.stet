@@ -320,3 +320,70 @@ spec fn Catalog.is_span_stage(self, finalists: [Size], count: Int, kept: [Size])
 spec fn takes_one_of_each(options: [List<Qualifier>], environment: [Qualifier]) -> Bool {
   environment.size == options.size and every at, choices in options { choices.has(environment[at]) }
 }
+
+// Whether `part` is the same single value as `whole`, or a range inside that range.
+spec fn lies_within(part: Value, whole: Value) -> Bool {
+  :range(low, high) = whole else return part == whole
+  part is :range(start, end) and low <= start <= end <= high
+}
+
+// Whether they differ in nothing, except that `part` may have narrower ranges.
+spec fn is_part_of(part: Variant, whole: Variant) -> Bool {
+  part.name == whole.name
+    and part.qualifiers.size == whole.qualifiers.size
+    and every at, qualifier in whole.qualifiers {
+      part.qualifiers[at].axis == qualifier.axis
+        and lies_within(part.qualifiers[at].value, qualifier.value)
+    }
+}
+
+spec fn are_parts_of(parts: [Variant], wholes: [Variant]) -> Bool {
+  parts.size == wholes.size and every at, whole in wholes { is_part_of(parts[at], whole) }
+}
+
+// An environment's values, in the order of the axes. A valid one leaves none to be filled in.
+spec fn Catalog.values_of(self, environment: [Qualifier]) -> [Value] {
+  @axes.map(axis => stated(environment, axis) else Value.number(0))
+}
+
+spec fn Catalog.chooses(self, environment: [Qualifier], variant: Variant) -> Bool {
+  @is_nearest(@values_of(environment), variant)
+}
+
+spec fn Catalog.is_needed(self, targets: [Environment], variant: Variant) -> Bool {
+  any target in targets { @chooses(target, variant) }
+}
+
+spec fn Catalog.is_all_needed(self, targets: [Environment]) -> Bool {
+  (every target in targets { @understands(target) })
+    and every variant in @variants { @is_needed(targets, variant) }
+}
+
+// Whether a demand has the values of just those targets that choose a variant.
+spec fn Catalog.is_demand(self, targets: [Environment], variant: Variant, demand: Demand) -> Bool {
+  (every target in targets {
+    if @chooses(target, variant) {
+      any wanted in demand { wanted == @values_of(target) }
+    }
+  })
+    and every wanted in demand {
+      any target in targets { @chooses(target, variant) and wanted == @values_of(target) }
+    }
+}
+
+spec fn are_single(values: [Value]) -> Bool {
+  every value in values { value is not :range(_, _) }
+}
+
+spec fn Catalog.wins_all(self, variant: Variant, demand: Demand) -> Bool {
+  every wanted in demand { are_single(wanted) and @is_nearest(wanted, variant) }
+}
+
+// Whether a qualifier, if it's a range, runs forwards and is set to a number by every target.
+spec fn Catalog.can_cut(self, qualifier: Qualifier, demand: Demand) -> Bool {
+  :range(low, high) = qualifier.value else return true
+  low <= high
+    and demand.size > 0
+    and @axes.find_where(axis => axis.name == qualifier.axis) is some(rank)
+    and every wanted in demand { wanted.size == @axes.size and wanted[rank] is :number(_) }
+}

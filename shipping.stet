@@ -45,6 +45,12 @@ pub fn Catalog.plan(self, targets: [Environment]) -> Plan fails BadTarget | NoTa
     }
   }
 
+  claim if succeeds {
+    every variant in @variants {
+      result.needed.has(variant.name) == @is_needed(targets, variant)
+    }
+  }
+
   // The names keep the catalog's order, and none is repeated.
   claim if succeeds {
     result.needed == @all_names().filter(name => result.needed.has(name))
@@ -63,7 +69,24 @@ pub fn Catalog.plan(self, targets: [Environment]) -> Plan fails BadTarget | NoTa
       chosen.has(name) == any done in targets[..position] { @choose(done)?.name == name }
     }
 
+    invariant every name: Text {
+      if chosen.has(name) { @all_names().has(name) }
+    }
+
+    invariant every variant in @variants {
+      chosen.has(variant.name) == @is_needed(targets[..position], variant)
+    }
+
     choice = @choose(target) catch flaw { fail BadTarget { position, flaw } }
+    prove @wanted_values(target) == @values_of(target)
+    prove every variant in @variants {
+      @chooses(target, variant) == (choice?.name == variant.name)
+    } by {
+      if choice is some(nearest) and @chooses(target, variant) {
+        only_one_is_nearest(self, @values_of(target), variant, nearest)
+      }
+    }
+
     if choice is some(variant) { chosen.add(variant.name) } else { unserved.push(target) }
   }
 
@@ -152,7 +175,19 @@ pub proof fn only_the_chosen_variant_matters(
 
   claim catalog.without(names).choose(environment) == catalog.choose(environment)
 
-  prove catalog.without(names).understands(environment)
+  smaller = catalog.without(names)
+  fewer_variants_take_no_fewer_kinds(catalog, smaller, environment)
+  wanted = catalog.values_of(environment)
+  prove catalog.wanted_values(environment) == wanted
+  prove smaller.wanted_values(environment) == wanted
+  if catalog.choose(environment) is some(before) {
+    prove smaller.is_nearest(wanted, before)
+    if smaller.choose(environment) is some(after) {
+      only_one_is_nearest(smaller, wanted, before, after)
+    }
+  } else {
+    prove not smaller.serves(wanted)
+  }
 }
 
 // No variant is passed over, or called unneeded, because a number was compared with a label. This

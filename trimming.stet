@@ -7,10 +7,33 @@ part of variants
 // variant stays whole if it would otherwise take a target from another, so every target gets the
 // same choice and settings as it does here.
 pub fn Catalog.trimmed(self, targets: [Environment]) -> Catalog fails BadTarget | NoTargets {
+  claim never panics
+  claim terminates
+  claim succeeds == (@plan(targets) returns _)
+  claim (fails NoTargets) == (@plan(targets) fails NoTargets)
+  claim if fails BadTarget(bad) { @plan(targets) fails BadTarget(same) and same == bad }
+  claim if succeeds {
+    identical(result.axes, @axes)
+      and are_parts_of(result.variants, @without(@plan(targets).unneeded).variants)
+  }
+
   needed = @without(@plan(targets).unneeded)
-  demands = needed.demands(targets)
-  cuts = List.filled_by(demands.size, at => needed.cut(needed.variants[at], demands[at]))
-  Catalog { ..needed, variants: needed.keeping_choices(cuts, demands) }
+  proof the_needed_serve_as_all_did(self, needed, targets)
+  needed.with_ranges_trimmed(targets)
+}
+
+fn Catalog.with_ranges_trimmed(self, targets: [Environment]) -> Catalog {
+  proved require @is_all_needed(targets)
+
+  claim identical(result.axes, @axes) and are_parts_of(result.variants, @variants)
+
+  demands = @demands(targets)
+  cuts = List.filled_by(demands.size, at => @cut(@variants[at], demands[at]))
+  variants = @keeping_choices(cuts, demands)
+  prove are_parts_of(cuts, @variants)
+  prove every variant in @variants { is_part_of(variant, variant) }
+  proof parts_make_a_catalog(self, variants)
+  Catalog { axes: @axes, variants, kinds: @kinds }
 }
 
 // The targets that choose one variant. Each is given as its values, in the order of the axes.
@@ -18,21 +41,53 @@ type Demand = List<List<Value>>
 
 // There's one for each variant, in the catalog's order.
 fn Catalog.demands(self, targets: [Environment]) -> List<Demand> {
+  proved require @is_all_needed(targets)
+
+  claim result.size == @variants.size
+  claim every at, demand in result { @is_demand(targets, @variants[at], demand) }
+  claim every at, demand in result { demand.size > 0 and @wins_all(@variants[at], demand) }
+
   var demands = List.filled(@variants.size, Demand())
-  for target in targets {
+  for done, target in targets {
+    invariant demands.size == @variants.size
+    invariant every at, demand in demands { @is_demand(targets[..done], @variants[at], demand) }
+    invariant every at, demand in demands { @wins_all(@variants[at], demand) }
+
     wanted = @wanted_values(target) catch _ { panic("the plan accepted every target") }
-    if @nearest(wanted) is some(at) { demands[at].push(wanted) }
+    prove wanted == @values_of(target)
+    nearest = @nearest(wanted)
+    prove every at, variant in @variants {
+      if @chooses(target, variant) { nearest == at }
+    } by {
+      if nearest is some(chosen) {
+        only_one_is_nearest(self, wanted, variant, @variants[chosen])
+      }
+    }
+
+    if nearest is some(at) { demands[at].push(wanted) }
   }
 
   demands
 }
 
 fn Catalog.cut(self, variant: Variant, demand: Demand) -> Variant {
+  proved require @variants.has(variant) and demand.size > 0 and @wins_all(variant, demand)
+
+  claim is_part_of(result, variant)
+
+  prove every qualifier in variant.qualifiers { @can_cut(qualifier, demand) } by {
+    a_winner_can_be_cut(self, variant, qualifier, demand)
+  }
+
   Variant(variant.name, variant.qualifiers.map(qualifier => @cut_range(qualifier, demand)))
 }
 
 // Anything but a range stays as it is.
 fn Catalog.cut_range(self, qualifier: Qualifier, demand: Demand) -> Qualifier {
+  proved require @can_cut(qualifier, demand)
+
+  claim result.axis == qualifier.axis and lies_within(result.value, qualifier.value)
+
   if qualifier.value is not :range(_, _) { return qualifier }
 
   rank = @axes.find_where(axis => axis.name == qualifier.axis) else panic("the axis is known")
@@ -49,9 +104,20 @@ fn Catalog.cut_range(self, qualifier: Qualifier, demand: Demand) -> Qualifier {
 // A cut makes a variant narrower, so it may win a tie that it used to lose. This puts back whole
 // each variant whose cut would take another's target.
 fn Catalog.keeping_choices(self, cuts: [Variant], demands: [Demand]) -> List<Variant> {
+  proved require cuts.size == @variants.size and demands.size == @variants.size
+  proved require every demand in demands {
+    every wanted in demand { wanted.size == @axes.size }
+  }
+
+  claim result.size == cuts.size
+  claim every at, variant in result { variant == cuts[at] or variant == @variants[at] }
+
   var shipped = copy cuts, is_whole = List.filled(cuts.size, false)
   var unchecked = List.filled_by(cuts.size, at => at)
   while unchecked.pop() is some(owner) {
+    decreases unchecked.size + is_whole.count(whole => not whole)
+    invariant every at in unchecked { at < cuts.size }
+
     for at, cut in cuts {
       if at == owner or is_whole[at] { continue }
       if @takes_from(cut, shipped[owner], demands[owner]) {
@@ -70,10 +136,14 @@ fn Catalog.keeping_choices(self, cuts: [Variant], demands: [Demand]) -> List<Var
 // Whether a rival would tie with the owner for one of the owner's targets, and win. A cut never
 // fits better than the whole did, so that's the only way for it to take one.
 fn Catalog.takes_from(self, rival: Variant, owner: Variant, demand: Demand) -> Bool {
+  proved require every wanted in demand { wanted.size == @axes.size }
+
   demand.any(wanted => @offer_the_same(wanted, rival, owner)) and @breaks_tie_for(rival, owner)
 }
 
 fn Catalog.offer_the_same(self, wanted: [Value], a: Variant, b: Variant) -> Bool {
+  proved require wanted.size == @axes.size
+
   for rank, axis in @axes {
     if axis.offer(wanted[rank], a) != axis.offer(wanted[rank], b) { return false }
   }
