@@ -290,3 +290,303 @@ proof fn the_needed_serve_as_all_did(catalog: Catalog, needed: Catalog, targets:
     }
   }
 }
+
+proof fn a_part_fits_no_better(axis: Axis, wanted: Value, part: Variant, whole: Variant) {
+  require is_part_of(part, whole) and wanted is not :range(_, _)
+  require axis.policy.accepts(wanted, axis.offered(wanted, part))
+
+  claim axis.policy.accepts(wanted, axis.offered(wanted, whole))
+  claim axis.offered(wanted, whole) == axis.offered(wanted, part)
+    or axis.prefers(wanted, whole, part)
+
+  a_part_has_the_same_axes(part, whole, axis)
+}
+
+proof fn a_part_of_a_loser_never_beats(
+  catalog: Catalog,
+  wanted: [Value],
+  chosen: Variant,
+  part: Variant,
+  whole: Variant,
+) {
+  require catalog.is_nearest(wanted, chosen) and every value in wanted { value is not :range(_, _) }
+  require catalog.variants.has(whole) and is_part_of(part, whole)
+  require catalog.is_compatible(wanted, part)
+
+  claim not catalog.beats(catalog.axes.size, wanted, part, chosen)
+
+  prove every rank, axis in catalog.axes {
+    axis.policy.accepts(wanted[rank], axis.offered(wanted[rank], whole))
+      and (axis.offered(wanted[rank], whole) == axis.offered(wanted[rank], part)
+        or axis.prefers(wanted[rank], whole, part))
+  } by {
+    a_part_fits_no_better(axis, wanted[rank], part, whole)
+  }
+
+  prove catalog.is_compatible(wanted, whole)
+  prove every rank, axis in catalog.axes {
+    (if axis.prefers(wanted[rank], part, chosen) { axis.prefers(wanted[rank], whole, chosen) })
+      and (if axis.prefers(wanted[rank], chosen, whole) {
+        axis.prefers(wanted[rank], chosen, part)
+      })
+      and not (axis.prefers(wanted[rank], chosen, whole)
+        and axis.prefers(wanted[rank], whole, chosen))
+      and not axis.prefers(wanted[rank], chosen, chosen)
+  } by {
+    nearness_is_an_order(
+      axis.policy,
+      wanted[rank],
+      axis.offered(wanted[rank], whole),
+      axis.offered(wanted[rank], part),
+      axis.offered(wanted[rank], chosen),
+    )
+    nearness_is_an_order(
+      axis.policy,
+      wanted[rank],
+      axis.offered(wanted[rank], chosen),
+      axis.offered(wanted[rank], whole),
+      axis.offered(wanted[rank], part),
+    )
+  }
+}
+
+proof fn beating_a_part_in_a_tie(catalog: Catalog, rival: Variant, part: Variant, whole: Variant) {
+  require is_part_of(part, whole) and catalog.wins_tie(rival, part)
+
+  claim catalog.wins_tie(rival, whole)
+
+  prove every axis in catalog.axes { axis.width(part) <= axis.width(whole) } by {
+    a_part_has_the_same_axes(part, whole, axis)
+  }
+
+  if catalog.axes.find_where(axis => axis.width(rival) != axis.width(whole)) is some(rank) {
+    prove catalog.are_as_wide(rank, rival, whole)
+    prove catalog.axes[rank].width(rival) < catalog.axes[rank].width(whole)
+  }
+}
+
+proof fn a_cut_offers_as_before(catalog: Catalog, cut: Variant, whole: Variant, demand: Demand) {
+  require catalog.is_cut(cut, whole, demand)
+  require every wanted in demand { wanted.size == catalog.axes.size }
+
+  claim catalog.offers_as_before(cut, whole, demand)
+
+  prove every wanted in demand {
+    every rank, axis in catalog.axes {
+      axis.offered(wanted[rank], cut) == axis.offered(wanted[rank], whole)
+    }
+  } by {
+    prove catalog.axes.find_where(other => other.name == axis.name) == rank
+    prove cut.qualifiers.find_where(qualifier => qualifier.axis == axis.name)
+      == whole.qualifiers.find_where(qualifier => qualifier.axis == axis.name)
+    if cut.qualifiers.find_where(qualifier => qualifier.axis == axis.name) is some(at) {
+      prove catalog.spans_the_settings(cut.qualifiers[at], whole.qualifiers[at].value, demand)
+    }
+  }
+}
+
+proof fn a_compatible_part_has_a_compatible_whole(
+  catalog: Catalog,
+  wanted: [Value],
+  part: Variant,
+  whole: Variant,
+) {
+  require are_single(wanted) and is_part_of(part, whole) and catalog.is_compatible(wanted, part)
+
+  claim catalog.is_compatible(wanted, whole)
+
+  prove every rank, axis in catalog.axes {
+    axis.policy.accepts(wanted[rank], axis.offered(wanted[rank], whole))
+  } by {
+    a_part_fits_no_better(axis, wanted[rank], part, whole)
+  }
+}
+
+// `part` is what ships of the chosen variant, and `rival` is what ships of another.
+proof fn a_safe_rival_still_loses(
+  catalog: Catalog,
+  wanted: [Value],
+  chosen: Variant,
+  part: Variant,
+  whole: Variant,
+  rival: Variant,
+) {
+  spec count = catalog.axes.size
+
+  require are_single(wanted) and catalog.is_nearest(wanted, chosen)
+  require is_part_of(part, chosen) and catalog.ties(count, wanted, part, chosen)
+  require catalog.variants.has(whole) and whole.name != chosen.name
+  require is_part_of(rival, whole) and catalog.is_compatible(wanted, rival)
+  require rival == whole
+    or not (catalog.ties(count, wanted, rival, part) and catalog.wins_tie(rival, part))
+
+  claim catalog.beats(count, wanted, part, rival)
+    or (catalog.ties(count, wanted, part, rival) and catalog.wins_tie(part, rival))
+
+  a_part_of_a_loser_never_beats(catalog, wanted, chosen, rival, whole)
+  one_of_two_fits_better(catalog, wanted, chosen, rival)
+  one_of_two_wins_a_tie(catalog, part, rival)
+  if rival == whole
+      and catalog.ties(count, wanted, chosen, rival)
+      and catalog.wins_tie(rival, part) {
+    beating_a_part_in_a_tie(catalog, rival, part, chosen)
+    prove catalog.wins_tie(chosen, rival)
+    a_tie_has_one_winner(catalog, chosen, rival)
+  }
+}
+
+proof fn one_of_two_wins_a_tie(catalog: Catalog, a: Variant, b: Variant) {
+  claim catalog.wins_tie(a, b) or catalog.wins_tie(b, a)
+
+  if catalog.axes.find_where(axis => axis.width(a) != axis.width(b)) is some(rank) {
+    prove catalog.are_as_wide(rank, a, b) and catalog.are_as_wide(rank, b, a)
+  }
+}
+
+proof fn one_of_two_fits_better(catalog: Catalog, wanted: [Value], a: Variant, b: Variant) {
+  require catalog.is_compatible(wanted, a) and catalog.is_compatible(wanted, b)
+
+  spec count = catalog.axes.size
+  claim catalog.ties(count, wanted, a, b)
+    or catalog.beats(count, wanted, a, b)
+    or catalog.beats(count, wanted, b, a)
+
+  if range_list(0, count).find_where(rank => {
+    catalog.axes[rank].offered(wanted[rank], a) != catalog.axes[rank].offered(wanted[rank], b)
+  }) is some(rank) {
+    axis = catalog.axes[rank]
+    prove catalog.ties(rank, wanted, a, b) and catalog.ties(rank, wanted, b, a)
+    prove axis.prefers(wanted[rank], a, b) or axis.prefers(wanted[rank], b, a)
+  }
+}
+
+proof fn a_safe_part_is_still_nearest(
+  catalog: Catalog,
+  shipped: Catalog,
+  demands: [Demand],
+  owner: Size,
+  wanted: [Value],
+) {
+  require identical(shipped.axes, catalog.axes) and are_parts_of(shipped.variants, catalog.variants)
+  require catalog.take_no_targets(shipped.variants, demands) and owner < demands.size
+  require are_single(wanted) and catalog.is_nearest(wanted, catalog.variants[owner])
+  require any held in demands[owner] { held == wanted }
+  require catalog.ties(catalog.axes.size, wanted, shipped.variants[owner], catalog.variants[owner])
+
+  claim shipped.is_nearest(wanted, shipped.variants[owner])
+
+  part = shipped.variants[owner]
+  count = catalog.axes.size
+  prove every at, rival in shipped.variants {
+    if at != owner and catalog.is_compatible(wanted, rival) {
+      catalog.beats(count, wanted, part, rival)
+        or (catalog.ties(count, wanted, part, rival) and catalog.wins_tie(part, rival))
+    }
+  } by {
+    prove rival == catalog.variants[at] or not catalog.would_take(rival, part, demands[owner])
+    a_safe_rival_still_loses(
+      catalog,
+      wanted,
+      catalog.variants[owner],
+      part,
+      catalog.variants[at],
+      rival,
+    )
+  }
+}
+
+proof fn safe_parts_answer_alike(
+  catalog: Catalog,
+  shipped: Catalog,
+  demands: [Demand],
+  targets: [Environment],
+  target: Environment,
+) {
+  require identical(shipped.axes, catalog.axes) and are_parts_of(shipped.variants, catalog.variants)
+  require catalog.take_no_targets(shipped.variants, demands)
+  require every at, demand in demands { catalog.is_demand(targets, catalog.variants[at], demand) }
+  require every at, demand in demands {
+    catalog.offers_as_before(shipped.variants[at], catalog.variants[at], demand)
+  }
+
+  require targets.has(target) and catalog.understands(target)
+
+  claim catalog.answers_alike(shipped, target)
+
+  wanted = catalog.values_of(target)
+  prove are_single(wanted)
+  prove every axis in catalog.axes {
+    every value: Value {
+      axis.takes(shipped.variants, value) == axis.takes(catalog.variants, value)
+    }
+  } by {
+    parts_take_the_same_kinds(shipped.variants, catalog.variants, axis)
+  }
+
+  prove shipped.understands(target)
+  prove every at, part in shipped.variants {
+    if catalog.is_compatible(wanted, part) { catalog.is_compatible(wanted, catalog.variants[at]) }
+  } by {
+    a_compatible_part_has_a_compatible_whole(catalog, wanted, part, catalog.variants[at])
+  }
+
+  prove every at, variant in catalog.variants {
+    if catalog.is_nearest(wanted, variant) {
+      shipped.is_nearest(wanted, shipped.variants[at])
+        and catalog.ties(catalog.axes.size, wanted, shipped.variants[at], variant)
+    }
+  } by {
+    prove catalog.is_demand(targets, variant, demands[at])
+    prove any held in demands[at] { held == wanted }
+    a_safe_part_is_still_nearest(catalog, shipped, demands, at, wanted)
+  }
+}
+
+proof fn the_needed_stand_in_for_all(
+  catalog: Catalog,
+  needed: Catalog,
+  shipped: Catalog,
+  targets: [Environment],
+  target: Environment,
+) {
+  require identical(needed.axes, catalog.axes)
+  require every variant: Variant {
+    needed.variants.has(variant)
+      == (catalog.variants.has(variant) and catalog.is_needed(targets, variant))
+  }
+
+  require targets.has(target) and needed.answers_alike(shipped, target)
+
+  claim catalog.answers_alike(shipped, target)
+
+  prove needed.values_of(target) == catalog.values_of(target)
+  prove every variant in catalog.variants {
+    if catalog.chooses(target, variant) { needed.chooses(target, variant) }
+  }
+}
+
+proof fn alike_answers_are_the_same(catalog: Catalog, other: Catalog, environment: [Qualifier]) {
+  require identical(other.axes, catalog.axes)
+  require catalog.understands(environment) and catalog.answers_alike(other, environment)
+
+  claim other.choose(environment)?.name == catalog.choose(environment)?.name
+  claim other.choose_with_settings(environment)?.settings
+    == catalog.choose_with_settings(environment)?.settings
+
+  wanted = catalog.values_of(environment)
+  prove catalog.wanted_values(environment) == wanted
+  prove other.wanted_values(environment) == wanted
+  if catalog.choose(environment) returns some(before)
+      and other.choose(environment) returns some(after) {
+    prove every twin in other.variants {
+      if other.is_nearest(wanted, twin) { twin == after }
+    } by {
+      only_one_is_nearest(other, wanted, twin, after)
+    }
+
+    prove after.name == before.name and catalog.ties(catalog.axes.size, wanted, after, before)
+    prove every axis in catalog.axes {
+      axis.due_setting(environment, after) == axis.due_setting(environment, before)
+    }
+  }
+}

@@ -387,3 +387,64 @@ spec fn Catalog.can_cut(self, qualifier: Qualifier, demand: Demand) -> Bool {
     and @axes.find_where(axis => axis.name == qualifier.axis) is some(rank)
     and every wanted in demand { wanted.size == @axes.size and wanted[rank] is :number(_) }
 }
+
+// Whether a qualifier, if it's a range, runs from the lowest to the highest number that `whole` is
+// set to.
+spec fn Catalog.spans_the_settings(
+  self,
+  qualifier: Qualifier,
+  whole: Value,
+  demand: Demand,
+) -> Bool {
+  :range(low, high) = qualifier.value else return true
+  @axes.find_where(axis => axis.name == qualifier.axis) is some(rank)
+    and (every wanted in demand {
+      wanted.size == @axes.size
+        and policy.offer_of(wanted[rank], whole) is some(:number(setting))
+        and low <= setting <= high
+    })
+    and (any wanted in demand { policy.offer_of(wanted[rank], whole) == Value.number(low) })
+    and any wanted in demand { policy.offer_of(wanted[rank], whole) == Value.number(high) }
+}
+
+spec fn Catalog.is_cut(self, cut: Variant, whole: Variant, demand: Demand) -> Bool {
+  is_part_of(cut, whole) and every at, qualifier in cut.qualifiers {
+    @spans_the_settings(qualifier, whole.qualifiers[at].value, demand)
+  }
+}
+
+spec fn Catalog.offers_as_before(self, part: Variant, whole: Variant, demand: Demand) -> Bool {
+  every wanted in demand { @ties(@axes.size, wanted, part, whole) }
+}
+
+// Whether a rival ties with the owner for one of the owner's targets, and wins that tie.
+spec fn Catalog.would_take(self, rival: Variant, owner: Variant, demand: Demand) -> Bool {
+  opaque
+  @wins_tie(rival, owner) and any wanted in demand { @ties(@axes.size, wanted, rival, owner) }
+}
+
+// Whether each part is the whole variant, or else would take no target from another part.
+spec fn Catalog.take_no_targets(self, parts: [Variant], demands: [Demand]) -> Bool {
+  parts.size == @variants.size and demands.size == @variants.size and every at, part in parts {
+    every owner, demand in demands {
+      at == owner or part == @variants[at] or not @would_take(part, parts[owner], demand)
+    }
+  }
+}
+
+// Whether another catalog accepts an environment, and chooses a variant with the same name and the
+// same offers as this one does, or else none.
+spec fn Catalog.answers_alike(self, other: Catalog, environment: [Qualifier]) -> Bool {
+  wanted = @values_of(environment)
+  other.understands(environment)
+    and (if other.serves(wanted) { @serves(wanted) })
+    and every variant in @variants {
+      if @is_nearest(wanted, variant) {
+        any twin in other.variants {
+          other.is_nearest(wanted, twin)
+            and twin.name == variant.name
+            and @ties(@axes.size, wanted, twin, variant)
+        }
+      }
+    }
+}

@@ -17,15 +17,25 @@ pub fn Catalog.trimmed(self, targets: [Environment]) -> Catalog fails BadTarget 
       and are_parts_of(result.variants, @without(@plan(targets).unneeded).variants)
   }
 
+  claim if succeeds {
+    every target in targets { @answers_alike(result, target) }
+  }
+
   needed = @without(@plan(targets).unneeded)
   proof the_needed_serve_as_all_did(self, needed, targets)
-  needed.with_ranges_trimmed(targets)
+  shipped = needed.with_ranges_trimmed(targets)
+  prove every target in targets { @answers_alike(shipped, target) } by {
+    the_needed_stand_in_for_all(self, needed, shipped, targets, target)
+  }
+
+  shipped
 }
 
 fn Catalog.with_ranges_trimmed(self, targets: [Environment]) -> Catalog {
   proved require @is_all_needed(targets)
 
   claim identical(result.axes, @axes) and are_parts_of(result.variants, @variants)
+  claim every target in targets { @answers_alike(result, target) }
 
   demands = @demands(targets)
   cuts = List.filled_by(demands.size, at => @cut(@variants[at], demands[at]))
@@ -33,7 +43,18 @@ fn Catalog.with_ranges_trimmed(self, targets: [Environment]) -> Catalog {
   prove are_parts_of(cuts, @variants)
   prove every variant in @variants { is_part_of(variant, variant) }
   proof parts_make_a_catalog(self, variants)
-  Catalog { axes: @axes, variants, kinds: @kinds }
+  shipped = Catalog { axes: @axes, variants, kinds: @kinds }
+  prove every at, variant in shipped.variants {
+    @offers_as_before(variant, @variants[at], demands[at])
+  } by {
+    a_cut_offers_as_before(self, cuts[at], @variants[at], demands[at])
+  }
+
+  prove every target in targets { @answers_alike(shipped, target) } by {
+    safe_parts_answer_alike(self, shipped, demands, targets, target)
+  }
+
+  shipped
 }
 
 // The targets that choose one variant. Each is given as its values, in the order of the axes.
@@ -73,7 +94,7 @@ fn Catalog.demands(self, targets: [Environment]) -> List<Demand> {
 fn Catalog.cut(self, variant: Variant, demand: Demand) -> Variant {
   proved require @variants.has(variant) and demand.size > 0 and @wins_all(variant, demand)
 
-  claim is_part_of(result, variant)
+  claim @is_cut(result, variant, demand)
 
   prove every qualifier in variant.qualifiers { @can_cut(qualifier, demand) } by {
     a_winner_can_be_cut(self, variant, qualifier, demand)
@@ -87,6 +108,7 @@ fn Catalog.cut_range(self, qualifier: Qualifier, demand: Demand) -> Qualifier {
   proved require @can_cut(qualifier, demand)
 
   claim result.axis == qualifier.axis and lies_within(result.value, qualifier.value)
+  claim @spans_the_settings(result, qualifier.value, demand)
 
   if qualifier.value is not :range(_, _) { return qualifier }
 
@@ -111,14 +133,38 @@ fn Catalog.keeping_choices(self, cuts: [Variant], demands: [Demand]) -> List<Var
 
   claim result.size == cuts.size
   claim every at, variant in result { variant == cuts[at] or variant == @variants[at] }
+  claim @take_no_targets(result, demands)
 
   var shipped = copy cuts, is_whole = List.filled(cuts.size, false)
   var unchecked = List.filled_by(cuts.size, at => at)
   while unchecked.pop() is some(owner) {
     decreases unchecked.size + is_whole.count(whole => not whole)
     invariant every at in unchecked { at < cuts.size }
+    invariant shipped.size == cuts.size and is_whole.size == cuts.size
+    invariant every at, variant in shipped {
+      variant == if is_whole[at] { @variants[at] } else { cuts[at] }
+    }
+
+    invariant every checked, demand in demands {
+      unchecked.has(checked) or every at, cut in cuts {
+        at == checked or is_whole[at] or not @would_take(cut, shipped[checked], demand)
+      }
+    }
 
     for at, cut in cuts {
+      invariant every other, variant in shipped {
+        variant == if is_whole[other] { @variants[other] } else { cuts[other] }
+      }
+
+      invariant every checked, demand in demands {
+        unchecked.has(checked) or every other, rival in cuts {
+          other == checked
+            or is_whole[other]
+            or (checked == owner and other >= at)
+            or not @would_take(rival, shipped[checked], demand)
+        }
+      }
+
       if at == owner or is_whole[at] { continue }
       if @takes_from(cut, shipped[owner], demands[owner]) {
         shipped[at] = @variants[at]
@@ -138,11 +184,15 @@ fn Catalog.keeping_choices(self, cuts: [Variant], demands: [Demand]) -> List<Var
 fn Catalog.takes_from(self, rival: Variant, owner: Variant, demand: Demand) -> Bool {
   proved require every wanted in demand { wanted.size == @axes.size }
 
+  claim result == @would_take(rival, owner, demand)
+
   demand.any(wanted => @offer_the_same(wanted, rival, owner)) and @breaks_tie_for(rival, owner)
 }
 
 fn Catalog.offer_the_same(self, wanted: [Value], a: Variant, b: Variant) -> Bool {
   proved require wanted.size == @axes.size
+
+  claim result == @ties(@axes.size, wanted, a, b)
 
   for rank, axis in @axes {
     if axis.offer(wanted[rank], a) != axis.offer(wanted[rank], b) { return false }
@@ -152,6 +202,27 @@ fn Catalog.offer_the_same(self, wanted: [Value], a: Variant, b: Variant) -> Bool
 }
 
 fn Catalog.breaks_tie_for(self, a: Variant, b: Variant) -> Bool {
+  claim result == @wins_tie(a, b)
+
   axis = @axes.first_where(axis => axis.span(a) != axis.span(b)) else return a.name <= b.name
   axis.span(a) < axis.span(b)
+}
+
+// The app can use the trimmed catalog in place of the full one.
+pub proof fn trimming_changes_no_choice(
+  catalog: Catalog,
+  targets: [Environment],
+  target: Environment,
+) {
+  require targets.has(target)
+
+  claim if catalog.trimmed(targets) returns shipped {
+    shipped.choose(target)?.name == catalog.choose(target)?.name
+      and shipped.choose_with_settings(target)?.settings
+        == catalog.choose_with_settings(target)?.settings
+  }
+
+  if catalog.trimmed(targets) returns trimmed {
+    alike_answers_are_the_same(catalog, trimmed, target)
+  }
 }
