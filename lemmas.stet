@@ -590,3 +590,271 @@ proof fn alike_answers_are_the_same(catalog: Catalog, other: Catalog, environmen
     }
   }
 }
+
+proof fn a_whole_loses_what_its_part_does(
+  catalog: Catalog,
+  rival: Variant,
+  part: Variant,
+  whole: Variant,
+  demand: Demand,
+) {
+  require is_part_of(part, whole) and catalog.offers_as_before(part, whole, demand)
+  require catalog.would_take(rival, part, demand)
+
+  claim catalog.would_take(rival, whole, demand)
+
+  beating_a_part_in_a_tie(catalog, rival, part, whole)
+}
+
+proof fn a_cut_is_cut_to_use(
+  catalog: Catalog,
+  targets: [Environment],
+  cut: Variant,
+  whole: Variant,
+  demand: Demand,
+) {
+  require catalog.is_demand(targets, whole, demand) and catalog.is_cut(cut, whole, demand)
+  require every target in targets { catalog.understands(target) }
+
+  claim catalog.is_cut_to_use(targets, cut, whole)
+
+  prove every rank, axis in catalog.axes {
+    if stated(cut.qualifiers, axis) is some(:range(low, high)) {
+      catalog.is_used(targets, whole, axis, low)
+        and catalog.is_used(targets, whole, axis, high)
+        and every amount: Int {
+          if catalog.is_used(targets, whole, axis, amount) { low <= amount <= high }
+        }
+    }
+  } by {
+    prove catalog.axes.find_where(other => other.name == axis.name) == rank
+    prove cut.qualifiers.find_where(qualifier => qualifier.axis == axis.name)
+      == whole.qualifiers.find_where(qualifier => qualifier.axis == axis.name)
+    prove every target in targets {
+      axis.due_setting(target, whole)?.value == axis.offered(catalog.values_of(target)[rank], whole)
+    }
+
+    if cut.qualifiers.find_where(qualifier => qualifier.axis == axis.name) is some(at) {
+      prove catalog.spans_the_settings(cut.qualifiers[at], whole.qualifiers[at].value, demand)
+    }
+  }
+}
+
+proof fn a_cut_or_its_whole_ships(
+  catalog: Catalog,
+  targets: [Environment],
+  demands: [Demand],
+  parts: [Variant],
+  at: Size,
+  cut: Variant,
+) {
+  require are_parts_of(parts, catalog.variants) and demands.size == parts.size and at < parts.size
+  require every target in targets { catalog.understands(target) }
+  require every owner, demand in demands {
+    catalog.is_demand(targets, catalog.variants[owner], demand)
+  }
+
+  require catalog.is_cut(cut, catalog.variants[at], demands[at])
+  require parts[at]
+    == if catalog.takes_from_another(at, cut, parts, demands) { catalog.variants[at] } else { cut }
+
+  claim catalog.ships_trimmed(targets, catalog.variants[at], parts)
+
+  a_cut_is_cut_to_use(catalog, targets, cut, catalog.variants[at], demands[at])
+  prove every owner, demand in demands {
+    catalog.would_take(cut, parts[owner], demand)
+      == (catalog.wins_tie(cut, parts[owner]) and any target in targets {
+        catalog.chooses(target, catalog.variants[owner])
+          and catalog.ties(catalog.axes.size, catalog.values_of(target), cut, parts[owner])
+      })
+  } by {
+    prove catalog.is_demand(targets, catalog.variants[owner], demand)
+  }
+
+  prove every i, part in parts {
+    every j, whole in catalog.variants { (part.name == whole.name) == (i == j) }
+  }
+
+  prove if catalog.takes_from_another(at, cut, parts, demands) {
+    catalog.takes_a_target(targets, cut, parts)
+  }
+
+  prove if catalog.takes_a_target(targets, cut, parts) {
+    catalog.takes_from_another(at, cut, parts, demands)
+  }
+}
+
+proof fn the_nearest_of_all_is_nearest_of_fewer(
+  catalog: Catalog,
+  fewer: Catalog,
+  wanted: [Value],
+  chosen: Variant,
+) {
+  require identical(fewer.axes, catalog.axes)
+  require every variant in fewer.variants { catalog.variants.has(variant) }
+  require catalog.is_nearest(wanted, chosen) and fewer.variants.has(chosen)
+
+  claim fewer.is_nearest(wanted, chosen)
+}
+
+proof fn the_same_choices_lose_the_same_targets(
+  a: Catalog,
+  b: Catalog,
+  targets: [Environment],
+  cut: Variant,
+  shipped: [Variant],
+) {
+  require identical(a.axes, b.axes) and a.takes_a_target(targets, cut, shipped)
+  require every target in targets {
+    every owner in a.variants {
+      if a.chooses(target, owner) { b.chooses(target, owner) }
+    }
+  }
+
+  claim b.takes_a_target(targets, cut, shipped)
+
+  prove every target in targets { a.values_of(target) == b.values_of(target) }
+  prove every target in targets {
+    every owner in a.variants {
+      if a.chooses(target, owner) { b.variants.has(owner) }
+    }
+  }
+
+  prove every part in shipped {
+    if a.wins_tie(cut, part) { b.wins_tie(cut, part) }
+  }
+
+  prove every target in targets {
+    every part in shipped {
+      if a.ties(a.axes.size, a.values_of(target), cut, part) {
+        b.ties(b.axes.size, b.values_of(target), cut, part)
+      }
+    }
+  }
+}
+
+proof fn the_needed_choose_as_all_do(
+  catalog: Catalog,
+  needed: Catalog,
+  targets: [Environment],
+  target: Environment,
+  variant: Variant,
+) {
+  require identical(needed.axes, catalog.axes) and targets.has(target)
+  require every listed: Variant {
+    needed.variants.has(listed)
+      == (catalog.variants.has(listed) and catalog.is_needed(targets, listed))
+  }
+
+  require catalog.has_a_choice_if_served(target)
+
+  claim needed.chooses(target, variant) == catalog.chooses(target, variant)
+
+  wanted = catalog.values_of(target)
+  prove needed.values_of(target) == wanted
+  prove every listed in catalog.variants {
+    if catalog.is_nearest(wanted, listed) { needed.is_nearest(wanted, listed) }
+  } by {
+    prove catalog.chooses(target, listed) and catalog.is_needed(targets, listed)
+    the_nearest_of_all_is_nearest_of_fewer(catalog, needed, wanted, listed)
+  }
+
+  if needed.chooses(target, variant) {
+    prove catalog.serves(wanted)
+    if catalog.variants.first_where(listed => catalog.chooses(target, listed)) is some(chosen) {
+      prove needed.chooses(target, chosen)
+      only_one_is_nearest(needed, wanted, variant, chosen)
+    }
+  }
+}
+
+proof fn the_needed_are_trimmed_as_all_are(
+  catalog: Catalog,
+  needed: Catalog,
+  targets: [Environment],
+  variant: Variant,
+  shipped: [Variant],
+) {
+  require identical(needed.axes, catalog.axes)
+  require every target in targets {
+    every listed: Variant {
+      needed.chooses(target, listed) == catalog.chooses(target, listed)
+    }
+  }
+
+  require needed.ships_trimmed(targets, variant, shipped)
+
+  claim catalog.ships_trimmed(targets, variant, shipped)
+
+  prove every target in targets { needed.values_of(target) == catalog.values_of(target) }
+  prove every cut: Variant {
+    needed.is_cut_to_use(targets, cut, variant) == catalog.is_cut_to_use(targets, cut, variant)
+  }
+
+  prove every cut: Variant {
+    if needed.takes_a_target(targets, cut, shipped) {
+      catalog.takes_a_target(targets, cut, shipped)
+    }
+  } by {
+    the_same_choices_lose_the_same_targets(needed, catalog, targets, cut, shipped)
+  }
+
+  prove every cut: Variant {
+    if catalog.takes_a_target(targets, cut, shipped) {
+      needed.takes_a_target(targets, cut, shipped)
+    }
+  } by {
+    the_same_choices_lose_the_same_targets(catalog, needed, targets, cut, shipped)
+  }
+}
+
+proof fn a_name_picks_out_the_whole(catalog: Catalog, fewer: [Variant], parts: [Variant]) {
+  require are_parts_of(parts, fewer) and every variant in fewer { catalog.variants.has(variant) }
+
+  claim every part in parts {
+    every whole in catalog.variants {
+      if part.name == whole.name { is_part_of(part, whole) }
+    }
+  }
+
+  prove every at, part in parts {
+    every whole in catalog.variants {
+      if part.name == whole.name { fewer[at] == whole }
+    }
+  } by {
+    prove catalog.variants.has(fewer[at])
+  }
+}
+
+proof fn a_twin_covers_the_setting(
+  catalog: Catalog,
+  other: Catalog,
+  environment: [Qualifier],
+  chosen: Variant,
+  twin: Variant,
+  setting: Qualifier,
+  axis: Axis,
+) {
+  require catalog.understands(environment) and catalog.answers_alike(other, environment)
+  require catalog.chooses(environment, chosen)
+    and other.variants.has(twin)
+    and twin.name == chosen.name
+  require catalog.axes.has(axis) and setting.axis == axis.name
+  require catalog.axes.filter_map(listed => listed.due_setting(environment, chosen)).has(setting)
+
+  claim twin.covers(axis, setting.value)
+
+  wanted = catalog.values_of(environment)
+  prove every listed in other.variants {
+    if listed.name == chosen.name { listed == twin }
+  }
+
+  prove catalog.ties(catalog.axes.size, wanted, twin, chosen)
+  prove axis.due_setting(environment, chosen) == setting
+  prove run_forwards(twin.qualifiers) and are_single(wanted)
+  if catalog.axes.find_where(listed => listed.name == axis.name) is some(rank) {
+    prove catalog.axes[rank].offered(wanted[rank], twin) == setting.value
+    prove catalog.axes[rank].policy.accepts(wanted[rank], setting.value)
+    prove stated(twin.qualifiers, axis) == stated(twin.qualifiers, catalog.axes[rank])
+  }
+}

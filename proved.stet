@@ -23,3 +23,13 @@ pub fn a_smaller_catalog_is_as_new(catalog: Catalog, names: [Text]) -> Bool {
   smaller = catalog.without(names)
   smaller == Catalog(catalog.axes, smaller.variants)
 }
+
+// A trimmed catalog is an ordinary one, and remembers nothing of the ranges that it was cut from.
+pub fn a_trimmed_catalog_is_as_new(catalog: Catalog, targets: [Environment]) -> Bool {
+  claim succeeds and result
+
+  shipped = catalog.trimmed(targets) catch _ { return true }
+  afresh = Catalog(catalog.axes, shipped.variants)
+  proof variants.only_axes_and_variants_matter(shipped, afresh)
+  shipped == afresh
+}

@@ -448,3 +448,86 @@ spec fn Catalog.answers_alike(self, other: Catalog, environment: [Qualifier]) ->
       }
     }
 }
+
+spec fn Variant.covers(self, axis: Axis, single: Value) -> Bool {
+  stated(@qualifiers, axis) is some(value) and value.covers(single)
+}
+
+// Whether some target chooses a variant, and has this number as its setting on an axis.
+spec fn Catalog.is_used(
+  self,
+  targets: [Environment],
+  variant: Variant,
+  axis: Axis,
+  amount: Int,
+) -> Bool {
+  any target in targets {
+    @chooses(target, variant)
+      and axis.due_setting(target, variant)?.value is some(:number(setting))
+      and setting == amount
+  }
+}
+
+// Whether `cut` is `whole`, with each range running from its lowest setting to its highest.
+spec fn Catalog.is_cut_to_use(self, targets: [Environment], cut: Variant, whole: Variant) -> Bool {
+  is_part_of(cut, whole) and every axis in @axes {
+    if stated(cut.qualifiers, axis) is some(:range(low, high)) {
+      @is_used(targets, whole, axis, low)
+        and @is_used(targets, whole, axis, high)
+        and every amount: Int {
+          if @is_used(targets, whole, axis, amount) { low <= amount <= high }
+        }
+    }
+  }
+}
+
+// Whether some target chooses another variant, and what ships of that one would lose a tie to
+// `cut`.
+spec fn Catalog.takes_a_target(
+  self,
+  targets: [Environment],
+  cut: Variant,
+  shipped: [Variant],
+) -> Bool {
+  any target in targets {
+    any owner in @variants {
+      owner.name != cut.name and @chooses(target, owner) and any part in shipped {
+        part.name == owner.name
+          and @ties(@axes.size, @values_of(target), cut, part)
+          and @wins_tie(cut, part)
+      }
+    }
+  }
+}
+
+// Whether a variant ships cut down to what's used, unless that would take another's target, in
+// which case it ships whole.
+spec fn Catalog.ships_trimmed(
+  self,
+  targets: [Environment],
+  whole: Variant,
+  shipped: [Variant],
+) -> Bool {
+  any cut: Variant {
+    @is_cut_to_use(targets, cut, whole)
+      and shipped.has(if @takes_a_target(targets, cut, shipped) { whole } else { cut })
+  }
+}
+
+spec fn Catalog.takes_from_another(
+  self,
+  at: Int,
+  cut: Variant,
+  parts: [Variant],
+  demands: [Demand],
+) -> Bool {
+  parts.size == demands.size and any owner in 0..demands.size {
+    owner != at and @would_take(cut, parts[owner], demands[owner])
+  }
+}
+
+spec fn Catalog.has_a_choice_if_served(self, environment: [Qualifier]) -> Bool {
+  if @serves(@values_of(environment)) {
+    any variant in @variants { @chooses(environment, variant) }
+  }
+}

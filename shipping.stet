@@ -51,6 +51,10 @@ pub fn Catalog.plan(self, targets: [Environment]) -> Plan fails BadTarget | NoTa
     }
   }
 
+  claim if succeeds {
+    every target in targets { @has_a_choice_if_served(target) }
+  }
+
   // The names keep the catalog's order, and none is repeated.
   claim if succeeds {
     result.needed == @all_names().filter(name => result.needed.has(name))
@@ -73,6 +77,7 @@ pub fn Catalog.plan(self, targets: [Environment]) -> Plan fails BadTarget | NoTa
       if chosen.has(name) { @all_names().has(name) }
     }
 
+    invariant every done in targets[..position] { @has_a_choice_if_served(done) }
     invariant every variant in @variants {
       chosen.has(variant.name) == @is_needed(targets[..position], variant)
     }

@@ -21,11 +21,36 @@ pub fn Catalog.trimmed(self, targets: [Environment]) -> Catalog fails BadTarget 
     every target in targets { @answers_alike(result, target) }
   }
 
+  claim if succeeds {
+    every part in result.variants {
+      every whole in @variants {
+        if part.name == whole.name { is_part_of(part, whole) }
+      }
+    }
+  }
+
+  claim if succeeds {
+    every variant in @variants {
+      if @is_needed(targets, variant) { @ships_trimmed(targets, variant, result.variants) }
+    }
+  }
+
   needed = @without(@plan(targets).unneeded)
   proof the_needed_serve_as_all_did(self, needed, targets)
   shipped = needed.with_ranges_trimmed(targets)
+  proof a_name_picks_out_the_whole(self, needed.variants, shipped.variants)
   prove every target in targets { @answers_alike(shipped, target) } by {
     the_needed_stand_in_for_all(self, needed, shipped, targets, target)
+  }
+
+  prove every target in targets {
+    every variant: Variant { needed.chooses(target, variant) == @chooses(target, variant) }
+  } by {
+    the_needed_choose_as_all_do(self, needed, targets, target, variant)
+  }
+
+  prove every variant in needed.variants { @ships_trimmed(targets, variant, shipped.variants) } by {
+    the_needed_are_trimmed_as_all_are(self, needed, targets, variant, shipped.variants)
   }
 
   shipped
@@ -36,9 +61,14 @@ fn Catalog.with_ranges_trimmed(self, targets: [Environment]) -> Catalog {
 
   claim identical(result.axes, @axes) and are_parts_of(result.variants, @variants)
   claim every target in targets { @answers_alike(result, target) }
+  claim every variant in @variants { @ships_trimmed(targets, variant, result.variants) }
 
   demands = @demands(targets)
   cuts = List.filled_by(demands.size, at => @cut(@variants[at], demands[at]))
+  prove every at, cut in cuts { @offers_as_before(cut, @variants[at], demands[at]) } by {
+    a_cut_offers_as_before(self, cut, @variants[at], demands[at])
+  }
+
   variants = @keeping_choices(cuts, demands)
   prove are_parts_of(cuts, @variants)
   prove every variant in @variants { is_part_of(variant, variant) }
@@ -52,6 +82,10 @@ fn Catalog.with_ranges_trimmed(self, targets: [Environment]) -> Catalog {
 
   prove every target in targets { @answers_alike(shipped, target) } by {
     safe_parts_answer_alike(self, shipped, demands, targets, target)
+  }
+
+  prove every at, variant in @variants { @ships_trimmed(targets, variant, shipped.variants) } by {
+    a_cut_or_its_whole_ships(self, targets, demands, shipped.variants, at, cuts[at])
   }
 
   shipped
@@ -131,9 +165,24 @@ fn Catalog.keeping_choices(self, cuts: [Variant], demands: [Demand]) -> List<Var
     every wanted in demand { wanted.size == @axes.size }
   }
 
+  proved require are_parts_of(cuts, @variants)
+  proved require every at, cut in cuts { @offers_as_before(cut, @variants[at], demands[at]) }
+
   claim result.size == cuts.size
+  claim every at, cut in cuts {
+    result[at] == if @takes_from_another(at, cut, result, demands) { @variants[at] } else { cut }
+  }
+
   claim every at, variant in result { variant == cuts[at] or variant == @variants[at] }
   claim @take_no_targets(result, demands)
+
+  prove every owner, demand in demands {
+    every rival in cuts {
+      if @would_take(rival, cuts[owner], demand) { @would_take(rival, @variants[owner], demand) }
+    }
+  } by {
+    a_whole_loses_what_its_part_does(self, rival, cuts[owner], @variants[owner], demand)
+  }
 
   var shipped = copy cuts, is_whole = List.filled(cuts.size, false)
   var unchecked = List.filled_by(cuts.size, at => at)
@@ -145,6 +194,10 @@ fn Catalog.keeping_choices(self, cuts: [Variant], demands: [Demand]) -> List<Var
       variant == if is_whole[at] { @variants[at] } else { cuts[at] }
     }
 
+    invariant every at, cut in cuts {
+      if is_whole[at] { @takes_from_another(at, cut, shipped, demands) }
+    }
+
     invariant every checked, demand in demands {
       unchecked.has(checked) or every at, cut in cuts {
         at == checked or is_whole[at] or not @would_take(cut, shipped[checked], demand)
@@ -154,6 +207,10 @@ fn Catalog.keeping_choices(self, cuts: [Variant], demands: [Demand]) -> List<Var
     for at, cut in cuts {
       invariant every other, variant in shipped {
         variant == if is_whole[other] { @variants[other] } else { cuts[other] }
+      }
+
+      invariant every other, rival in cuts {
+        if is_whole[other] { @takes_from_another(other, rival, shipped, demands) }
       }
 
       invariant every checked, demand in demands {
@@ -224,5 +281,58 @@ pub proof fn trimming_changes_no_choice(
 
   if catalog.trimmed(targets) returns trimmed {
     alike_answers_are_the_same(catalog, trimmed, target)
+  }
+}
+
+// The next two don't go by how a range is said to be trimmed.
+
+// No font is said to have a weight that it never had.
+pub proof fn trimming_covers_nothing_new(
+  catalog: Catalog,
+  targets: [Environment],
+  before: Variant,
+  after: Variant,
+  axis: Axis,
+  value: Value,
+) {
+  require catalog.variants.has(before) and after.name == before.name
+
+  claim if catalog.trimmed(targets) returns shipped
+      and shipped.variants.has(after)
+      and after.covers(axis, value) {
+    before.covers(axis, value)
+  }
+
+  if catalog.trimmed(targets) returns trimmed and trimmed.variants.has(after) {
+    a_part_has_the_same_axes(after, before, axis)
+  }
+}
+
+// No font loses a weight that a target is drawn at.
+pub proof fn trimming_loses_no_setting(
+  catalog: Catalog,
+  targets: [Environment],
+  target: Environment,
+  after: Variant,
+  axis: Axis,
+  setting: Qualifier,
+) {
+  require targets.has(target) and catalog.axes.has(axis) and setting.axis == axis.name
+
+  claim if catalog.trimmed(targets) returns shipped
+      and shipped.variants.has(after)
+      and catalog.choose_with_settings(target) returns some(choice)
+      and choice.variant.name == after.name
+      and choice.settings.has(setting) {
+    after.covers(axis, setting.value)
+  }
+
+  if catalog.trimmed(targets) returns trimmed
+      and trimmed.variants.has(after)
+      and catalog.choose_with_settings(target) returns some(made)
+      and made.variant.name == after.name
+      and made.settings.has(setting) {
+    prove catalog.wanted_values(target) == catalog.values_of(target)
+    a_twin_covers_the_setting(catalog, trimmed, target, made.variant, after, setting, axis)
   }
 }

@@ -244,3 +244,15 @@ fn first_flaw(axes: [Axis], kinds: [policy.Kind?], qualifiers: [Qualifier]) -> F
 
   none
 }
+
+// It makes no difference to a catalog how it was made.
+pub proof fn only_axes_and_variants_matter(a: Catalog, b: Catalog) {
+  require identical(a.axes, b.axes) and a.variants == b.variants
+
+  claim a == b
+
+  prove every rank, axis in a.axes { a.kinds[rank] == b.kinds[rank] } by {
+    prove axis.takes(a.variants, :number(0)) == axis.takes(b.variants, :number(0))
+    prove axis.takes(a.variants, :label("")) == axis.takes(b.variants, :label(""))
+  }
+}
