@@ -204,7 +204,11 @@ fn Catalog.keeping_choices(self, cuts: [Variant], demands: [Demand]) -> List<Var
       }
     }
 
+    spec work_left = unchecked.size + is_whole.count(whole => not whole)
     for at, cut in cuts {
+      // A variant only goes back on the list as it becomes whole, so the outer loop ends.
+      invariant unchecked.size + is_whole.count(whole => not whole) == work_left
+
       invariant every other, variant in shipped {
         variant == if is_whole[other] { @variants[other] } else { cuts[other] }
       }
