@@ -321,6 +321,25 @@ spec fn takes_one_of_each(options: [List<Qualifier>], environment: [Qualifier]) 
   environment.size == options.size and every at, choices in options { choices.has(environment[at]) }
 }
 
+// An environment's values, in the order of the axes. A valid one leaves none to be filled in.
+spec fn Catalog.values_of(self, environment: [Qualifier]) -> [Value] {
+  @axes.map(axis => stated(environment, axis) else Value.number(0))
+}
+
+spec fn Catalog.chooses(self, environment: [Qualifier], variant: Variant) -> Bool {
+  @is_nearest(@values_of(environment), variant)
+}
+
+spec fn Catalog.is_needed(self, targets: [Environment], variant: Variant) -> Bool {
+  any target in targets { @chooses(target, variant) }
+}
+
+spec fn Catalog.has_a_choice_if_served(self, environment: [Qualifier]) -> Bool {
+  if @serves(@values_of(environment)) {
+    any variant in @variants { @chooses(environment, variant) }
+  }
+}
+
 // Whether `part` is the same single value as `whole`, or a range inside that range.
 spec fn lies_within(part: Value, whole: Value) -> Bool {
   :range(low, high) = whole else return part == whole
@@ -339,97 +358,6 @@ spec fn is_part_of(part: Variant, whole: Variant) -> Bool {
 
 spec fn are_parts_of(parts: [Variant], wholes: [Variant]) -> Bool {
   parts.size == wholes.size and every at, whole in wholes { is_part_of(parts[at], whole) }
-}
-
-// An environment's values, in the order of the axes. A valid one leaves none to be filled in.
-spec fn Catalog.values_of(self, environment: [Qualifier]) -> [Value] {
-  @axes.map(axis => stated(environment, axis) else Value.number(0))
-}
-
-spec fn Catalog.chooses(self, environment: [Qualifier], variant: Variant) -> Bool {
-  @is_nearest(@values_of(environment), variant)
-}
-
-spec fn Catalog.is_needed(self, targets: [Environment], variant: Variant) -> Bool {
-  any target in targets { @chooses(target, variant) }
-}
-
-spec fn Catalog.is_all_needed(self, targets: [Environment]) -> Bool {
-  (every target in targets { @understands(target) })
-    and every variant in @variants { @is_needed(targets, variant) }
-}
-
-// Whether a demand has the values of just those targets that choose a variant.
-spec fn Catalog.is_demand(self, targets: [Environment], variant: Variant, demand: Demand) -> Bool {
-  (every target in targets {
-    if @chooses(target, variant) {
-      any wanted in demand { wanted == @values_of(target) }
-    }
-  })
-    and every wanted in demand {
-      any target in targets { @chooses(target, variant) and wanted == @values_of(target) }
-    }
-}
-
-spec fn are_single(values: [Value]) -> Bool {
-  every value in values { value is not :range(_, _) }
-}
-
-spec fn Catalog.wins_all(self, variant: Variant, demand: Demand) -> Bool {
-  every wanted in demand { are_single(wanted) and @is_nearest(wanted, variant) }
-}
-
-// Whether a qualifier, if it's a range, runs forwards and is set to a number by every target.
-spec fn Catalog.can_cut(self, qualifier: Qualifier, demand: Demand) -> Bool {
-  :range(low, high) = qualifier.value else return true
-  low <= high
-    and demand.size > 0
-    and @axes.find_where(axis => axis.name == qualifier.axis) is some(rank)
-    and every wanted in demand { wanted.size == @axes.size and wanted[rank] is :number(_) }
-}
-
-// Whether a qualifier, if it's a range, runs from the lowest to the highest number that `whole` is
-// set to.
-spec fn Catalog.spans_the_settings(
-  self,
-  qualifier: Qualifier,
-  whole: Value,
-  demand: Demand,
-) -> Bool {
-  :range(low, high) = qualifier.value else return true
-  @axes.find_where(axis => axis.name == qualifier.axis) is some(rank)
-    and (every wanted in demand {
-      wanted.size == @axes.size
-        and policy.offer_of(wanted[rank], whole) is some(:number(setting))
-        and low <= setting <= high
-    })
-    and (any wanted in demand { policy.offer_of(wanted[rank], whole) == Value.number(low) })
-    and any wanted in demand { policy.offer_of(wanted[rank], whole) == Value.number(high) }
-}
-
-spec fn Catalog.is_cut(self, cut: Variant, whole: Variant, demand: Demand) -> Bool {
-  is_part_of(cut, whole) and every at, qualifier in cut.qualifiers {
-    @spans_the_settings(qualifier, whole.qualifiers[at].value, demand)
-  }
-}
-
-spec fn Catalog.offers_as_before(self, part: Variant, whole: Variant, demand: Demand) -> Bool {
-  every wanted in demand { @ties(@axes.size, wanted, part, whole) }
-}
-
-// Whether a rival ties with the owner for one of the owner's targets, and wins that tie.
-spec fn Catalog.would_take(self, rival: Variant, owner: Variant, demand: Demand) -> Bool {
-  opaque
-  @wins_tie(rival, owner) and any wanted in demand { @ties(@axes.size, wanted, rival, owner) }
-}
-
-// Whether each part is the whole variant, or else would take no target from another part.
-spec fn Catalog.take_no_targets(self, parts: [Variant], demands: [Demand]) -> Bool {
-  parts.size == @variants.size and demands.size == @variants.size and every at, part in parts {
-    every owner, demand in demands {
-      at == owner or part == @variants[at] or not @would_take(part, parts[owner], demand)
-    }
-  }
 }
 
 // Whether another catalog accepts an environment, and chooses a variant with the same name and the
@@ -511,23 +439,5 @@ spec fn Catalog.ships_trimmed(
   any cut: Variant {
     @is_cut_to_use(targets, cut, whole)
       and shipped.has(if @takes_a_target(targets, cut, shipped) { whole } else { cut })
-  }
-}
-
-spec fn Catalog.takes_from_another(
-  self,
-  at: Int,
-  cut: Variant,
-  parts: [Variant],
-  demands: [Demand],
-) -> Bool {
-  parts.size == demands.size and any owner in 0..demands.size {
-    owner != at and @would_take(cut, parts[owner], demands[owner])
-  }
-}
-
-spec fn Catalog.has_a_choice_if_served(self, environment: [Qualifier]) -> Bool {
-  if @serves(@values_of(environment)) {
-    any variant in @variants { @chooses(environment, variant) }
   }
 }

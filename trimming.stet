@@ -38,21 +38,7 @@ pub fn Catalog.trimmed(self, targets: [Environment]) -> Catalog fails BadTarget 
   needed = @without(@plan(targets).unneeded)
   proof the_needed_serve_as_all_did(self, needed, targets)
   shipped = needed.with_ranges_trimmed(targets)
-  proof a_name_picks_out_the_whole(self, needed.variants, shipped.variants)
-  prove every target in targets { @answers_alike(shipped, target) } by {
-    the_needed_stand_in_for_all(self, needed, shipped, targets, target)
-  }
-
-  prove every target in targets {
-    every variant: Variant { needed.chooses(target, variant) == @chooses(target, variant) }
-  } by {
-    the_needed_choose_as_all_do(self, needed, targets, target, variant)
-  }
-
-  prove every variant in needed.variants { @ships_trimmed(targets, variant, shipped.variants) } by {
-    the_needed_are_trimmed_as_all_are(self, needed, targets, variant, shipped.variants)
-  }
-
+  proof trimming_the_needed_trims_all(self, needed, shipped, targets)
   shipped
 }
 

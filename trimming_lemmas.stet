@@ -1,0 +1,774 @@
+// The terms and facts that only the proofs about trimming use. Callers needn't read them.
+
+part of variants
+
+spec fn Catalog.is_all_needed(self, targets: [Environment]) -> Bool {
+  (every target in targets { @understands(target) })
+    and every variant in @variants { @is_needed(targets, variant) }
+}
+
+// Whether a demand has the values of just those targets that choose a variant.
+spec fn Catalog.is_demand(self, targets: [Environment], variant: Variant, demand: Demand) -> Bool {
+  (every target in targets {
+    if @chooses(target, variant) {
+      any wanted in demand { wanted == @values_of(target) }
+    }
+  })
+    and every wanted in demand {
+      any target in targets { @chooses(target, variant) and wanted == @values_of(target) }
+    }
+}
+
+spec fn are_single(values: [Value]) -> Bool {
+  every value in values { value is not :range(_, _) }
+}
+
+spec fn Catalog.wins_all(self, variant: Variant, demand: Demand) -> Bool {
+  every wanted in demand { are_single(wanted) and @is_nearest(wanted, variant) }
+}
+
+// Whether a qualifier, if it's a range, runs forwards and is set to a number by every target.
+spec fn Catalog.can_cut(self, qualifier: Qualifier, demand: Demand) -> Bool {
+  :range(low, high) = qualifier.value else return true
+  low <= high
+    and demand.size > 0
+    and @axes.find_where(axis => axis.name == qualifier.axis) is some(rank)
+    and every wanted in demand { wanted.size == @axes.size and wanted[rank] is :number(_) }
+}
+
+// Whether a qualifier, if it's a range, runs from the lowest to the highest number that `whole` is
+// set to.
+spec fn Catalog.spans_the_settings(
+  self,
+  qualifier: Qualifier,
+  whole: Value,
+  demand: Demand,
+) -> Bool {
+  :range(low, high) = qualifier.value else return true
+  @axes.find_where(axis => axis.name == qualifier.axis) is some(rank)
+    and (every wanted in demand {
+      wanted.size == @axes.size
+        and policy.offer_of(wanted[rank], whole) is some(:number(setting))
+        and low <= setting <= high
+    })
+    and (any wanted in demand { policy.offer_of(wanted[rank], whole) == Value.number(low) })
+    and any wanted in demand { policy.offer_of(wanted[rank], whole) == Value.number(high) }
+}
+
+spec fn Catalog.is_cut(self, cut: Variant, whole: Variant, demand: Demand) -> Bool {
+  is_part_of(cut, whole) and every at, qualifier in cut.qualifiers {
+    @spans_the_settings(qualifier, whole.qualifiers[at].value, demand)
+  }
+}
+
+spec fn Catalog.offers_as_before(self, part: Variant, whole: Variant, demand: Demand) -> Bool {
+  every wanted in demand { @ties(@axes.size, wanted, part, whole) }
+}
+
+// Whether a rival ties with the owner for one of the owner's targets, and wins that tie.
+spec fn Catalog.would_take(self, rival: Variant, owner: Variant, demand: Demand) -> Bool {
+  opaque
+  @wins_tie(rival, owner) and any wanted in demand { @ties(@axes.size, wanted, rival, owner) }
+}
+
+// Whether each part is the whole variant, or else would take no target from another part.
+spec fn Catalog.take_no_targets(self, parts: [Variant], demands: [Demand]) -> Bool {
+  parts.size == @variants.size and demands.size == @variants.size and every at, part in parts {
+    every owner, demand in demands {
+      at == owner or part == @variants[at] or not @would_take(part, parts[owner], demand)
+    }
+  }
+}
+
+spec fn Catalog.takes_from_another(
+  self,
+  at: Int,
+  cut: Variant,
+  parts: [Variant],
+  demands: [Demand],
+) -> Bool {
+  parts.size == demands.size and any owner in 0..demands.size {
+    owner != at and @would_take(cut, parts[owner], demands[owner])
+  }
+}
+
+proof fn a_part_has_the_same_axes(part: Variant, whole: Variant, axis: Axis) {
+  require is_part_of(part, whole)
+
+  claim if stated(whole.qualifiers, axis) is some(outer) {
+    stated(part.qualifiers, axis) is some(inner) and lies_within(inner, outer)
+  } else {
+    stated(part.qualifiers, axis) is none
+  }
+}
+
+proof fn parts_take_the_same_kinds(parts: [Variant], wholes: [Variant], axis: Axis) {
+  require are_parts_of(parts, wholes)
+
+  claim every value: Value { axis.takes(parts, value) == axis.takes(wholes, value) }
+
+  prove every at, whole in wholes {
+    if stated(whole.qualifiers, axis) is some(outer) {
+      stated(parts[at].qualifiers, axis) is some(inner) and are_comparable(inner, outer)
+    } else {
+      stated(parts[at].qualifiers, axis) is none
+    }
+  } by {
+    a_part_has_the_same_axes(parts[at], whole, axis)
+  }
+}
+
+proof fn parts_make_a_catalog(catalog: Catalog, parts: [Variant]) {
+  require are_parts_of(parts, catalog.variants)
+
+  claim are_distinct(parts.map(variant => variant.name))
+  claim every variant in parts { are_valid(catalog.axes, parts, variant.qualifiers) }
+  claim every variant in parts { run_forwards(variant.qualifiers) }
+  claim are_kinds(catalog.axes, parts, catalog.kinds)
+
+  prove parts.map(variant => variant.name) == catalog.variants.map(variant => variant.name)
+  prove every axis in catalog.axes {
+    every value: Value {
+      axis.takes(parts, value) == axis.takes(catalog.variants, value)
+    }
+  } by {
+    parts_take_the_same_kinds(parts, catalog.variants, axis)
+  }
+
+  prove every at, whole in catalog.variants {
+    are_valid(catalog.axes, catalog.variants, parts[at].qualifiers)
+  } by {
+    a_part_is_valid(catalog.axes, catalog.variants, parts[at], whole)
+  }
+}
+
+proof fn a_part_is_valid(axes: [Axis], variants: [Variant], part: Variant, whole: Variant) {
+  require is_part_of(part, whole) and are_valid(axes, variants, whole.qualifiers)
+
+  claim are_valid(axes, variants, part.qualifiers)
+}
+
+proof fn a_winner_can_be_cut(
+  catalog: Catalog,
+  variant: Variant,
+  qualifier: Qualifier,
+  demand: Demand,
+) {
+  require catalog.variants.has(variant) and variant.qualifiers.has(qualifier)
+  require demand.size > 0 and catalog.wins_all(variant, demand)
+
+  claim catalog.can_cut(qualifier, demand)
+
+  prove are_valid(catalog.axes, catalog.variants, variant.qualifiers)
+
+  if catalog.axes.find_where(axis => axis.name == qualifier.axis) is some(rank) {
+    prove stated(variant.qualifiers, catalog.axes[rank]) == qualifier.value
+    prove every wanted in demand {
+      catalog.axes[rank].policy.accepts(
+        wanted[rank],
+        policy.offer_of(wanted[rank], qualifier.value),
+      )
+    }
+  }
+}
+
+proof fn the_needed_serve_as_all_did(catalog: Catalog, needed: Catalog, targets: [Environment]) {
+  require identical(needed.axes, catalog.axes)
+  require every target in targets { catalog.understands(target) }
+  require every variant: Variant {
+    needed.variants.has(variant)
+      == (catalog.variants.has(variant) and catalog.is_needed(targets, variant))
+  }
+
+  claim needed.is_all_needed(targets)
+
+  prove every target in targets { needed.understands(target) } by {
+    fewer_variants_take_no_fewer_kinds(catalog, needed, target)
+  }
+
+  prove every target in targets {
+    every variant in needed.variants {
+      if catalog.chooses(target, variant) { needed.chooses(target, variant) }
+    }
+  }
+}
+
+proof fn a_part_fits_no_better(axis: Axis, wanted: Value, part: Variant, whole: Variant) {
+  require is_part_of(part, whole) and wanted is not :range(_, _)
+  require axis.policy.accepts(wanted, axis.offered(wanted, part))
+
+  claim axis.policy.accepts(wanted, axis.offered(wanted, whole))
+  claim axis.offered(wanted, whole) == axis.offered(wanted, part)
+    or axis.prefers(wanted, whole, part)
+
+  a_part_has_the_same_axes(part, whole, axis)
+}
+
+proof fn a_part_of_a_loser_never_beats(
+  catalog: Catalog,
+  wanted: [Value],
+  chosen: Variant,
+  part: Variant,
+  whole: Variant,
+) {
+  require catalog.is_nearest(wanted, chosen) and every value in wanted { value is not :range(_, _) }
+  require catalog.variants.has(whole) and is_part_of(part, whole)
+  require catalog.is_compatible(wanted, part)
+
+  claim not catalog.beats(catalog.axes.size, wanted, part, chosen)
+
+  prove every rank, axis in catalog.axes {
+    axis.policy.accepts(wanted[rank], axis.offered(wanted[rank], whole))
+      and (axis.offered(wanted[rank], whole) == axis.offered(wanted[rank], part)
+        or axis.prefers(wanted[rank], whole, part))
+  } by {
+    a_part_fits_no_better(axis, wanted[rank], part, whole)
+  }
+
+  prove catalog.is_compatible(wanted, whole)
+  prove every rank, axis in catalog.axes {
+    (if axis.prefers(wanted[rank], part, chosen) { axis.prefers(wanted[rank], whole, chosen) })
+      and (if axis.prefers(wanted[rank], chosen, whole) {
+        axis.prefers(wanted[rank], chosen, part)
+      })
+      and not (axis.prefers(wanted[rank], chosen, whole)
+        and axis.prefers(wanted[rank], whole, chosen))
+      and not axis.prefers(wanted[rank], chosen, chosen)
+  } by {
+    nearness_is_an_order(
+      axis.policy,
+      wanted[rank],
+      axis.offered(wanted[rank], whole),
+      axis.offered(wanted[rank], part),
+      axis.offered(wanted[rank], chosen),
+    )
+    nearness_is_an_order(
+      axis.policy,
+      wanted[rank],
+      axis.offered(wanted[rank], chosen),
+      axis.offered(wanted[rank], whole),
+      axis.offered(wanted[rank], part),
+    )
+  }
+}
+
+proof fn beating_a_part_in_a_tie(catalog: Catalog, rival: Variant, part: Variant, whole: Variant) {
+  require is_part_of(part, whole) and catalog.wins_tie(rival, part)
+
+  claim catalog.wins_tie(rival, whole)
+
+  prove every axis in catalog.axes { axis.width(part) <= axis.width(whole) } by {
+    a_part_has_the_same_axes(part, whole, axis)
+  }
+
+  if catalog.axes.find_where(axis => axis.width(rival) != axis.width(whole)) is some(rank) {
+    prove catalog.are_as_wide(rank, rival, whole)
+    prove catalog.axes[rank].width(rival) < catalog.axes[rank].width(whole)
+  }
+}
+
+proof fn a_cut_offers_as_before(catalog: Catalog, cut: Variant, whole: Variant, demand: Demand) {
+  require catalog.is_cut(cut, whole, demand)
+  require every wanted in demand { wanted.size == catalog.axes.size }
+
+  claim catalog.offers_as_before(cut, whole, demand)
+
+  prove every wanted in demand {
+    every rank, axis in catalog.axes {
+      axis.offered(wanted[rank], cut) == axis.offered(wanted[rank], whole)
+    }
+  } by {
+    prove catalog.axes.find_where(other => other.name == axis.name) == rank
+    prove cut.qualifiers.find_where(qualifier => qualifier.axis == axis.name)
+      == whole.qualifiers.find_where(qualifier => qualifier.axis == axis.name)
+    if cut.qualifiers.find_where(qualifier => qualifier.axis == axis.name) is some(at) {
+      prove catalog.spans_the_settings(cut.qualifiers[at], whole.qualifiers[at].value, demand)
+    }
+  }
+}
+
+proof fn a_compatible_part_has_a_compatible_whole(
+  catalog: Catalog,
+  wanted: [Value],
+  part: Variant,
+  whole: Variant,
+) {
+  require are_single(wanted) and is_part_of(part, whole) and catalog.is_compatible(wanted, part)
+
+  claim catalog.is_compatible(wanted, whole)
+
+  prove every rank, axis in catalog.axes {
+    axis.policy.accepts(wanted[rank], axis.offered(wanted[rank], whole))
+  } by {
+    a_part_fits_no_better(axis, wanted[rank], part, whole)
+  }
+}
+
+// `part` is what ships of the chosen variant, and `rival` is what ships of another.
+proof fn a_safe_rival_still_loses(
+  catalog: Catalog,
+  wanted: [Value],
+  chosen: Variant,
+  part: Variant,
+  whole: Variant,
+  rival: Variant,
+) {
+  spec count = catalog.axes.size
+
+  require are_single(wanted) and catalog.is_nearest(wanted, chosen)
+  require is_part_of(part, chosen) and catalog.ties(count, wanted, part, chosen)
+  require catalog.variants.has(whole) and whole.name != chosen.name
+  require is_part_of(rival, whole) and catalog.is_compatible(wanted, rival)
+  require rival == whole
+    or not (catalog.ties(count, wanted, rival, part) and catalog.wins_tie(rival, part))
+
+  claim catalog.beats(count, wanted, part, rival)
+    or (catalog.ties(count, wanted, part, rival) and catalog.wins_tie(part, rival))
+
+  a_part_of_a_loser_never_beats(catalog, wanted, chosen, rival, whole)
+  one_of_two_fits_better(catalog, wanted, chosen, rival)
+  one_of_two_wins_a_tie(catalog, part, rival)
+  if rival == whole
+      and catalog.ties(count, wanted, chosen, rival)
+      and catalog.wins_tie(rival, part) {
+    beating_a_part_in_a_tie(catalog, rival, part, chosen)
+    prove catalog.wins_tie(chosen, rival)
+    a_tie_has_one_winner(catalog, chosen, rival)
+  }
+}
+
+proof fn a_safe_part_is_still_nearest(
+  catalog: Catalog,
+  shipped: Catalog,
+  demands: [Demand],
+  owner: Size,
+  wanted: [Value],
+) {
+  require identical(shipped.axes, catalog.axes) and are_parts_of(shipped.variants, catalog.variants)
+  require catalog.take_no_targets(shipped.variants, demands) and owner < demands.size
+  require are_single(wanted) and catalog.is_nearest(wanted, catalog.variants[owner])
+  require any held in demands[owner] { held == wanted }
+  require catalog.ties(catalog.axes.size, wanted, shipped.variants[owner], catalog.variants[owner])
+
+  claim shipped.is_nearest(wanted, shipped.variants[owner])
+
+  part = shipped.variants[owner]
+  count = catalog.axes.size
+  prove every at, rival in shipped.variants {
+    if at != owner and catalog.is_compatible(wanted, rival) {
+      catalog.beats(count, wanted, part, rival)
+        or (catalog.ties(count, wanted, part, rival) and catalog.wins_tie(part, rival))
+    }
+  } by {
+    prove rival == catalog.variants[at] or not catalog.would_take(rival, part, demands[owner])
+    a_safe_rival_still_loses(
+      catalog,
+      wanted,
+      catalog.variants[owner],
+      part,
+      catalog.variants[at],
+      rival,
+    )
+  }
+}
+
+proof fn safe_parts_answer_alike(
+  catalog: Catalog,
+  shipped: Catalog,
+  demands: [Demand],
+  targets: [Environment],
+  target: Environment,
+) {
+  require identical(shipped.axes, catalog.axes) and are_parts_of(shipped.variants, catalog.variants)
+  require catalog.take_no_targets(shipped.variants, demands)
+  require every at, demand in demands { catalog.is_demand(targets, catalog.variants[at], demand) }
+  require every at, demand in demands {
+    catalog.offers_as_before(shipped.variants[at], catalog.variants[at], demand)
+  }
+
+  require targets.has(target) and catalog.understands(target)
+
+  claim catalog.answers_alike(shipped, target)
+
+  wanted = catalog.values_of(target)
+  prove are_single(wanted)
+  prove every axis in catalog.axes {
+    every value: Value {
+      axis.takes(shipped.variants, value) == axis.takes(catalog.variants, value)
+    }
+  } by {
+    parts_take_the_same_kinds(shipped.variants, catalog.variants, axis)
+  }
+
+  prove shipped.understands(target)
+  prove every at, part in shipped.variants {
+    if catalog.is_compatible(wanted, part) { catalog.is_compatible(wanted, catalog.variants[at]) }
+  } by {
+    a_compatible_part_has_a_compatible_whole(catalog, wanted, part, catalog.variants[at])
+  }
+
+  prove every at, variant in catalog.variants {
+    if catalog.is_nearest(wanted, variant) {
+      shipped.is_nearest(wanted, shipped.variants[at])
+        and catalog.ties(catalog.axes.size, wanted, shipped.variants[at], variant)
+    }
+  } by {
+    prove catalog.is_demand(targets, variant, demands[at])
+    prove any held in demands[at] { held == wanted }
+    a_safe_part_is_still_nearest(catalog, shipped, demands, at, wanted)
+  }
+}
+
+proof fn the_needed_stand_in_for_all(
+  catalog: Catalog,
+  needed: Catalog,
+  shipped: Catalog,
+  targets: [Environment],
+  target: Environment,
+) {
+  require identical(needed.axes, catalog.axes)
+  require every variant: Variant {
+    needed.variants.has(variant)
+      == (catalog.variants.has(variant) and catalog.is_needed(targets, variant))
+  }
+
+  require targets.has(target) and needed.answers_alike(shipped, target)
+
+  claim catalog.answers_alike(shipped, target)
+
+  prove needed.values_of(target) == catalog.values_of(target)
+  prove every variant in catalog.variants {
+    if catalog.chooses(target, variant) { needed.chooses(target, variant) }
+  }
+}
+
+proof fn alike_answers_are_the_same(catalog: Catalog, other: Catalog, environment: [Qualifier]) {
+  require identical(other.axes, catalog.axes)
+  require catalog.understands(environment) and catalog.answers_alike(other, environment)
+
+  claim other.choose(environment)?.name == catalog.choose(environment)?.name
+  claim other.choose_with_settings(environment)?.settings
+    == catalog.choose_with_settings(environment)?.settings
+
+  wanted = catalog.values_of(environment)
+  prove catalog.wanted_values(environment) == wanted
+  prove other.wanted_values(environment) == wanted
+  if catalog.choose(environment) returns some(before)
+      and other.choose(environment) returns some(after) {
+    prove every twin in other.variants {
+      if other.is_nearest(wanted, twin) { twin == after }
+    } by {
+      only_one_is_nearest(other, wanted, twin, after)
+    }
+
+    prove after.name == before.name and catalog.ties(catalog.axes.size, wanted, after, before)
+    prove every axis in catalog.axes {
+      axis.due_setting(environment, after) == axis.due_setting(environment, before)
+    }
+  }
+}
+
+proof fn a_whole_loses_what_its_part_does(
+  catalog: Catalog,
+  rival: Variant,
+  part: Variant,
+  whole: Variant,
+  demand: Demand,
+) {
+  require is_part_of(part, whole) and catalog.offers_as_before(part, whole, demand)
+  require catalog.would_take(rival, part, demand)
+
+  claim catalog.would_take(rival, whole, demand)
+
+  beating_a_part_in_a_tie(catalog, rival, part, whole)
+}
+
+proof fn a_cut_is_cut_to_use(
+  catalog: Catalog,
+  targets: [Environment],
+  cut: Variant,
+  whole: Variant,
+  demand: Demand,
+) {
+  require catalog.is_demand(targets, whole, demand) and catalog.is_cut(cut, whole, demand)
+  require every target in targets { catalog.understands(target) }
+
+  claim catalog.is_cut_to_use(targets, cut, whole)
+
+  prove every rank, axis in catalog.axes {
+    if stated(cut.qualifiers, axis) is some(:range(low, high)) {
+      catalog.is_used(targets, whole, axis, low)
+        and catalog.is_used(targets, whole, axis, high)
+        and every amount: Int {
+          if catalog.is_used(targets, whole, axis, amount) { low <= amount <= high }
+        }
+    }
+  } by {
+    prove catalog.axes.find_where(other => other.name == axis.name) == rank
+    prove cut.qualifiers.find_where(qualifier => qualifier.axis == axis.name)
+      == whole.qualifiers.find_where(qualifier => qualifier.axis == axis.name)
+    prove every target in targets {
+      axis.due_setting(target, whole)?.value == axis.offered(catalog.values_of(target)[rank], whole)
+    }
+
+    if cut.qualifiers.find_where(qualifier => qualifier.axis == axis.name) is some(at) {
+      prove catalog.spans_the_settings(cut.qualifiers[at], whole.qualifiers[at].value, demand)
+    }
+  }
+}
+
+proof fn a_cut_or_its_whole_ships(
+  catalog: Catalog,
+  targets: [Environment],
+  demands: [Demand],
+  parts: [Variant],
+  at: Size,
+  cut: Variant,
+) {
+  require are_parts_of(parts, catalog.variants) and demands.size == parts.size and at < parts.size
+  require every target in targets { catalog.understands(target) }
+  require every owner, demand in demands {
+    catalog.is_demand(targets, catalog.variants[owner], demand)
+  }
+
+  require catalog.is_cut(cut, catalog.variants[at], demands[at])
+  require parts[at]
+    == if catalog.takes_from_another(at, cut, parts, demands) { catalog.variants[at] } else { cut }
+
+  claim catalog.ships_trimmed(targets, catalog.variants[at], parts)
+
+  a_cut_is_cut_to_use(catalog, targets, cut, catalog.variants[at], demands[at])
+  prove every owner, demand in demands {
+    catalog.would_take(cut, parts[owner], demand)
+      == (catalog.wins_tie(cut, parts[owner]) and any target in targets {
+        catalog.chooses(target, catalog.variants[owner])
+          and catalog.ties(catalog.axes.size, catalog.values_of(target), cut, parts[owner])
+      })
+  } by {
+    prove catalog.is_demand(targets, catalog.variants[owner], demand)
+  }
+
+  prove every i, part in parts {
+    every j, whole in catalog.variants { (part.name == whole.name) == (i == j) }
+  }
+
+  prove if catalog.takes_from_another(at, cut, parts, demands) {
+    catalog.takes_a_target(targets, cut, parts)
+  }
+
+  prove if catalog.takes_a_target(targets, cut, parts) {
+    catalog.takes_from_another(at, cut, parts, demands)
+  }
+}
+
+proof fn the_same_choices_lose_the_same_targets(
+  a: Catalog,
+  b: Catalog,
+  targets: [Environment],
+  cut: Variant,
+  shipped: [Variant],
+) {
+  require identical(a.axes, b.axes) and a.takes_a_target(targets, cut, shipped)
+  require every target in targets {
+    every owner in a.variants {
+      if a.chooses(target, owner) { b.chooses(target, owner) }
+    }
+  }
+
+  claim b.takes_a_target(targets, cut, shipped)
+
+  prove every target in targets { a.values_of(target) == b.values_of(target) }
+  prove every target in targets {
+    every owner in a.variants {
+      if a.chooses(target, owner) { b.variants.has(owner) }
+    }
+  }
+
+  prove every part in shipped {
+    if a.wins_tie(cut, part) { b.wins_tie(cut, part) }
+  }
+
+  prove every target in targets {
+    every part in shipped {
+      if a.ties(a.axes.size, a.values_of(target), cut, part) {
+        b.ties(b.axes.size, b.values_of(target), cut, part)
+      }
+    }
+  }
+}
+
+proof fn the_needed_choose_as_all_do(
+  catalog: Catalog,
+  needed: Catalog,
+  targets: [Environment],
+  target: Environment,
+  variant: Variant,
+) {
+  require identical(needed.axes, catalog.axes) and targets.has(target)
+  require every listed: Variant {
+    needed.variants.has(listed)
+      == (catalog.variants.has(listed) and catalog.is_needed(targets, listed))
+  }
+
+  require catalog.has_a_choice_if_served(target)
+
+  claim needed.chooses(target, variant) == catalog.chooses(target, variant)
+
+  wanted = catalog.values_of(target)
+  prove needed.values_of(target) == wanted
+  prove every listed in catalog.variants {
+    if catalog.is_nearest(wanted, listed) { needed.is_nearest(wanted, listed) }
+  } by {
+    prove catalog.chooses(target, listed) and catalog.is_needed(targets, listed)
+    the_nearest_of_all_is_nearest_of_fewer(catalog, needed, wanted, listed)
+  }
+
+  if needed.chooses(target, variant) {
+    prove catalog.serves(wanted)
+    if catalog.variants.first_where(listed => catalog.chooses(target, listed)) is some(chosen) {
+      prove needed.chooses(target, chosen)
+      only_one_is_nearest(needed, wanted, variant, chosen)
+    }
+  }
+}
+
+proof fn the_needed_are_trimmed_as_all_are(
+  catalog: Catalog,
+  needed: Catalog,
+  targets: [Environment],
+  variant: Variant,
+  shipped: [Variant],
+) {
+  require identical(needed.axes, catalog.axes)
+  require every target in targets {
+    every listed: Variant {
+      needed.chooses(target, listed) == catalog.chooses(target, listed)
+    }
+  }
+
+  require needed.ships_trimmed(targets, variant, shipped)
+
+  claim catalog.ships_trimmed(targets, variant, shipped)
+
+  prove every target in targets { needed.values_of(target) == catalog.values_of(target) }
+  prove every cut: Variant {
+    needed.is_cut_to_use(targets, cut, variant) == catalog.is_cut_to_use(targets, cut, variant)
+  }
+
+  prove every cut: Variant {
+    if needed.takes_a_target(targets, cut, shipped) {
+      catalog.takes_a_target(targets, cut, shipped)
+    }
+  } by {
+    the_same_choices_lose_the_same_targets(needed, catalog, targets, cut, shipped)
+  }
+
+  prove every cut: Variant {
+    if catalog.takes_a_target(targets, cut, shipped) {
+      needed.takes_a_target(targets, cut, shipped)
+    }
+  } by {
+    the_same_choices_lose_the_same_targets(catalog, needed, targets, cut, shipped)
+  }
+}
+
+proof fn a_name_picks_out_the_whole(catalog: Catalog, fewer: [Variant], parts: [Variant]) {
+  require are_parts_of(parts, fewer) and every variant in fewer { catalog.variants.has(variant) }
+
+  claim every part in parts {
+    every whole in catalog.variants {
+      if part.name == whole.name { is_part_of(part, whole) }
+    }
+  }
+
+  prove every at, part in parts {
+    every whole in catalog.variants {
+      if part.name == whole.name { fewer[at] == whole }
+    }
+  } by {
+    prove catalog.variants.has(fewer[at])
+  }
+}
+
+proof fn a_twin_covers_the_setting(
+  catalog: Catalog,
+  other: Catalog,
+  environment: [Qualifier],
+  chosen: Variant,
+  twin: Variant,
+  setting: Qualifier,
+  axis: Axis,
+) {
+  require catalog.understands(environment) and catalog.answers_alike(other, environment)
+  require catalog.chooses(environment, chosen)
+    and other.variants.has(twin)
+    and twin.name == chosen.name
+  require catalog.axes.has(axis) and setting.axis == axis.name
+  require catalog.axes.filter_map(listed => listed.due_setting(environment, chosen)).has(setting)
+
+  claim twin.covers(axis, setting.value)
+
+  wanted = catalog.values_of(environment)
+  prove every listed in other.variants {
+    if listed.name == chosen.name { listed == twin }
+  }
+
+  prove catalog.ties(catalog.axes.size, wanted, twin, chosen)
+  prove axis.due_setting(environment, chosen) == setting
+  prove run_forwards(twin.qualifiers) and are_single(wanted)
+  if catalog.axes.find_where(listed => listed.name == axis.name) is some(rank) {
+    prove catalog.axes[rank].offered(wanted[rank], twin) == setting.value
+    prove catalog.axes[rank].policy.accepts(wanted[rank], setting.value)
+    prove stated(twin.qualifiers, axis) == stated(twin.qualifiers, catalog.axes[rank])
+  }
+}
+
+proof fn trimming_the_needed_trims_all(
+  catalog: Catalog,
+  needed: Catalog,
+  shipped: Catalog,
+  targets: [Environment],
+) {
+  require identical(needed.axes, catalog.axes)
+  require every variant: Variant {
+    needed.variants.has(variant)
+      == (catalog.variants.has(variant) and catalog.is_needed(targets, variant))
+  }
+
+  require are_parts_of(shipped.variants, needed.variants)
+  require every target in targets { catalog.has_a_choice_if_served(target) }
+  require every target in targets { needed.answers_alike(shipped, target) }
+  require every variant in needed.variants {
+    needed.ships_trimmed(targets, variant, shipped.variants)
+  }
+
+  claim every part in shipped.variants {
+    every whole in catalog.variants {
+      if part.name == whole.name { is_part_of(part, whole) }
+    }
+  }
+
+  claim every target in targets { catalog.answers_alike(shipped, target) }
+  claim every variant in needed.variants {
+    catalog.ships_trimmed(targets, variant, shipped.variants)
+  }
+
+  a_name_picks_out_the_whole(catalog, needed.variants, shipped.variants)
+  prove every target in targets { catalog.answers_alike(shipped, target) } by {
+    the_needed_stand_in_for_all(catalog, needed, shipped, targets, target)
+  }
+
+  prove every target in targets {
+    every variant: Variant {
+      needed.chooses(target, variant) == catalog.chooses(target, variant)
+    }
+  } by {
+    the_needed_choose_as_all_do(catalog, needed, targets, target, variant)
+  }
+
+  prove every variant in needed.variants {
+    catalog.ships_trimmed(targets, variant, shipped.variants)
+  } by {
+    the_needed_are_trimmed_as_all_are(catalog, needed, targets, variant, shipped.variants)
+  }
+}
