@@ -133,14 +133,6 @@ proof fn valid_lists_have_like_kinds(
   }
 }
 
-proof fn nearness_is_an_order(rule: Policy, wanted: Value, a: Value?, b: Value?, c: Value?) {
-  require rule.accepts(wanted, a) and rule.accepts(wanted, b) and rule.accepts(wanted, c)
-
-  claim not rule.prefers(wanted, a, a)
-  claim not (rule.prefers(wanted, a, b) and rule.prefers(wanted, b, a))
-  claim if rule.prefers(wanted, a, b) and rule.prefers(wanted, b, c) { rule.prefers(wanted, a, c) }
-}
-
 proof fn one_of_two_fits_better(catalog: Catalog, wanted: [Value], a: Variant, b: Variant) {
   require catalog.is_compatible(wanted, a) and catalog.is_compatible(wanted, b)
 
@@ -152,9 +144,7 @@ proof fn one_of_two_fits_better(catalog: Catalog, wanted: [Value], a: Variant, b
   if range_list(0, count).find_where(rank => {
     catalog.axes[rank].offered(wanted[rank], a) != catalog.axes[rank].offered(wanted[rank], b)
   }) is some(rank) {
-    axis = catalog.axes[rank]
     prove catalog.ties(rank, wanted, a, b) and catalog.ties(rank, wanted, b, a)
-    prove axis.prefers(wanted[rank], a, b) or axis.prefers(wanted[rank], b, a)
   }
 }
 
@@ -166,12 +156,6 @@ proof fn one_of_two_wins_a_tie(catalog: Catalog, a: Variant, b: Variant) {
   }
 }
 
-proof fn a_tie_has_one_winner(catalog: Catalog, a: Variant, b: Variant) {
-  require catalog.wins_tie(a, b) and catalog.wins_tie(b, a)
-
-  claim a.name == b.name
-}
-
 proof fn only_one_is_nearest(catalog: Catalog, wanted: [Value], a: Variant, b: Variant) {
   require catalog.is_nearest(wanted, a) and catalog.is_nearest(wanted, b)
 
@@ -181,21 +165,7 @@ proof fn only_one_is_nearest(catalog: Catalog, wanted: [Value], a: Variant, b: V
     not (axis.prefers(wanted[rank], a, b) and axis.prefers(wanted[rank], b, a))
       and not axis.prefers(wanted[rank], a, a)
       and not axis.prefers(wanted[rank], b, b)
-  } by {
-    nearness_is_an_order(
-      axis.policy,
-      wanted[rank],
-      axis.offered(wanted[rank], a),
-      axis.offered(wanted[rank], b),
-      none,
-    )
-    nearness_is_an_order(axis.policy, wanted[rank], axis.offered(wanted[rank], b), none, none)
   }
-
-  prove not catalog.beats(catalog.axes.size, wanted, a, b)
-  prove not catalog.beats(catalog.axes.size, wanted, b, a)
-
-  a_tie_has_one_winner(catalog, a, b)
 }
 
 proof fn the_nearest_of_all_is_nearest_of_fewer(

@@ -190,8 +190,6 @@ pub proof fn only_the_chosen_variant_matters(
     if smaller.choose(environment) is some(after) {
       only_one_is_nearest(smaller, wanted, before, after)
     }
-  } else {
-    prove not smaller.serves(wanted)
   }
 }
 

@@ -56,14 +56,10 @@ fn Catalog.with_ranges_trimmed(self, targets: [Environment]) -> Catalog {
   }
 
   variants = @keeping_choices(cuts, demands)
-  prove are_parts_of(cuts, @variants)
-  prove every variant in @variants { is_part_of(variant, variant) }
   proof parts_make_a_catalog(self, variants)
   shipped = Catalog { axes: @axes, variants, kinds: @kinds }
   prove every at, variant in shipped.variants {
     @offers_as_before(variant, @variants[at], demands[at])
-  } by {
-    a_cut_offers_as_before(self, cuts[at], @variants[at], demands[at])
   }
 
   prove every target in targets { @answers_alike(shipped, target) } by {
@@ -90,7 +86,6 @@ fn Catalog.demands(self, targets: [Environment]) -> List<Demand> {
 
   var demands = List.filled(@variants.size, Demand())
   for done, target in targets {
-    invariant demands.size == @variants.size
     invariant every at, demand in demands { @is_demand(targets[..done], @variants[at], demand) }
     invariant every at, demand in demands { @wins_all(@variants[at], demand) }
 
@@ -174,8 +169,6 @@ fn Catalog.keeping_choices(self, cuts: [Variant], demands: [Demand]) -> List<Var
   var unchecked = List.filled_by(cuts.size, at => at)
   while unchecked.pop() is some(owner) {
     decreases unchecked.size + is_whole.count(whole => not whole)
-    invariant every at in unchecked { at < cuts.size }
-    invariant shipped.size == cuts.size and is_whole.size == cuts.size
     invariant every at, variant in shipped {
       variant == if is_whole[at] { @variants[at] } else { cuts[at] }
     }
@@ -194,14 +187,6 @@ fn Catalog.keeping_choices(self, cuts: [Variant], demands: [Demand]) -> List<Var
     for at, cut in cuts {
       // A variant only goes back on the list as it becomes whole, so the outer loop ends.
       invariant unchecked.size + is_whole.count(whole => not whole) == work_left
-
-      invariant every other, variant in shipped {
-        variant == if is_whole[other] { @variants[other] } else { cuts[other] }
-      }
-
-      invariant every other, rival in cuts {
-        if is_whole[other] { @takes_from_another(other, rival, shipped, demands) }
-      }
 
       invariant every checked, demand in demands {
         unchecked.has(checked) or every other, rival in cuts {

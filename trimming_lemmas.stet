@@ -113,8 +113,6 @@ proof fn parts_take_the_same_kinds(parts: [Variant], wholes: [Variant], axis: Ax
     } else {
       stated(parts[at].qualifiers, axis) is none
     }
-  } by {
-    a_part_has_the_same_axes(parts[at], whole, axis)
   }
 }
 
@@ -126,7 +124,6 @@ proof fn parts_make_a_catalog(catalog: Catalog, parts: [Variant]) {
   claim every variant in parts { run_forwards(variant.qualifiers) }
   claim are_kinds(catalog.axes, parts, catalog.kinds)
 
-  prove parts.map(variant => variant.name) == catalog.variants.map(variant => variant.name)
   prove every axis in catalog.axes {
     every value: Value {
       axis.takes(parts, value) == axis.takes(catalog.variants, value)
@@ -134,18 +131,6 @@ proof fn parts_make_a_catalog(catalog: Catalog, parts: [Variant]) {
   } by {
     parts_take_the_same_kinds(parts, catalog.variants, axis)
   }
-
-  prove every at, whole in catalog.variants {
-    are_valid(catalog.axes, catalog.variants, parts[at].qualifiers)
-  } by {
-    a_part_is_valid(catalog.axes, catalog.variants, parts[at], whole)
-  }
-}
-
-proof fn a_part_is_valid(axes: [Axis], variants: [Variant], part: Variant, whole: Variant) {
-  require is_part_of(part, whole) and are_valid(axes, variants, whole.qualifiers)
-
-  claim are_valid(axes, variants, part.qualifiers)
 }
 
 proof fn a_winner_can_be_cut(
@@ -159,10 +144,7 @@ proof fn a_winner_can_be_cut(
 
   claim catalog.can_cut(qualifier, demand)
 
-  prove are_valid(catalog.axes, catalog.variants, variant.qualifiers)
-
   if catalog.axes.find_where(axis => axis.name == qualifier.axis) is some(rank) {
-    prove stated(variant.qualifiers, catalog.axes[rank]) == qualifier.value
     prove every wanted in demand {
       catalog.axes[rank].policy.accepts(
         wanted[rank],
@@ -193,17 +175,6 @@ proof fn the_needed_serve_as_all_did(catalog: Catalog, needed: Catalog, targets:
   }
 }
 
-proof fn a_part_fits_no_better(axis: Axis, wanted: Value, part: Variant, whole: Variant) {
-  require is_part_of(part, whole) and wanted is not :range(_, _)
-  require axis.policy.accepts(wanted, axis.offered(wanted, part))
-
-  claim axis.policy.accepts(wanted, axis.offered(wanted, whole))
-  claim axis.offered(wanted, whole) == axis.offered(wanted, part)
-    or axis.prefers(wanted, whole, part)
-
-  a_part_has_the_same_axes(part, whole, axis)
-}
-
 proof fn a_part_of_a_loser_never_beats(
   catalog: Catalog,
   wanted: [Value],
@@ -221,11 +192,8 @@ proof fn a_part_of_a_loser_never_beats(
     axis.policy.accepts(wanted[rank], axis.offered(wanted[rank], whole))
       and (axis.offered(wanted[rank], whole) == axis.offered(wanted[rank], part)
         or axis.prefers(wanted[rank], whole, part))
-  } by {
-    a_part_fits_no_better(axis, wanted[rank], part, whole)
   }
 
-  prove catalog.is_compatible(wanted, whole)
   prove every rank, axis in catalog.axes {
     (if axis.prefers(wanted[rank], part, chosen) { axis.prefers(wanted[rank], whole, chosen) })
       and (if axis.prefers(wanted[rank], chosen, whole) {
@@ -234,21 +202,6 @@ proof fn a_part_of_a_loser_never_beats(
       and not (axis.prefers(wanted[rank], chosen, whole)
         and axis.prefers(wanted[rank], whole, chosen))
       and not axis.prefers(wanted[rank], chosen, chosen)
-  } by {
-    nearness_is_an_order(
-      axis.policy,
-      wanted[rank],
-      axis.offered(wanted[rank], whole),
-      axis.offered(wanted[rank], part),
-      axis.offered(wanted[rank], chosen),
-    )
-    nearness_is_an_order(
-      axis.policy,
-      wanted[rank],
-      axis.offered(wanted[rank], chosen),
-      axis.offered(wanted[rank], whole),
-      axis.offered(wanted[rank], part),
-    )
   }
 }
 
@@ -257,14 +210,7 @@ proof fn beating_a_part_in_a_tie(catalog: Catalog, rival: Variant, part: Variant
 
   claim catalog.wins_tie(rival, whole)
 
-  prove every axis in catalog.axes { axis.width(part) <= axis.width(whole) } by {
-    a_part_has_the_same_axes(part, whole, axis)
-  }
-
-  if catalog.axes.find_where(axis => axis.width(rival) != axis.width(whole)) is some(rank) {
-    prove catalog.are_as_wide(rank, rival, whole)
-    prove catalog.axes[rank].width(rival) < catalog.axes[rank].width(whole)
-  }
+  prove every axis in catalog.axes { axis.width(part) <= axis.width(whole) }
 }
 
 proof fn a_cut_offers_as_before(catalog: Catalog, cut: Variant, whole: Variant, demand: Demand) {
@@ -278,7 +224,6 @@ proof fn a_cut_offers_as_before(catalog: Catalog, cut: Variant, whole: Variant, 
       axis.offered(wanted[rank], cut) == axis.offered(wanted[rank], whole)
     }
   } by {
-    prove catalog.axes.find_where(other => other.name == axis.name) == rank
     prove cut.qualifiers.find_where(qualifier => qualifier.axis == axis.name)
       == whole.qualifiers.find_where(qualifier => qualifier.axis == axis.name)
     if cut.qualifiers.find_where(qualifier => qualifier.axis == axis.name) is some(at) {
@@ -296,12 +241,6 @@ proof fn a_compatible_part_has_a_compatible_whole(
   require are_single(wanted) and is_part_of(part, whole) and catalog.is_compatible(wanted, part)
 
   claim catalog.is_compatible(wanted, whole)
-
-  prove every rank, axis in catalog.axes {
-    axis.policy.accepts(wanted[rank], axis.offered(wanted[rank], whole))
-  } by {
-    a_part_fits_no_better(axis, wanted[rank], part, whole)
-  }
 }
 
 // `part` is what ships of the chosen variant, and `rival` is what ships of another.
@@ -332,8 +271,6 @@ proof fn a_safe_rival_still_loses(
       and catalog.ties(count, wanted, chosen, rival)
       and catalog.wins_tie(rival, part) {
     beating_a_part_in_a_tie(catalog, rival, part, chosen)
-    prove catalog.wins_tie(chosen, rival)
-    a_tie_has_one_winner(catalog, chosen, rival)
   }
 }
 
@@ -391,7 +328,6 @@ proof fn safe_parts_answer_alike(
   claim catalog.answers_alike(shipped, target)
 
   wanted = catalog.values_of(target)
-  prove are_single(wanted)
   prove every axis in catalog.axes {
     every value: Value {
       axis.takes(shipped.variants, value) == axis.takes(catalog.variants, value)
@@ -400,7 +336,6 @@ proof fn safe_parts_answer_alike(
     parts_take_the_same_kinds(shipped.variants, catalog.variants, axis)
   }
 
-  prove shipped.understands(target)
   prove every at, part in shipped.variants {
     if catalog.is_compatible(wanted, part) { catalog.is_compatible(wanted, catalog.variants[at]) }
   } by {
@@ -544,20 +479,10 @@ proof fn a_cut_or_its_whole_ships(
         catalog.chooses(target, catalog.variants[owner])
           and catalog.ties(catalog.axes.size, catalog.values_of(target), cut, parts[owner])
       })
-  } by {
-    prove catalog.is_demand(targets, catalog.variants[owner], demand)
   }
 
   prove every i, part in parts {
     every j, whole in catalog.variants { (part.name == whole.name) == (i == j) }
-  }
-
-  prove if catalog.takes_from_another(at, cut, parts, demands) {
-    catalog.takes_a_target(targets, cut, parts)
-  }
-
-  prove if catalog.takes_a_target(targets, cut, parts) {
-    catalog.takes_from_another(at, cut, parts, demands)
   }
 }
 
@@ -577,23 +502,8 @@ proof fn the_same_choices_lose_the_same_targets(
 
   claim b.takes_a_target(targets, cut, shipped)
 
-  prove every target in targets { a.values_of(target) == b.values_of(target) }
-  prove every target in targets {
-    every owner in a.variants {
-      if a.chooses(target, owner) { b.variants.has(owner) }
-    }
-  }
-
   prove every part in shipped {
     if a.wins_tie(cut, part) { b.wins_tie(cut, part) }
-  }
-
-  prove every target in targets {
-    every part in shipped {
-      if a.ties(a.axes.size, a.values_of(target), cut, part) {
-        b.ties(b.axes.size, b.values_of(target), cut, part)
-      }
-    }
   }
 }
 
@@ -615,18 +525,14 @@ proof fn the_needed_choose_as_all_do(
   claim needed.chooses(target, variant) == catalog.chooses(target, variant)
 
   wanted = catalog.values_of(target)
-  prove needed.values_of(target) == wanted
   prove every listed in catalog.variants {
     if catalog.is_nearest(wanted, listed) { needed.is_nearest(wanted, listed) }
   } by {
-    prove catalog.chooses(target, listed) and catalog.is_needed(targets, listed)
     the_nearest_of_all_is_nearest_of_fewer(catalog, needed, wanted, listed)
   }
 
   if needed.chooses(target, variant) {
-    prove catalog.serves(wanted)
     if catalog.variants.first_where(listed => catalog.chooses(target, listed)) is some(chosen) {
-      prove needed.chooses(target, chosen)
       only_one_is_nearest(needed, wanted, variant, chosen)
     }
   }
@@ -650,7 +556,6 @@ proof fn the_needed_are_trimmed_as_all_are(
 
   claim catalog.ships_trimmed(targets, variant, shipped)
 
-  prove every target in targets { needed.values_of(target) == catalog.values_of(target) }
   prove every cut: Variant {
     needed.is_cut_to_use(targets, cut, variant) == catalog.is_cut_to_use(targets, cut, variant)
   }
@@ -662,14 +567,6 @@ proof fn the_needed_are_trimmed_as_all_are(
   } by {
     the_same_choices_lose_the_same_targets(needed, catalog, targets, cut, shipped)
   }
-
-  prove every cut: Variant {
-    if catalog.takes_a_target(targets, cut, shipped) {
-      needed.takes_a_target(targets, cut, shipped)
-    }
-  } by {
-    the_same_choices_lose_the_same_targets(catalog, needed, targets, cut, shipped)
-  }
 }
 
 proof fn a_name_picks_out_the_whole(catalog: Catalog, fewer: [Variant], parts: [Variant]) {
@@ -679,14 +576,6 @@ proof fn a_name_picks_out_the_whole(catalog: Catalog, fewer: [Variant], parts: [
     every whole in catalog.variants {
       if part.name == whole.name { is_part_of(part, whole) }
     }
-  }
-
-  prove every at, part in parts {
-    every whole in catalog.variants {
-      if part.name == whole.name { fewer[at] == whole }
-    }
-  } by {
-    prove catalog.variants.has(fewer[at])
   }
 }
 
@@ -714,12 +603,10 @@ proof fn a_twin_covers_the_setting(
   }
 
   prove catalog.ties(catalog.axes.size, wanted, twin, chosen)
-  prove axis.due_setting(environment, chosen) == setting
   prove run_forwards(twin.qualifiers) and are_single(wanted)
   if catalog.axes.find_where(listed => listed.name == axis.name) is some(rank) {
     prove catalog.axes[rank].offered(wanted[rank], twin) == setting.value
     prove catalog.axes[rank].policy.accepts(wanted[rank], setting.value)
-    prove stated(twin.qualifiers, axis) == stated(twin.qualifiers, catalog.axes[rank])
   }
 }
 
