@@ -1,5 +1,5 @@
 # variants
-An icon or a typeface comes in many sizes, weights, densities and themes, and the exact one that's wanted is rarely there. This Stet package picks the nearest. You rank the axes and give each a policy. It removes the incompatible variants, narrows the rest one axis at a time, and can show each round. Given your target environments, it lists the variants that need shipping.
+An icon or a typeface comes in many sizes, weights, densities and themes, and the exact one that's wanted is rarely there. This Stet package picks the nearest. You rank the axes and give each a policy. It removes the incompatible variants, narrows the rest one axis at a time, and can show each round. Given your target environments, it lists the variants that need shipping, and trims their ranges to what's used.
 
 Add it to a program with `stet add PATH_TO_THIS_FOLDER assets/variants`, and then:
 
@@ -92,6 +92,34 @@ Among the variants that last through every round, the narrowest wins. A range's 
 
 A low end above the high end gets the catalog refused, with the flaw `:backwards_range`. An environment or a target can't hold a range, even one with equal ends, and gets `:needs_single_value`.
 
+## Trimming
+A font that's cut down to the weights in use is a smaller download. `trimmed` gives the catalog to ship for your targets. Read its ranges to cut the fonts, and use it in your app in place of the full one:
+
+```stet
+import assets/variants { Axis, Catalog, Variant, combinations, number, numbers, range }
+
+fn main() {
+  typeface = Catalog([Axis { name: "weight", policy: :font_weight }], [
+    Variant("Bold", [number("weight", 700)]),
+    Variant("Variable", [range("weight", 100, 900)]),
+  ])
+
+  shipped = typeface.trimmed(combinations([numbers("weight", [300, 400, 600])]))
+  for variant in shipped.variants { Console.print("ship {variant.name} with {variant.qualifiers}") }
+
+  if shipped.choose_with_settings([number("weight", 800)]) is some(choice) {
+    Console.print("for 800, use {choice.variant.name} with {choice.settings}")
+  }
+}
+```
+```text
+ship Variable with [weight=300 to 600]
+for 800, use Variable with [weight=600]
+```
+The variants that a plan calls unneeded are removed. Each range then runs from the lowest to the highest setting among the targets that choose its variant, so a target that wants 950 and is set to 900 uses 900. A range is never split, and one that's used at a single number stays a range. Everything else stays as it was, and an unserved target uses nothing.
+
+Every target gets the same variant and settings from the trimmed catalog, which takes one exception. The narrowest variant wins a tie, so where variants overlap on several axes, trimming one could win it another's target. Such a variant keeps all of its ranges whole, and the rest are still trimmed. NOTES.md has an example. An environment that you didn't list may get another variant, another setting or nothing.
+
 ## Calls
 | Call | What it does |
 |-|-|
@@ -101,10 +129,11 @@ A low end above the high end gets the catalog refused, with the flaw `:backwards
 | `catalog.explain(environment)` | Returns the `incompatible` variants, the `rounds`, the `chosen` name and any that `tied` with it, to read or to print. If some variant lost only by its spans, `narrowest` has the names that were `kept` and `dropped`, and otherwise it's none. |
 | `catalog.plan(targets)` | Returns the names that are `needed` and `unneeded`, and the targets that are `unserved`. An environment that you didn't list may still want an unneeded variant. It fails with `NoTargets` if the list is empty, and with `BadTarget`, which has a `position` and a `flaw`, if a target is invalid. |
 | `catalog.without(names)` | Returns the catalog less those variants, as if it were made afresh from the rest. |
+| `catalog.trimmed(targets)` | Returns the catalog less its unneeded variants, with its ranges cut down to what the targets use (see Trimming). It fails just as `plan` does. |
 | `combinations(lists)` | Makes an environment of every way to take one qualifier from each list. If a list is empty it makes none, which `plan` refuses with "a plan needs at least one target". |
 | `value_on(qualifiers, axis)` | Looks up a value, such as one of a choice's settings. A variant's own value may be a range. |
 
-A choice looks at every variant, and a plan makes one choice for each target. With four axes, 10,000 variants and 10,000 targets, a plan has taken from 7 to 13 seconds. When every variant had four ranges and lasted through every round, it took 15, whether they were narrow or wide.
+A choice looks at every variant, and a plan makes one choice for each target. With four axes, 10,000 variants and 10,000 targets, a plan has taken from 7 to 13 seconds. When every variant had four ranges and lasted through every round, it took 15, whether they were narrow or wide. Trimming takes about two or three times as long as a plan: from 23 to 34 seconds at that size, with every variant needed.
 
 ## What's proved
 These hold for every catalog and environment, with any number of axes and variants.
@@ -135,12 +164,20 @@ These hold for every catalog and environment, with any number of axes and varian
 - `without` removes just the named variants, and keeps the axes and the order. Its result equals a catalog that's made afresh from the rest.
 - `combinations` makes every environment that takes one qualifier from each list, and no others. If no list repeats a qualifier, it repeats no environment.
 
+**Trimming**
+- `trimmed` refuses just the lists of targets that `plan` does, for the same reasons.
+- It keeps the axes, and just the needed variants, with their names and order. Their qualifiers keep their axes and order, single numbers and labels are unchanged, and a range stays a range.
+- Each range runs from the lowest to the highest setting among the targets that choose its variant. The exception is a variant that, so trimmed, would win a target from another variant of the result. That one is left just as it was.
+- A trimmed range never covers a number that the original didn't, and still covers every setting that the targets used from it.
+- The trimmed catalog accepts every target, and gives it a variant of the same name with the same settings. An unserved target stays unserved.
+- It equals a catalog that's made afresh from its variants.
+
 **The input**
 - A catalog or an environment is refused just for the reasons above. `:exact` takes every value of the kind that its first variant with a value has, and every value at all if there's no such variant. `:substitutes` takes every label and no number, and the other policies take every number and no label. A variant may have any range that isn't backwards wherever it may have a number.
 - The reason that a refusal gives is true of the input. A plan fails just when it has no targets or an invalid one. It says which of those it was, and gives the position of the first invalid target.
 - A number is never compared with a label: if `choose`, `choose_with_settings`, `explain` or `plan` accepts an environment, then on each axis it has the same kind of value as every variant that has one there.
 - `number`, `label`, `range`, `numbers`, `labels` and `Variant` pass on what they're given unchanged.
-- `Catalog`, `choose`, `choose_with_settings`, `explain`, `plan` and `without` always end, and never panic, unless memory runs out.
+- `Catalog`, `choose`, `choose_with_settings`, `explain`, `plan`, `without` and `trimmed` always end, and never panic, unless memory runs out.
 
 ## Where the proofs stop
 Most claims are written in terms that the code doesn't use, which rules.stet and the end of policy.stet define. Beyond the two facts above about every policy, nothing proves that those say what the table of policies does, or what CSS does. That's tested by examples, on every whole weight from 1 to 1000, and against a separate plain model, on generated catalogs of up to eight axes with a few values and ranges on each. The model also checks which kinds are refused, in every catalog of three variants on two `:exact` axes that have two numbers and two labels to choose from.
@@ -148,6 +185,7 @@ Most claims are written in terms that the code doesn't use, which rules.stet and
 These are only tested:
 - The printed text of an explanation, a qualifier or an error. The proofs end at the values that are returned.
 - The order of `combinations`.
-- Size: test/large.stet runs two catalogs of 10,000 variants, one of them with ranges that cover nearly every Int. Nothing checks the times that are quoted above, which were measured by hand.
+- That no variant is left whole if trimming them all would change no target's choice. The model checks this, on catalogs whose ranges overlap.
+- Size: test/large.stet runs two catalogs of 10,000 variants, one of them with ranges that cover nearly every Int. It also trims that one, and a chain of 1,000 variants that all have to stay whole. Nothing checks the times that are quoted above, which were measured by hand.
 
 If a catalog or an environment has several faults, which one is reported isn't promised.
