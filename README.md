@@ -118,7 +118,7 @@ for 800, use Variable with [weight=600]
 ```
 The variants that a plan calls unneeded are removed. Each range then runs from the lowest to the highest setting among the targets that choose its variant, so a target that wants 950 and is set to 900 uses 900. A range is never split, and one that's used at a single number stays a range. Everything else stays as it was, and an unserved target uses nothing.
 
-Every target gets the same variant and settings from the trimmed catalog, which takes one exception. The narrowest variant wins a tie, so where variants overlap on several axes, trimming one could win it another's target. Such a variant keeps all of its ranges whole, and the rest are still trimmed. NOTES.md has an example. An environment that you didn't list may get another variant, another setting or nothing.
+Every target gets the same variant and settings from the trimmed catalog as from the full one. To keep that true, a variant sometimes ships untrimmed. The narrowest variant wins a tie, so where variants overlap on several axes, trimming one could win it another's target. Such a variant keeps all of its ranges whole, with no warning, and the rest are still trimmed. NOTES.md has an example. An environment that you didn't list may get another variant, another setting or nothing.
 
 ## Calls
 | Call | What it does |
@@ -154,7 +154,7 @@ These hold for every catalog and environment, with any number of axes and varian
 - `explain` ends in the same choice as `choose`.
 - It rejects just the incompatible variants, each with the highest axis where it conflicts and the two values there.
 - If any variant is compatible, there's a round for each axis, in order, and otherwise there are none. A round keeps just the compatible variants that no other compatible one beats on the axes so far, and drops just those that first lose there. It gives the wanted value, and the one that the kept variants offer, which is never a range.
-- `narrowest` is there just when some variant lasts through every round and another that does is narrower. It drops just those, and keeps the rest that lasted.
+- Of the variants that last through every round, `narrowest` keeps just the narrowest, and drops the rest. It's none just when there's nothing to drop.
 - The tied variants are just the others that last through every round and are as narrow as the chosen one. All of these lists keep the catalog's order.
 - The chosen variant is never shown as rejected or dropped, and every other is shown as rejected, dropped or tied.
 
@@ -167,20 +167,21 @@ These hold for every catalog and environment, with any number of axes and varian
 **Trimming**
 - `trimmed` refuses just the lists of targets that `plan` does, for the same reasons.
 - It keeps the axes, and just the needed variants, with their names and order. Their qualifiers keep their axes and order, single numbers and labels are unchanged, and a range stays a range.
-- Each range runs from the lowest to the highest setting among the targets that choose its variant. The exception is a variant that, so trimmed, would win a target from another variant of the result. That one is left just as it was.
+- Each range runs from the lowest to the highest setting among the targets that choose its variant. But if that would win the variant a target from another one that ships, all of its ranges stay whole.
 - A trimmed range never covers a number that the original didn't, and still covers every setting that the targets used from it.
-- The trimmed catalog accepts every target, and gives it a variant of the same name with the same settings. An unserved target stays unserved.
-- It equals a catalog that's made afresh from its variants.
+- The trimmed catalog accepts every target that you listed, and gives it the same variant, by name, with the same settings. An unserved target stays unserved.
+- The trimmed catalog equals one that's made afresh from its variants.
 
 **The input**
-- A catalog or an environment is refused just for the reasons above. `:exact` takes every value of the kind that its first variant with a value has, and every value at all if there's no such variant. `:substitutes` takes every label and no number, and the other policies take every number and no label. A variant may have any range that isn't backwards wherever it may have a number.
+- A catalog or an environment is refused just for the reasons under Calls.
+- An `:exact` axis takes the kind of value, numbers or labels, that the first variant with a value there has. If no variant has one, it takes both. `:substitutes` takes only labels, and the other policies take only numbers. Any value of the right kind is valid, and a variant may have any range that isn't backwards in place of a number.
 - The reason that a refusal gives is true of the input. A plan fails just when it has no targets or an invalid one. It says which of those it was, and gives the position of the first invalid target.
 - A number is never compared with a label: if `choose`, `choose_with_settings`, `explain` or `plan` accepts an environment, then on each axis it has the same kind of value as every variant that has one there.
 - `number`, `label`, `range`, `numbers`, `labels` and `Variant` pass on what they're given unchanged.
 - `Catalog`, `choose`, `choose_with_settings`, `explain`, `plan`, `without` and `trimmed` always end, and never panic, unless memory runs out.
 
 ## Where the proofs stop
-Most claims are written in terms that the code doesn't use, which rules.stet and the end of policy.stet define. Beyond the two facts above about every policy, nothing proves that those say what the table of policies does, or what CSS does. That's tested by examples, on every whole weight from 1 to 1000, and against a separate plain model, on generated catalogs of up to eight axes with a few values and ranges on each. The model also checks which kinds are refused, in every catalog of three variants on two `:exact` axes that have two numbers and two labels to choose from.
+The proofs go by their own definitions of "compatible" and "nearer", which are in rules.stet and at the end of policy.stet. It's proved that the wanted value comes first and that no number is skipped. Beyond that, it's only tested that those definitions match the table of policies, and CSS. They're tested by examples, on every whole weight from 1 to 1000, and against a separate plain model, on generated catalogs of up to eight axes with a few values and ranges on each. The model also checks which kinds are refused, in every catalog of three variants on two `:exact` axes that have two numbers and two labels to choose from.
 
 These are only tested:
 - The printed text of an explanation, a qualifier or an error. The proofs end at the values that are returned.
