@@ -204,6 +204,77 @@ test "a variant that stays whole doesn't lose its own targets to one that's trim
   ]
 }
 
+fn with_optical_sizes(listed: [Variant]) -> Catalog {
+  optical = Axis { name: "optical", policy: :closest(:down) }
+  Catalog(by_weight_and_width([]).axes + [optical], listed)
+}
+
+fn at_optical_14(faces: [Environment]) -> List<Environment> {
+  faces.map(target => target + [number("optical", 14)])
+}
+
+fn optical_flex(weight_ends: (Int, Int), width_ends: (Int, Int), ends: (Int, Int)) -> Variant {
+  Variant(
+    "Flex",
+    flex("Flex", weight_ends, width_ends).qualifiers + [range("optical", ends.0, ends.1)],
+  )
+}
+
+test "a variant that needs its whole weights is still trimmed on the lower axes" {
+  sans =
+    Variant("Sans", [range("weight", 100, 900), number("width", 100), range("optical", 8, 144)])
+  var wide = optical_flex((100, 1000), (25, 151), (8, 144))
+  var expected = optical_flex((100, 1000), (75, 125), (14, 14))
+  if each(false, true) {
+    wide.qualifiers.reverse()
+    expected.qualifiers.reverse()
+  }
+
+  full = with_optical_sizes([sans, wide])
+  targets =
+    at_optical_14([face(300, 100), face(400, 100), face(700, 100), face(400, 75), face(400, 125)])
+  expect targets.filter_map(target => full.choose(target)?.name)
+    == ["Sans", "Sans", "Sans", "Flex", "Flex"]
+
+  shipped = full.trimmed(targets)
+  expect_the_same_answers(full, shipped, targets)
+  expect shipped.variants == [
+    Variant("Sans", [range("weight", 300, 700), number("width", 100), range("optical", 14, 14)]),
+    expected,
+  ]
+}
+
+test "if one whole range isn't enough, the next is whole too, and the rest are trimmed" {
+  text =
+    Variant("Text", [range("weight", 100, 900), range("width", 90, 110), number("optical", 14)])
+  full = with_optical_sizes([text, optical_flex((200, 1000), (50, 200), (8, 144))])
+  targets =
+    at_optical_14([face(100, 90), face(900, 110), face(600, 100), face(950, 100), face(500, 85)])
+  expect targets.filter_map(target => full.choose(target)?.name)
+    == ["Text", "Text", "Text", "Flex", "Flex"]
+
+  shipped = full.trimmed(targets)
+  expect_the_same_answers(full, shipped, targets)
+  expect shipped.variants == [text, optical_flex((200, 1000), (50, 200), (14, 14))]
+}
+
+test "one variant's whole range can make another need its own, and no more" {
+  text = Variant("Text", [range("weight", 300, 500), number("width", 100)])
+  listed = [text, flex("Flex", (200, 800), (75, 125)), flex("Ultra", (100, 1000), (25, 200))]
+  targets = [
+    face(300, 100),
+    face(500, 100),
+    face(500, 80),
+    face(500, 120),
+    face(500, 50),
+    face(850, 90),
+  ]
+  expect trimmed_faces(listed, targets)
+    == [text, flex("Flex", (200, 800), (80, 120)), flex("Ultra", (100, 1000), (50, 90))]
+  expect trimmed_faces(listed, targets[2..])
+    == [flex("Flex", (500, 500), (80, 120)), flex("Ultra", (500, 850), (50, 90))]
+}
+
 fn expect_the_models_catalog(full: Catalog, targets: [Environment]) {
   if targets.is_empty() {
     expect full.trimmed(targets) fails NoTargets {}
