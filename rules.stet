@@ -428,8 +428,30 @@ spec fn Catalog.takes_a_target(
   }
 }
 
-// Whether a variant ships cut down to what's used, unless that would take another's target, in
-// which case it ships whole.
+// Whether `part` has the ranges of `whole` on the highest `count` axes, and of `cut` on the rest.
+spec fn Catalog.is_restored(self, count: Int, part: Variant, cut: Variant, whole: Variant) -> Bool {
+  is_part_of(part, whole) and every rank, axis in @axes {
+    stated(part.qualifiers, axis)
+      == if rank < count { stated(whole.qualifiers, axis) } else { stated(cut.qualifiers, axis) }
+  }
+}
+
+// Whether a variant would take another's target with just its highest `count` axes whole.
+spec fn Catalog.is_too_few(
+  self,
+  targets: [Environment],
+  count: Int,
+  cut: Variant,
+  whole: Variant,
+  shipped: [Variant],
+) -> Bool {
+  any tried: Variant {
+    @is_restored(count, tried, cut, whole) and @takes_a_target(targets, tried, shipped)
+  }
+}
+
+// Whether a variant ships cut down to what's used, except on some of its highest axes, and would
+// take another's target if any fewer of those were whole.
 spec fn Catalog.ships_trimmed(
   self,
   targets: [Environment],
@@ -437,7 +459,9 @@ spec fn Catalog.ships_trimmed(
   shipped: [Variant],
 ) -> Bool {
   any cut: Variant {
-    @is_cut_to_use(targets, cut, whole)
-      and shipped.has(if @takes_a_target(targets, cut, shipped) { whole } else { cut })
+    @is_cut_to_use(targets, cut, whole) and any count in 0..=@axes.size {
+      (any part in shipped { @is_restored(count, part, cut, whole) })
+        and every fewer in 0..count { @is_too_few(targets, fewer, cut, whole, shipped) }
+    }
   }
 }

@@ -236,8 +236,8 @@ fn cut(variant: Variant, choices: [Choice]) -> Variant {
   }))
 }
 
-// Cuts every variant that's chosen. Then, for as long as some target's choice has changed, it puts
-// back whole the variant that took that target.
+// Cuts every variant that's chosen. Then, for as long as some target's choice has changed, the
+// variant that took that target gets back its whole range on its highest axis that's still trimmed.
 pub fn trimmed(catalog: Catalog, targets: [Environment]) -> Catalog {
   choices = targets.filter_map(target => choice_with_settings(catalog, target))
   needed = catalog.variants.filter(variant => choices.any(made => made.variant == variant))
@@ -250,7 +250,13 @@ pub fn trimmed(catalog: Catalog, targets: [Environment]) -> Catalog {
     at = listed.find_where(variant => variant.name == choice(shipped, moved))
       else panic("a target is no longer served")
 
-    if listed[at] == needed[at] { panic("a whole variant took a target") }
-    listed[at] = needed[at]
+    whole = needed[at].qualifiers
+    highest = catalog.axes.first_where(
+      axis => value_of(listed[at].qualifiers, axis) != value_of(whole, axis)
+    ) else panic("a whole variant took a target")
+
+    for place, qualifier in whole {
+      if qualifier.axis == highest.name { listed[at].qualifiers[place] = qualifier }
+    }
   }
 }

@@ -310,3 +310,27 @@ test "so is that of a crowd of variants whose ranges overlap" {
 
   expect_the_models_catalog(Catalog(axes, listed), targets)
 }
+
+// Here spans are often equal, so a variant may need several of its ranges whole. Some of its axes
+// have a single number or no value, and its qualifiers are in any order.
+test "so is that of a crowd whose spans are often equal" {
+  var rng = random.new(each(0..200))
+  axes = ["a", "b", "c", "d"].map(name => Axis { name, policy: :closest(:down) })
+  listed = List.filled_by(10, at => {
+    var qualifiers = axes.filter_map(axis => {
+      match rng.below(16) {
+        0 => none
+        1 => number(axis.name, 450)
+        else => range(axis.name, 450 - 50 * rng.below(2), 500 + 50 * rng.below(2))
+      }
+    })
+
+    rng.shuffle(edit qualifiers)
+    Variant("{rng.below(5)}-{at}", qualifiers)
+  })
+
+  targets =
+    List.filled_by(30, _ => { axes.map(axis => number(axis.name, 400 + 50 * rng.below(4))) })
+
+  expect_the_models_catalog(Catalog(axes, listed), targets)
+}
