@@ -1,7 +1,7 @@
 # Notes
 
 ## Open questions about the spec
-- **What if trimming a variant would win it another variant's target?** The narrowest wins a tie, and trimming changes spans. Take Text (weight 100 to 500, width 100) and Flex (weight 100 to 900, width 50 to 200), with the targets 100/100, 500/100, 400/75 and 600/125. The target 500/100 chooses Text, but it would choose Flex once Flex's weight was trimmed to 400 to 600. The ticket doesn't mention this, and it would break rule 4, so Flex ships untrimmed. That costs a larger download. The alternative is to trim every range, and let such a target get a different font with the same settings.
+None.
 
 ## Rules that must always hold
 1. I never get an incompatible variant, even when it's the only one.
@@ -33,7 +33,7 @@
 - A catalog that `without` returns behaves like one made afresh from the variants that are left.
 - `trimmed` removes the variants that a plan calls unneeded, and returns an ordinary catalog. The axes stay, and so do the other variants' names and order, their single numbers and labels, and the order of their qualifiers.
 - A range is trimmed to run from the lowest to the highest setting on its axis, among the targets that choose its variant. It's never split, and stays a range if its ends are equal.
-- A variant keeps all of its ranges whole if, once trimmed, it would take a target from another variant as that one ships. Every other variant is trimmed.
+- A target keeps its variant, even at the cost of a larger download. Trimming starts from every range trimmed. As long as some variant takes another's target, that variant gets back its whole range on its highest axis that's still trimmed. All other ranges stay trimmed.
 - `trimmed` refuses just the lists of targets that `plan` does, for the same reasons. An unserved target uses nothing, so if all are unserved, no variants are left.
 - `plan` refuses an empty list of targets, even when the catalog has no variants. A program can tell that refusal from an invalid target's without reading its text.
 - Names and labels are compared byte by byte, so "Dark" isn't "dark".

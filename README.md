@@ -118,7 +118,9 @@ for 800, use Variable with [weight=600]
 ```
 The variants that a plan calls unneeded are removed. Each range then runs from the lowest to the highest setting among the targets that choose its variant, so a target that wants 950 and is set to 900 uses 900. A range is never split, and one that's used at a single number stays a range. Everything else stays as it was, and an unserved target uses nothing.
 
-Every target gets the same variant and settings from the trimmed catalog as from the full one. To keep that true, a variant sometimes ships untrimmed. The narrowest variant wins a tie, so where variants overlap on several axes, trimming one could win it another's target. Such a variant keeps all of its ranges whole, with no warning, and the rest are still trimmed. NOTES.md has an example. An environment that you didn't list may get another variant, another setting or nothing.
+Every target gets the same variant and settings from the trimmed catalog as from the full one. To keep that true, a range sometimes ships whole, even though that's a larger download. The narrowest variant wins a tie, so where variants overlap on several axes, trimming one could win it another's target. As long as it would, that variant gets back its whole range on its highest axis that's still trimmed. All other ranges stay trimmed.
+
+Take Sans (weight 100 to 900, width 100) and Flex (weight 100 to 1000, width 25 to 151), with the targets 300/100, 400/100, 700/100, 400/75 and 400/125. With its weight trimmed to 400, Flex would take 400/100 from Sans. So it ships with weight 100 to 1000, and width 75 to 125.
 
 ## Calls
 | Call | What it does |
@@ -134,6 +136,10 @@ Every target gets the same variant and settings from the trimmed catalog as from
 | `value_on(qualifiers, axis)` | Looks up a value, such as one of a choice's settings. A variant's own value may be a range. |
 
 A choice looks at every variant, and a plan makes one choice for each target. With four axes, 10,000 variants and 10,000 targets, a plan has taken from 7 to 13 seconds. When every variant had four ranges and lasted through every round, it took 15, whether they were narrow or wide. Trimming takes about two or three times as long as a plan: from 23 to 34 seconds at that size, with every variant needed.
+
+## Limits
+- Nothing in a trimmed catalog marks a range that stayed whole.
+- A device that you didn't list may get another variant, another setting or nothing from a trimmed catalog.
 
 ## What's proved
 These hold for every catalog and environment, with any number of axes and variants.
@@ -167,7 +173,7 @@ These hold for every catalog and environment, with any number of axes and varian
 **Trimming**
 - `trimmed` refuses just the lists of targets that `plan` does, for the same reasons.
 - It keeps the axes, and just the needed variants, with their names and order. Their qualifiers keep their axes and order, single numbers and labels are unchanged, and a range stays a range.
-- Each range runs from the lowest to the highest setting among the targets that choose its variant. But if that would win the variant a target from another one that ships, all of its ranges stay whole.
+- Each range runs from the lowest to the highest setting among the targets that choose its variant. The exception is that a variant's ranges may be whole on its highest few axes, and then only if, with any fewer of those axes whole, it would take a target from another variant as that one ships.
 - A trimmed range never covers a number that the original didn't, and still covers every setting that the targets used from it.
 - The trimmed catalog accepts every target that you listed, and gives it the same variant, by name, with the same settings. An unserved target stays unserved.
 - The trimmed catalog equals one that's made afresh from its variants.
@@ -186,7 +192,7 @@ The proofs go by their own definitions of "compatible" and "nearer", which are i
 These are only tested:
 - The printed text of an explanation, a qualifier or an error. The proofs end at the values that are returned.
 - The order of `combinations`.
-- That no variant is left whole if trimming them all would change no target's choice. The model checks this, on catalogs whose ranges overlap.
-- Size: test/large.stet runs two catalogs of 10,000 variants, one of them with ranges that cover nearly every Int. It also trims that one, and a chain of 1,000 variants that all have to stay whole. Nothing checks the times that are quoted above, which were measured by hand.
+- That the ranges left whole are just those that you'd get by starting with all of them trimmed, and giving back one at a time. So none is whole if trimming them all would change no target's choice. The model checks this, on catalogs whose ranges overlap.
+- Size: test/large.stet runs two catalogs of 10,000 variants, one of them with ranges that cover nearly every Int. It also trims that one, and a chain of 1,000 variants that each have to keep a range whole. Nothing checks the times that are quoted above, which were measured by hand.
 
 If a catalog or an environment has several faults, which one is reported isn't promised.

@@ -3,9 +3,9 @@
 part of variants
 
 // The catalog to ship for these targets. It has just the variants that a plan needs, and each range
-// runs from the lowest to the highest setting of the targets that choose its variant. But a
-// variant stays whole if it would otherwise take a target from another, so every target gets the
-// same choice and settings as it does here.
+// runs from the lowest to the highest setting of the targets that choose its variant. But for as
+// long as a variant would take a target from another, it gets back its whole range on its highest
+// axis that's still trimmed. So every target gets the same choice and settings as it does here.
 pub fn Catalog.trimmed(self, targets: [Environment]) -> Catalog fails BadTarget | NoTargets {
   claim never panics
   claim terminates
@@ -58,16 +58,12 @@ fn Catalog.with_ranges_trimmed(self, targets: [Environment]) -> Catalog {
   variants = @keeping_choices(cuts, demands)
   proof parts_make_a_catalog(self, variants)
   shipped = Catalog { axes: @axes, variants, kinds: @kinds }
-  prove every at, variant in shipped.variants {
-    @offers_as_before(variant, @variants[at], demands[at])
-  }
-
   prove every target in targets { @answers_alike(shipped, target) } by {
     safe_parts_answer_alike(self, shipped, demands, targets, target)
   }
 
   prove every at, variant in @variants { @ships_trimmed(targets, variant, shipped.variants) } by {
-    a_cut_or_its_whole_ships(self, targets, demands, shipped.variants, at, cuts[at])
+    a_widened_cut_ships(self, targets, demands, shipped.variants, at, cuts[at])
   }
 
   shipped
@@ -138,77 +134,115 @@ fn Catalog.cut_range(self, qualifier: Qualifier, demand: Demand) -> Qualifier {
   range(qualifier.axis, low, high)
 }
 
-// A cut makes a variant narrower, so it may win a tie that it used to lose. This puts back whole
-// each variant whose cut would take another's target.
+// A cut makes a variant narrower, so it may win a tie that it used to lose. This widens each cut
+// until it takes no other's target. It can only take one from a variant that beat it in a tie when
+// both were whole, so those are settled first, and none has to be looked at twice.
 fn Catalog.keeping_choices(self, cuts: [Variant], demands: [Demand]) -> List<Variant> {
-  proved require cuts.size == @variants.size and demands.size == @variants.size
-  proved require every demand in demands {
-    every wanted in demand { wanted.size == @axes.size }
-  }
+  proved require @still_serve(cuts, demands)
 
-  proved require are_parts_of(cuts, @variants)
-  proved require every at, cut in cuts { @offers_as_before(cut, @variants[at], demands[at]) }
+  claim @still_serve(result, demands) and @take_no_targets(result, demands)
+  claim every at, cut in cuts { @is_widened(at, result[at], cut, result, demands) }
 
-  claim result.size == cuts.size
-  claim every at, cut in cuts {
-    result[at] == if @takes_from_another(at, cut, result, demands) { @variants[at] } else { cut }
-  }
-
-  claim every at, variant in result { variant == cuts[at] or variant == @variants[at] }
-  claim @take_no_targets(result, demands)
-
-  prove every owner, demand in demands {
-    every rival in cuts {
-      if @would_take(rival, cuts[owner], demand) { @would_take(rival, @variants[owner], demand) }
-    }
-  } by {
-    a_whole_loses_what_its_part_does(self, rival, cuts[owner], @variants[owner], demand)
-  }
-
-  var shipped = copy cuts, is_whole = List.filled(cuts.size, false)
-  var unchecked = List.filled_by(cuts.size, at => at)
-  while unchecked.pop() is some(owner) {
-    decreases unchecked.size + is_whole.count(whole => not whole)
-    invariant every at, variant in shipped {
-      variant == if is_whole[at] { @variants[at] } else { cuts[at] }
+  order = @in_tie_order()
+  var shipped = copy cuts
+  for done, at in order {
+    invariant @still_serve(shipped, demands)
+    invariant every settled in order[..done] {
+      @is_widened(settled, shipped[settled], cuts[settled], shipped, demands)
     }
 
-    invariant every at, cut in cuts {
-      if is_whole[at] { @takes_from_another(at, cut, shipped, demands) }
-    }
-
-    invariant every checked, demand in demands {
-      unchecked.has(checked) or every at, cut in cuts {
-        at == checked or is_whole[at] or not @would_take(cut, shipped[checked], demand)
-      }
-    }
-
-    spec work_left = unchecked.size + is_whole.count(whole => not whole)
-    for at, cut in cuts {
-      // A variant only goes back on the list as it becomes whole, so the outer loop ends.
-      invariant unchecked.size + is_whole.count(whole => not whole) == work_left
-
-      invariant every checked, demand in demands {
-        unchecked.has(checked) or every other, rival in cuts {
-          other == checked
-            or is_whole[other]
-            or (checked == owner and other >= at)
-            or not @would_take(rival, shipped[checked], demand)
-        }
-      }
-
-      if at == owner or is_whole[at] { continue }
-      if @takes_from(cut, shipped[owner], demands[owner]) {
-        shipped[at] = @variants[at]
-        is_whole[at] = true
-
-        // Now that it's wider again, it may lose a target of its own.
-        unchecked.push(at)
-      }
+    spec before = shipped
+    shipped[at] = @widened(at, cuts[at], order[..done], shipped, demands)
+    prove @still_serve(shipped, demands)
+    prove every settled in order[..done + 1] {
+      @is_widened(settled, shipped[settled], cuts[settled], shipped, demands)
+    } by {
+      a_later_part_changes_nothing(self, demands, before, shipped, at, settled, cuts[settled])
     }
   }
 
   shipped
+}
+
+// The variants' positions, so that each would win a tie with all those after it.
+fn Catalog.in_tie_order(self) -> List<Size> {
+  claim every at in result { at < @variants.size }
+  claim every at in 0..@variants.size { result.has(at) }
+  claim every later in 0..result.size {
+    every earlier in 0..later {
+      not @wins_tie(@variants[result[later]], @variants[result[earlier]])
+    }
+  }
+
+  var order: List<Size> = List.filled_by(@variants.size, at => at)
+  proof ties_put_variants_in_order(self)
+  spec unsorted = order
+  order.sort_with((a, b) => not @breaks_tie_for(@variants[b], @variants[a]))
+  proof permutation_distinct(order, unsorted, at => at)
+  order
+}
+
+// Gives a cut back its whole ranges, from the highest axis down, until it takes no target from
+// what ships of these owners.
+fn Catalog.widened(
+  self,
+  at: Size,
+  cut: Variant,
+  owners: [Size],
+  shipped: [Variant],
+  demands: [Demand],
+) -> Variant {
+  proved require @still_serve(shipped, demands) and at < @variants.size
+  proved require is_part_of(cut, @variants[at])
+    and @offers_as_before(cut, @variants[at], demands[at])
+  proved require every owner in owners { owner < @variants.size and owner != at }
+  proved require every owner, variant in @variants {
+    if owner != at and @wins_tie(variant, @variants[at]) { owners.has(owner) }
+  }
+
+  claim is_part_of(result, @variants[at]) and @offers_as_before(result, @variants[at], demands[at])
+  claim @is_widened(at, result, cut, shipped, demands)
+
+  whole = @variants[at]
+  var part = copy cut, robbed: Size? = none
+  spec var count = 0
+  for rank, axis in @axes {
+    invariant if robbed is some(owner) { owners.has(owner) }
+    invariant 0 <= count <= rank
+    invariant @is_restored(count, part, cut, whole) and @is_restored(rank, part, cut, whole)
+    invariant every fewer in 0..count { @takes_when_restored(at, fewer, cut, shipped, demands) }
+
+    place = whole.qualifiers.find_where(qualifier => qualifier.axis == axis.name) else continue
+    if part.qualifiers[place] == whole.qualifiers[place] { continue }
+
+    // It may still rob the same owner, and trying that first saves a search for each axis.
+    if not (robbed is some(last) and @takes_from(part, shipped[last], demands[last])) {
+      robbed = owners.first_where(owner => @takes_from(part, shipped[owner], demands[owner]))
+    }
+
+    if robbed is none {
+      proof only_the_narrower_can_be_robbed(self, demands, shipped, at, part)
+      prove not @takes_from_another(at, part, shipped, demands)
+      proof a_restored_cut_is_widened(self, demands, shipped, at, count, part, cut)
+      return part
+    }
+
+    prove @takes_from_another(at, part, shipped, demands)
+    prove every fewer in count..=rank {
+      @takes_when_restored(at, fewer, cut, shipped, demands)
+    } by {
+      prove @is_restored(fewer, part, cut, whole)
+    }
+
+    spec before = part
+    part.qualifiers[place] = whole.qualifiers[place]
+    proof restoring_the_next_axis(self, rank, place, before, part, cut, whole)
+    spec count = rank + 1
+  }
+
+  proof all_restored_is_whole(self, part, cut, whole)
+  proof a_restored_cut_is_widened(self, demands, shipped, at, count, part, cut)
+  part
 }
 
 // Whether a rival would tie with the owner for one of the owner's targets, and win. A cut never

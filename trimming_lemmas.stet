@@ -92,6 +92,48 @@ spec fn Catalog.takes_from_another(
   }
 }
 
+// Whether each variant wins its demand, and its part offers those targets just what it does.
+spec fn Catalog.still_serve(self, parts: [Variant], demands: [Demand]) -> Bool {
+  are_parts_of(parts, @variants)
+    and demands.size == @variants.size
+    and every at, demand in demands {
+      @wins_all(@variants[at], demand) and @offers_as_before(parts[at], @variants[at], demand)
+    }
+}
+
+// This is `is_too_few`, in terms of demands.
+spec fn Catalog.takes_when_restored(
+  self,
+  at: Int,
+  count: Int,
+  cut: Variant,
+  parts: [Variant],
+  demands: [Demand],
+) -> Bool {
+  0 <= at < @variants.size and any tried: Variant {
+    @is_restored(count, tried, cut, @variants[at])
+      and @takes_from_another(at, tried, parts, demands)
+  }
+}
+
+// Whether `part` is a cut with just enough of its highest axes whole to take no target.
+spec fn Catalog.is_widened(
+  self,
+  at: Int,
+  part: Variant,
+  cut: Variant,
+  parts: [Variant],
+  demands: [Demand],
+) -> Bool {
+  opaque
+  0 <= at < @variants.size
+    and (part == @variants[at] or not @takes_from_another(at, part, parts, demands))
+    and any count in 0..=@axes.size {
+      @is_restored(count, part, cut, @variants[at])
+        and every fewer in 0..count { @takes_when_restored(at, fewer, cut, parts, demands) }
+    }
+}
+
 proof fn a_part_has_the_same_axes(part: Variant, whole: Variant, axis: Axis) {
   require is_part_of(part, whole)
 
@@ -403,19 +445,184 @@ proof fn alike_answers_are_the_same(catalog: Catalog, other: Catalog, environmen
   }
 }
 
-proof fn a_whole_loses_what_its_part_does(
+proof fn winning_a_tie_is_transitive(catalog: Catalog, a: Variant, b: Variant, c: Variant) {
+  require catalog.wins_tie(a, b) and catalog.wins_tie(b, c)
+
+  claim catalog.wins_tie(a, c)
+}
+
+proof fn ties_put_variants_in_order(catalog: Catalog) {
+  claim every a in catalog.variants {
+    every b in catalog.variants {
+      (catalog.wins_tie(a, b) or catalog.wins_tie(b, a))
+        and if catalog.wins_tie(a, b) and catalog.wins_tie(b, a) { a.name == b.name }
+    }
+  } by {
+    one_of_two_wins_a_tie(catalog, a, b)
+  }
+
+  claim every a in catalog.variants {
+    every b in catalog.variants {
+      every c in catalog.variants {
+        if catalog.wins_tie(a, b) and catalog.wins_tie(b, c) { catalog.wins_tie(a, c) }
+      }
+    }
+  } by {
+    winning_a_tie_is_transitive(catalog, a, b, c)
+  }
+}
+
+proof fn a_part_only_ties_if_its_whole_does(
   catalog: Catalog,
-  rival: Variant,
+  wanted: [Value],
+  chosen: Variant,
   part: Variant,
   whole: Variant,
-  demand: Demand,
 ) {
-  require is_part_of(part, whole) and catalog.offers_as_before(part, whole, demand)
-  require catalog.would_take(rival, part, demand)
+  require are_single(wanted) and catalog.is_nearest(wanted, chosen)
+  require catalog.variants.has(whole) and is_part_of(part, whole)
+  require catalog.ties(catalog.axes.size, wanted, part, chosen)
 
-  claim catalog.would_take(rival, whole, demand)
+  claim catalog.wins_tie(chosen, whole)
 
-  beating_a_part_in_a_tie(catalog, rival, part, whole)
+  a_compatible_part_has_a_compatible_whole(catalog, wanted, part, whole)
+  prove every rank, axis in catalog.axes { not axis.prefers(wanted[rank], chosen, whole) } by {
+    a_part_has_the_same_axes(part, whole, axis)
+  }
+}
+
+proof fn only_the_narrower_can_be_robbed(
+  catalog: Catalog,
+  demands: [Demand],
+  parts: [Variant],
+  at: Size,
+  rival: Variant,
+) {
+  require catalog.still_serve(parts, demands) and at < parts.size
+  require is_part_of(rival, catalog.variants[at])
+
+  claim every owner, demand in demands {
+    if catalog.would_take(rival, parts[owner], demand) {
+      catalog.wins_tie(catalog.variants[owner], catalog.variants[at])
+    }
+  }
+
+  prove every owner, demand in demands {
+    every wanted in demand {
+      if catalog.ties(catalog.axes.size, wanted, rival, parts[owner]) {
+        catalog.wins_tie(catalog.variants[owner], catalog.variants[at])
+      }
+    }
+  } by {
+    prove catalog.ties(catalog.axes.size, wanted, parts[owner], catalog.variants[owner])
+    a_part_only_ties_if_its_whole_does(
+      catalog,
+      wanted,
+      catalog.variants[owner],
+      rival,
+      catalog.variants[at],
+    )
+  }
+}
+
+proof fn restoring_the_next_axis(
+  catalog: Catalog,
+  rank: Size,
+  place: Size,
+  before: Variant,
+  after: Variant,
+  cut: Variant,
+  whole: Variant,
+) {
+  require rank < catalog.axes.size and catalog.is_restored(rank, before, cut, whole)
+  require whole.qualifiers.find_where(qualifier => qualifier.axis == catalog.axes[rank].name)
+    == place
+  require after.name == before.name and run_forwards(whole.qualifiers)
+  require after.qualifiers == before.qualifiers.with_item_at(place, whole.qualifiers[place])
+
+  claim catalog.is_restored(rank + 1, after, cut, whole)
+
+  prove is_part_of(after, whole)
+  prove every other, axis in catalog.axes {
+    stated(after.qualifiers, axis)
+      == if other == rank {
+        stated(whole.qualifiers, axis)
+      } else {
+        stated(before.qualifiers, axis)
+      }
+  } by {
+    prove after.qualifiers.find_where(qualifier => qualifier.axis == axis.name)
+      == whole.qualifiers.find_where(qualifier => qualifier.axis == axis.name)
+    prove before.qualifiers.find_where(qualifier => qualifier.axis == axis.name)
+      == whole.qualifiers.find_where(qualifier => qualifier.axis == axis.name)
+  }
+}
+
+proof fn all_restored_is_whole(catalog: Catalog, part: Variant, cut: Variant, whole: Variant) {
+  require catalog.variants.has(whole) and catalog.is_restored(catalog.axes.size, part, cut, whole)
+
+  claim part == whole
+
+  prove every at, qualifier in whole.qualifiers { part.qualifiers[at] == qualifier } by {
+    if catalog.axes.find_where(axis => axis.name == qualifier.axis) is some(rank) {
+      prove stated(whole.qualifiers, catalog.axes[rank]) == qualifier.value
+      prove stated(part.qualifiers, catalog.axes[rank]) == part.qualifiers[at].value
+    }
+  }
+}
+
+proof fn a_restored_cut_is_widened(
+  catalog: Catalog,
+  demands: [Demand],
+  parts: [Variant],
+  at: Size,
+  count: Int,
+  part: Variant,
+  cut: Variant,
+) {
+  require at < catalog.variants.size and at < demands.size and 0 <= count <= catalog.axes.size
+  require catalog.offers_as_before(cut, catalog.variants[at], demands[at])
+  require catalog.is_restored(count, part, cut, catalog.variants[at])
+  require every fewer in 0..count { catalog.takes_when_restored(at, fewer, cut, parts, demands) }
+  require part == catalog.variants[at] or not catalog.takes_from_another(at, part, parts, demands)
+
+  claim catalog.offers_as_before(part, catalog.variants[at], demands[at])
+  claim catalog.is_widened(at, part, cut, parts, demands)
+}
+
+// `after` is `before` with a new part for a variant that's no earlier in the order of ties.
+proof fn a_later_part_changes_nothing(
+  catalog: Catalog,
+  demands: [Demand],
+  before: [Variant],
+  after: [Variant],
+  changed: Size,
+  at: Size,
+  cut: Variant,
+) {
+  require catalog.still_serve(before, demands) and catalog.still_serve(after, demands)
+  require changed < after.size and at < after.size
+  require every other, part in after { other == changed or part == before[other] }
+  require changed == at or not catalog.wins_tie(catalog.variants[changed], catalog.variants[at])
+  require catalog.is_widened(at, after[at], cut, before, demands)
+
+  claim catalog.is_widened(at, after[at], cut, after, demands)
+
+  prove every tried: Variant {
+    if is_part_of(tried, catalog.variants[at]) {
+      catalog.takes_from_another(at, tried, after, demands)
+        == catalog.takes_from_another(at, tried, before, demands)
+    }
+  } by {
+    only_the_narrower_can_be_robbed(catalog, demands, before, at, tried)
+    only_the_narrower_can_be_robbed(catalog, demands, after, at, tried)
+  }
+
+  prove every fewer in 0..catalog.axes.size {
+    if catalog.takes_when_restored(at, fewer, cut, before, demands) {
+      catalog.takes_when_restored(at, fewer, cut, after, demands)
+    }
+  }
 }
 
 proof fn a_cut_is_cut_to_use(
@@ -452,7 +659,39 @@ proof fn a_cut_is_cut_to_use(
   }
 }
 
-proof fn a_cut_or_its_whole_ships(
+proof fn a_robbed_demand_has_a_target(
+  catalog: Catalog,
+  targets: [Environment],
+  demands: [Demand],
+  parts: [Variant],
+  at: Size,
+  tried: Variant,
+) {
+  require are_parts_of(parts, catalog.variants) and demands.size == parts.size and at < parts.size
+  require every owner, demand in demands {
+    catalog.is_demand(targets, catalog.variants[owner], demand)
+  }
+
+  require tried.name == catalog.variants[at].name
+  require catalog.takes_from_another(at, tried, parts, demands)
+
+  claim catalog.takes_a_target(targets, tried, parts)
+
+  prove every owner, demand in demands {
+    if catalog.would_take(tried, parts[owner], demand) {
+      catalog.wins_tie(tried, parts[owner]) and any target in targets {
+        catalog.chooses(target, catalog.variants[owner])
+          and catalog.ties(catalog.axes.size, catalog.values_of(target), tried, parts[owner])
+      }
+    }
+  }
+
+  prove every i, part in parts {
+    every j, whole in catalog.variants { (part.name == whole.name) == (i == j) }
+  }
+}
+
+proof fn a_widened_cut_ships(
   catalog: Catalog,
   targets: [Environment],
   demands: [Demand],
@@ -467,22 +706,24 @@ proof fn a_cut_or_its_whole_ships(
   }
 
   require catalog.is_cut(cut, catalog.variants[at], demands[at])
-  require parts[at]
-    == if catalog.takes_from_another(at, cut, parts, demands) { catalog.variants[at] } else { cut }
+  require catalog.is_widened(at, parts[at], cut, parts, demands)
 
   claim catalog.ships_trimmed(targets, catalog.variants[at], parts)
 
-  a_cut_is_cut_to_use(catalog, targets, cut, catalog.variants[at], demands[at])
-  prove every owner, demand in demands {
-    catalog.would_take(cut, parts[owner], demand)
-      == (catalog.wins_tie(cut, parts[owner]) and any target in targets {
-        catalog.chooses(target, catalog.variants[owner])
-          and catalog.ties(catalog.axes.size, catalog.values_of(target), cut, parts[owner])
-      })
+  whole = catalog.variants[at]
+  a_cut_is_cut_to_use(catalog, targets, cut, whole, demands[at])
+  prove every tried: Variant {
+    if tried.name == whole.name and catalog.takes_from_another(at, tried, parts, demands) {
+      catalog.takes_a_target(targets, tried, parts)
+    }
+  } by {
+    a_robbed_demand_has_a_target(catalog, targets, demands, parts, at, tried)
   }
 
-  prove every i, part in parts {
-    every j, whole in catalog.variants { (part.name == whole.name) == (i == j) }
+  prove every fewer in 0..catalog.axes.size {
+    if catalog.takes_when_restored(at, fewer, cut, parts, demands) {
+      catalog.is_too_few(targets, fewer, cut, whole, parts)
+    }
   }
 }
 
@@ -566,6 +807,14 @@ proof fn the_needed_are_trimmed_as_all_are(
     }
   } by {
     the_same_choices_lose_the_same_targets(needed, catalog, targets, cut, shipped)
+  }
+
+  prove every cut: Variant {
+    every fewer in 0..catalog.axes.size {
+      if needed.is_too_few(targets, fewer, cut, variant, shipped) {
+        catalog.is_too_few(targets, fewer, cut, variant, shipped)
+      }
+    }
   }
 }
 

@@ -44,25 +44,32 @@ fn check_ranges(axes: [Axis]) {
   check(catalog.trimmed(targets) == Catalog(axes, expected), "trimmed ranges")
 }
 
-fn point(a: Int, b: Int, c: Int) -> Environment { [number("a", a), number("b", b), number("c", c)] }
+fn point(a: Int, b: Int, c: Int) -> Environment {
+  [number("a", a), number("b", b), number("c", c), number("d", 5)]
+}
 
-// Each variant would take a target from the one before, if that one were left whole. So once the
-// first uses all of its ranges, they all have to stay whole, one after another.
-fn check_chain(axes: [Axis], size: Int) {
-  catalog = Catalog(axes[..3], List.filled_by(size, at => {
-    Variant("{at}", [range("a", 0, 9), range("b", at - 1, at), range("c", 0, at)])
+fn chain(axes: [Axis], size: Int, a: (Int, Int), d: (Int, Int)) -> Catalog {
+  Catalog(axes, List.filled_by(size, at => {
+    Variant("{at}", [
+      range("a", a.0, a.1),
+      range("b", at - 1, at),
+      range("c", 0, at),
+      range("d", d.0, d.1),
+    ])
   }))
+}
 
+// Each variant would take a target from the one before, if that one's range on a were whole. So
+// once the first uses all of that range, they all have to keep it, one after another.
+fn check_chain(axes: [Axis], size: Int) {
+  catalog = chain(axes, size, (0, 9), (0, 9))
   targets =
     List.filled_by(size, at => [point(5, at - 1, at), point(5, at, 0)]).flat_map(pair => pair)
+  check(catalog.trimmed(targets) == chain(axes, size, (5, 5), (5, 5)), "chain that's trimmed")
   check(
-    catalog.trimmed(targets).variants.all(variant => variant.qualifiers[0] == range("a", 5, 5)),
-    "chain that's trimmed",
-  )
-
-  check(
-    catalog.trimmed(targets + [point(0, 0, 0), point(9, 0, 0)]) == catalog,
-    "chain that's whole",
+    catalog.trimmed(targets + [point(0, 0, 0), point(9, 0, 0)])
+      == chain(axes, size, (0, 9), (5, 5)),
+    "chain that's whole on one axis",
   )
 }
 

@@ -145,12 +145,14 @@ fn trimmed_faces(listed: [Variant], targets: [Environment]) -> List<Variant> {
   shipped.variants
 }
 
-test "a variant stays whole if trimming it would win it another's target, and the rest are trimmed" {
+test "a range stays whole if trimming it would win another's target, and the rest are trimmed" {
   text = Variant("Text", [range("weight", 50, 500), number("width", 100)])
   wide = flex("Flex", (100, 900), (50, 200))
   targets = [face(100, 100), face(500, 100), face(400, 75), face(600, 125)]
-  expect trimmed_faces([text, wide], targets)
-    == [Variant("Text", [range("weight", 100, 500), number("width", 100)]), wide]
+  expect trimmed_faces([text, wide], targets) == [
+    Variant("Text", [range("weight", 100, 500), number("width", 100)]),
+    flex("Flex", (100, 900), (75, 125)),
+  ]
 }
 
 test "a variant that becomes the narrower is trimmed if it covers none of the other's targets" {
@@ -166,24 +168,24 @@ test "a variant that covers another's target is trimmed if the other is trimmed 
     == [flex("Text", (450, 500), (100, 100)), flex("Flex", (400, 600), (75, 125))]
 }
 
-test "if trimming makes the spans equal, the name decides whether a variant stays whole" {
+test "if trimming makes the spans equal, the name decides whether a range stays whole" {
   owner = flex("m", (100, 300), (50, 100))
   targets = [face(100, 50), face(300, 100), face(200, 125), face(400, 75)]
   expect trimmed_faces([owner, flex("z", (100, 900), (50, 200))], targets)
     == [owner, flex("z", (200, 400), (75, 125))]
 
-  first = flex("a", (100, 900), (50, 200))
-  expect trimmed_faces([owner, first], targets) == [owner, first]
+  expect trimmed_faces([owner, flex("a", (100, 900), (50, 200))], targets)
+    == [owner, flex("a", (100, 900), (75, 125))]
 }
 
-test "a variant that stays whole doesn't lose its own targets to one that's trimmed" {
+test "a variant with a whole range doesn't lose its own targets to one that's trimmed" {
   listed = [
     flex("a", (100, 500), (100, 100)),
     flex("b", (100, 700), (75, 125)),
     flex("c", (100, 900), (50, 200)),
   ]
 
-  // Trimmed, b would take the second target. c would take the fourth, but only from a whole b.
+  // Trimmed, b would take the second target. c would take the fourth, but only from a wider b.
   targets = [
     face(100, 100),
     face(500, 100),
@@ -193,10 +195,9 @@ test "a variant that stays whole doesn't lose its own targets to one that's trim
     face(900, 110),
   ]
 
-  ordered =
-    each([0, 1, 2], [0, 2, 1], [1, 0, 2], [1, 2, 0], [2, 0, 1], [2, 1, 0]).map(at => listed[at])
-
-  expect trimmed_faces(ordered, targets) == ordered
+  expected = [listed[0], listed[1], flex("c", (100, 900), (110, 200))]
+  order = each([0, 1, 2], [0, 2, 1], [1, 0, 2], [1, 2, 0], [2, 0, 1], [2, 1, 0])
+  expect trimmed_faces(order.map(at => listed[at]), targets) == order.map(at => expected[at])
   expect trimmed_faces(listed, targets[1..]) == [
     flex("a", (500, 500), (100, 100)),
     flex("b", (400, 600), (75, 125)),
@@ -292,7 +293,7 @@ test "the trimmed catalog is the model's" (world: World, spots: List<Spot>) {
 }
 
 // A variant only takes a target where ranges overlap on several axes, which a World's seldom do.
-// With these sizes it happens for many seeds, and for a few, one whole variant leads to another.
+// With these sizes it happens for many seeds, and for a few, one whole range leads to another.
 test "so is that of a crowd of variants whose ranges overlap" {
   var rng = random.new(each(0..200))
   axes = ["a", "b", "c"].map(name => {
