@@ -8,6 +8,9 @@ pub data Plan {
   unneeded: List<Text>,
   // The targets that no variant is compatible with.
   unserved: List<Environment>,
+  // The unneeded variants that tied with some target's choice, in the catalog's order. They may
+  // differ from it in a way that no axis covers, such as their format.
+  lost_by_name: List<Text> = [],
 }
 
 // The position counts from 0.

@@ -4,6 +4,7 @@ import variants {
 }
 import ./icons { icons, screen }
 import ./model { Spot, World }
+import ./ranges { by_size, by_weight, size, sizes, weight, weights }
 
 test "only the variants that a target chooses are needed" {
   plan = icons().plan([screen("dark", 32, 5), screen("light", 32, 5), screen("light", 24, 4)])
@@ -29,6 +30,38 @@ test "one of two twins is needed" {
   catalog = Catalog(icons().axes, [Variant("b", []), Variant("a", [])])
   expect catalog.plan([screen("dark", 16, 1)])
     == Plan { needed: ["a"], unneeded: ["b"], unserved: [] }
+}
+
+// Three of these differ only in their format, which has no axis.
+fn sans_files() -> Catalog {
+  files = ["Sans.woff2", "Sans.ttf", "Sans.otf"].map(name => weights(name, 100, 900))
+  by_weight(files + [weights("Wide", 1, 1000)])
+}
+
+test "a plan says which files lost only by name, and they're still unneeded" {
+  expect sans_files().plan([weight(400)]) == Plan {
+    needed: ["Sans.otf"],
+    unneeded: ["Sans.woff2", "Sans.ttf", "Wide"],
+    unserved: [],
+    lost_by_name: ["Sans.woff2", "Sans.ttf"],
+  }
+
+  expect sans_files().trimmed([weight(400)]) == by_weight([weights("Sans.otf", 400, 400)])
+}
+
+test "a variant that lost by name is listed once, and only if no other target needs it" {
+  catalog = by_size(:exact, [
+    sizes("a", 8, 16),
+    sizes("b", 16, 24),
+    Variant("c", size(64)),
+    Variant("d", size(64)),
+  ])
+  expect catalog.plan([size(16)])
+    == Plan { needed: ["a"], unneeded: ["b", "c", "d"], unserved: [], lost_by_name: ["b"] }
+  expect catalog.plan([16, 24].map(size))
+    == Plan { needed: ["a", "b"], unneeded: ["c", "d"], unserved: [], lost_by_name: [] }
+  expect catalog.plan([24, 64, 64].map(size))
+    == Plan { needed: ["b", "c"], unneeded: ["a", "d"], unserved: [], lost_by_name: ["d"] }
 }
 
 test "a plan for no targets is refused, even if there are no variants" {
