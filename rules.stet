@@ -334,6 +334,11 @@ spec fn Catalog.is_needed(self, targets: [Environment], variant: Variant) -> Boo
   any target in targets { @chooses(target, variant) }
 }
 
+// Whether, for some target, a variant is either chosen or tied with the choice.
+spec fn Catalog.is_ever_narrowest(self, targets: [Environment], variant: Variant) -> Bool {
+  any target in targets { @is_narrowest(@values_of(target), variant) }
+}
+
 spec fn Catalog.has_a_choice_if_served(self, environment: [Qualifier]) -> Bool {
   if @serves(@values_of(environment)) {
     any variant in @variants { @chooses(environment, variant) }

@@ -68,6 +68,12 @@ pub fn Catalog.plan(self, targets: [Environment]) -> Plan fails BadTarget | NoTa
     result.unserved == targets.filter(target => @choose(target) is none)
   }
 
+  claim if succeeds {
+    result.lost_by_name == @names_where(variant => {
+      not result.needed.has(variant.name) and @is_ever_narrowest(targets, variant)
+    })
+  }
+
   if targets.is_empty() { fail NoTargets {} }
 
   var chosen = Set<Text>(), unserved = List<Environment>()
@@ -193,6 +199,41 @@ pub proof fn only_the_chosen_variant_matters(
     if smaller.choose(environment) is some(after) {
       only_one_is_nearest(smaller, wanted, before, after)
     }
+  }
+}
+
+// Nobody deletes a file without being told that it fits some target just as well as the one that's
+// chosen, and is just as narrow. Nor are they told so of any other.
+pub proof fn a_loss_by_name_is_never_hidden(
+  catalog: Catalog,
+  targets: [Environment],
+  variant: Variant,
+) {
+  require catalog.variants.has(variant)
+
+  spec count = catalog.axes.size
+  claim if catalog.plan(targets) returns plan {
+    plan.lost_by_name.has(variant.name)
+      == (plan.unneeded.has(variant.name) and any target in targets {
+        any chosen in catalog.variants {
+          catalog.chooses(target, chosen)
+            and catalog.ties(count, catalog.values_of(target), variant, chosen)
+            and catalog.are_as_wide(count, variant, chosen)
+        }
+      })
+  }
+}
+
+// A plan tells of just the ties that its targets' explanations show.
+pub proof fn a_plan_agrees_with_the_explanations(
+  catalog: Catalog,
+  targets: [Environment],
+  name: Text,
+) {
+  claim if catalog.plan(targets) returns plan {
+    plan.lost_by_name.has(name)
+      == (plan.unneeded.has(name)
+        and any target in targets { catalog.explain(target).tied.has(name) })
   }
 }
 

@@ -105,11 +105,13 @@ test "the plan is the model's" (world: World, spots: List<Spot>) {
   }
 
   choices = targets.filter_map(target => model.choice(catalog, target))
+  tied = targets.flat_map(target => model.narrowest(catalog, target))
   names = catalog.variants.map(variant => variant.name)
   expect catalog.plan(targets) == Plan {
     needed: names.filter(name => choices.has(name)),
     unneeded: names.filter(name => not choices.has(name)),
     unserved: targets.filter(target => model.choice(catalog, target) is none),
+    lost_by_name: names.filter(name => tied.has(name) and not choices.has(name)),
   }
 }
 
