@@ -16,6 +16,7 @@ None.
 10. Being narrower never beats a better fit, on any axis.
 11. A trimmed range never covers a number that the original didn't.
 12. A trimmed range still covers every setting that my targets used from it.
+13. A plan tells me of every unneeded variant that lost a target only by its name, and lists no other with them.
 
 ## Other rules
 - A variant may have a range of whole numbers in place of one number. It covers both ends, and counts as a number, also in setting an `:exact` axis's kind.
@@ -35,6 +36,7 @@ None.
 - A range is trimmed to run from the lowest to the highest setting on its axis, among the targets that choose its variant. It's never split, and stays a range if its ends are equal.
 - A target keeps its variant, even at the cost of a larger download. Trimming starts from every range trimmed. As long as some variant takes another's target, that variant gets back its whole range on its highest axis that's still trimmed. All other ranges stay trimmed.
 - `trimmed` refuses just the lists of targets that `plan` does, for the same reasons. An unserved target uses nothing, so if all are unserved, no variants are left.
+- A plan's `lost_by_name` has each unneeded variant that some target's explanation shows as tied with its choice, once. Those variants are still unneeded, and `trimmed` still removes them.
 - `plan` refuses an empty list of targets, even when the catalog has no variants. A program can tell that refusal from an invalid target's without reading its text.
 - Names and labels are compared byte by byte, so "Dark" isn't "dark".
 - An explanation blames an incompatible variant on the highest axis where it conflicts. It has a round for every axis, even once a single variant is left, and no rounds if nothing is compatible.

@@ -31,8 +31,24 @@ fn Catalog.nearest(self, wanted: [Value]) -> Size? {
     not @serves(wanted)
   }
 
+  @winner(@best(wanted))
+}
+
+// The variants that only their names can decide among.
+fn Catalog.best(self, wanted: [Value]) -> Stage {
+  proved require wanted.size == @axes.size
+
+  claim selects(result, @variants, variant => @is_narrowest(wanted, variant))
+  claim if @winner(result) is some(at) {
+    @is_nearest(wanted, @variants[at])
+  } else {
+    not @serves(wanted)
+  }
+
   stages = @eliminate(wanted)
-  @winner(@narrowest(stages[@axes.size]))
+  narrowest = @narrowest(stages[@axes.size])
+  proof the_last_stage_holds_the_narrowest(self, wanted, stages[@axes.size], narrowest)
+  narrowest
 }
 
 // The positions of the variants that are still in the running, in the catalog's order.

@@ -74,6 +74,63 @@ proof fn the_nearest_is_narrowest(catalog: Catalog, wanted: [Value], chosen: Var
   claim catalog.is_narrowest(wanted, chosen)
 }
 
+proof fn the_narrowest_match_the_choice(
+  catalog: Catalog,
+  environment: [Qualifier],
+  variant: Variant,
+) {
+  require catalog.variants.has(variant) and catalog.has_a_choice_if_served(environment)
+
+  spec count = catalog.axes.size
+  spec wanted = catalog.values_of(environment)
+  claim catalog.is_narrowest(wanted, variant) == any chosen in catalog.variants {
+    catalog.chooses(environment, chosen)
+      and catalog.ties(count, wanted, variant, chosen)
+      and catalog.are_as_wide(count, variant, chosen)
+  }
+
+  prove every chosen in catalog.variants {
+    if catalog.is_nearest(wanted, chosen) {
+      catalog.is_narrowest(wanted, variant)
+        == (catalog.ties(count, wanted, variant, chosen)
+          and catalog.are_as_wide(count, variant, chosen))
+    }
+  } by {
+    the_nearest_is_narrowest(catalog, wanted, chosen)
+  }
+}
+
+proof fn a_name_stands_for_its_variant(
+  catalog: Catalog,
+  variant: Variant,
+  passes: fn(Variant) -> Bool,
+) {
+  require catalog.variants.has(variant)
+
+  claim catalog.names_where(passes).has(variant.name) == passes(variant)
+}
+
+proof fn an_explanation_names_its_ties(
+  catalog: Catalog,
+  environment: [Qualifier],
+  variant: Variant,
+) {
+  require catalog.variants.has(variant) and not catalog.chooses(environment, variant)
+
+  claim if catalog.choose(environment) returns _ and catalog.explain(environment) returns shown {
+    shown.tied.has(variant.name) == catalog.is_narrowest(catalog.values_of(environment), variant)
+  }
+
+  if catalog.choose(environment) returns choice and catalog.explain(environment) returns given {
+    wanted = catalog.wanted_values(environment)
+    prove wanted == catalog.values_of(environment)
+    prove choice?.name != variant.name
+    a_name_stands_for_its_variant(catalog, variant, listed => {
+      catalog.is_narrowest(wanted, listed) and listed.name != given.chosen
+    })
+  }
+}
+
 proof fn a_tiebreak_names_its_variants(
   catalog: Catalog,
   wanted: [Value],

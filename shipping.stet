@@ -77,6 +77,7 @@ pub fn Catalog.plan(self, targets: [Environment]) -> Plan fails BadTarget | NoTa
   if targets.is_empty() { fail NoTargets {} }
 
   var chosen = Set<Text>(), unserved = List<Environment>()
+  var is_ever_best = List.filled(@variants.size, false)
   for position, target in targets {
     invariant every name: Text {
       chosen.has(name) == any done in targets[..position] { @choose(done)?.name == name }
@@ -91,8 +92,19 @@ pub fn Catalog.plan(self, targets: [Environment]) -> Plan fails BadTarget | NoTa
       chosen.has(variant.name) == @is_needed(targets[..position], variant)
     }
 
-    choice = @choose(target) catch flaw { fail BadTarget { position, flaw } }
-    prove @wanted_values(target) == @values_of(target)
+    invariant is_ever_best.size == @variants.size
+    invariant every at, variant in @variants {
+      is_ever_best[at] == @is_ever_narrowest(targets[..position], variant)
+    }
+
+    wanted = @wanted_values(target) catch flaw { fail BadTarget { position, flaw } }
+    prove wanted == @values_of(target)
+    best = @best(wanted)
+    mark(edit is_ever_best, best)
+
+    winner = @winner(best)
+    spec choice = @choose(target)
+    prove if winner is some(at) { choice == @variants[at] } else { choice is none }
     prove every variant in @variants {
       @chooses(target, variant) == (choice?.name == variant.name)
     } by {
@@ -101,15 +113,32 @@ pub fn Catalog.plan(self, targets: [Environment]) -> Plan fails BadTarget | NoTa
       }
     }
 
-    if choice is some(variant) { chosen.add(variant.name) } else { unserved.push(target) }
+    if winner is some(at) { chosen.add(@variants[at].name) } else { unserved.push(target) }
   }
 
   names = @variants.map(variant => variant.name)
+  positions: List<Size> = List.filled_by(names.size, at => at)
+  lost = positions.filter(at => is_ever_best[at] and not chosen.has(names[at]))
+  needed = names.filter(name => chosen.has(name))
+  proof selecting_is_filtering(lost, @variants, @variants.size, variant => {
+    not needed.has(variant.name) and @is_ever_narrowest(targets, variant)
+  })
+
   Plan {
-    needed: names.filter(name => chosen.has(name)),
+    needed,
     unneeded: names.filter(name => not chosen.has(name)),
     unserved,
+    lost_by_name: @names(lost),
   }
+}
+
+fn mark(edit is_marked: List<Bool>, positions: [Size]) {
+  proved require every at in positions { at < is_marked.size }
+
+  claim is_marked.size == old is_marked.size
+  claim every at, was_marked in old is_marked { is_marked[at] == (was_marked or positions.has(at)) }
+
+  for at in positions { is_marked[at] = true }
 }
 
 // The same catalog, less any variants that have these names.
@@ -222,6 +251,22 @@ pub proof fn a_loss_by_name_is_never_hidden(
         }
       })
   }
+
+  if catalog.plan(targets) returns made {
+    a_name_stands_for_its_variant(catalog, variant, listed => {
+      not made.needed.has(listed.name) and catalog.is_ever_narrowest(targets, listed)
+    })
+
+    prove every target in targets {
+      catalog.is_narrowest(catalog.values_of(target), variant) == any chosen in catalog.variants {
+        catalog.chooses(target, chosen)
+          and catalog.ties(count, catalog.values_of(target), variant, chosen)
+          and catalog.are_as_wide(count, variant, chosen)
+      }
+    } by {
+      the_narrowest_match_the_choice(catalog, target, variant)
+    }
+  }
 }
 
 // A plan tells of just the ties that its targets' explanations show.
@@ -230,10 +275,31 @@ pub proof fn a_plan_agrees_with_the_explanations(
   targets: [Environment],
   name: Text,
 ) {
-  claim if catalog.plan(targets) returns plan {
+  // Once the plan has accepted a target, these can only fail to return if memory runs out.
+  claim if catalog.plan(targets) returns plan and every target in targets {
+    catalog.choose(target) returns _ and catalog.explain(target) returns _
+  } {
     plan.lost_by_name.has(name)
       == (plan.unneeded.has(name)
         and any target in targets { catalog.explain(target).tied.has(name) })
+  }
+
+  if catalog.plan(targets) returns made
+      and catalog.variants.first_where(listed => listed.name == name) is some(variant) {
+    a_name_stands_for_its_variant(catalog, variant, listed => {
+      not made.needed.has(listed.name) and catalog.is_ever_narrowest(targets, listed)
+    })
+
+    prove every target in targets {
+      if catalog.choose(target) returns _
+          and catalog.explain(target) returns shown
+          and not made.needed.has(name) {
+        shown.tied.has(name) == catalog.is_narrowest(catalog.values_of(target), variant)
+      }
+    } by {
+      prove not catalog.chooses(target, variant)
+      an_explanation_names_its_ties(catalog, target, variant)
+    }
   }
 }
 

@@ -44,6 +44,13 @@ fn check_ranges(axes: [Axis]) {
   check(catalog.trimmed(targets) == Catalog(axes, expected), "trimmed ranges")
 }
 
+// The variants differ only in their names, so all but one lose every target that way.
+fn check_twins(axes: [Axis]) {
+  names = List.filled_by(10_000, at => at.zero_pad(4))
+  catalog = Catalog(axes, names.map(name => Variant(name, [range("a", 0, 9)])))
+  check(catalog.plan(grid([0, 5, 9])).lost_by_name == names[1..], "losers by name")
+}
+
 fn point(a: Int, b: Int, c: Int) -> Environment {
   [number("a", a), number("b", b), number("c", c), number("d", 5)]
 }
@@ -89,5 +96,6 @@ fn main() {
   check(catalog.without(plan.unneeded).variants.size == 256, "number shipped")
 
   check_ranges(catalog.axes)
+  check_twins(catalog.axes)
   check_chain(catalog.axes, 1000)
 }

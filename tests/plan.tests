@@ -29,7 +29,7 @@ test "an unserved target can be printed" {
 test "one of two twins is needed" {
   catalog = Catalog(icons().axes, [Variant("b", []), Variant("a", [])])
   expect catalog.plan([screen("dark", 16, 1)])
-    == Plan { needed: ["a"], unneeded: ["b"], unserved: [] }
+    == Plan { needed: ["a"], unneeded: ["b"], unserved: [], lost_by_name: ["b"] }
 }
 
 // Three of these differ only in their format, which has no axis.
@@ -83,7 +83,7 @@ test "either refusal of a plan can be printed as it's caught" {
 
 test "with no axes, one empty environment is a target" {
   expect Catalog([], [Variant("b", []), Variant("a", [])]).plan([[]])
-    == Plan { needed: ["a"], unneeded: ["b"], unserved: [] }
+    == Plan { needed: ["a"], unneeded: ["b"], unserved: [], lost_by_name: ["b"] }
 }
 
 test "one bad target fails the whole plan" {

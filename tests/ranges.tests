@@ -176,7 +176,7 @@ test "spans are compared from the highest axis down, and then names" {
     """
 
   expect three_faces().plan([face(500, 100), face(800, 120)])
-    == Plan { needed: ["a", "b"], unneeded: ["c"], unserved: [] }
+    == Plan { needed: ["a", "b"], unneeded: ["c"], unserved: [], lost_by_name: ["c"] }
 }
 
 test "a lower axis's spans decide when the higher one's are equal" {

@@ -285,7 +285,7 @@ fn expect_the_models_catalog(full: Catalog, targets: [Environment]) {
   shipped = full.trimmed(targets)
   expect shipped == model.trimmed(full, targets)
   expect_the_same_answers(full, shipped, targets)
-  expect shipped.plan(targets) == Plan { ..full.plan(targets), unneeded: [] }
+  expect shipped.plan(targets) == Plan { ..full.plan(targets), unneeded: [], lost_by_name: [] }
 }
 
 test "the trimmed catalog is the model's" (world: World, spots: List<Spot>) {
