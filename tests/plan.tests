@@ -3,6 +3,7 @@ import variants {
   BadTarget, Catalog, Environment, NoTargets, Plan, Variant, combinations, labels, number, numbers,
 }
 import ./icons { icons, screen }
+import ./kinds
 import ./model { Spot, World }
 import ./ranges { by_size, by_weight, size, sizes, weight, weights }
 
@@ -143,6 +144,24 @@ test "removing the unneeded changes no choice, and removing one more does" (
 test "without removes just the names that match exactly, and ignores the rest" {
   rest = icons().without(["dark-16", "plain-32", "dark-16", "Plain-16", "dark", ""])
   expect rest.variants.map(variant => variant.name) == ["plain-16", "plain-32-v3", "dark-32-v9"]
+}
+
+fn removal(catalog: Catalog, names: [Text]) -> Text {
+  kinds.refusal(() => { _ = catalog.without(names) })
+}
+
+test "removing a mistyped name is refused, and the first such name is given" {
+  expect removal(sans_files(), ["sans.ttf"]) == "there's no variant named sans.ttf"
+  expect removal(sans_files(), ["Sans.ttf", "Sans Bold.ttf", "x"])
+    == `there's no variant named "Sans Bold.ttf"`
+}
+
+test "a name may be given twice, or none at all, but a variant can't be removed again" {
+  rest = sans_files().without(["Sans.otf", "Wide", "Sans.otf"])
+  expect rest.variants.map(variant => variant.name) == ["Sans.woff2", "Sans.ttf"]
+  expect rest.choose(weight(400))?.name == "Sans.ttf"
+  expect removal(rest, ["Wide"]) == "there's no variant named Wide"
+  expect sans_files().without([]) == sans_files()
 }
 
 test "combinations takes one value from each axis in every way" {
