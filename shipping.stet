@@ -145,6 +145,11 @@ fn mark(edit is_marked: List<Bool>, positions: [Size]) {
 pub fn Catalog.without(self, names: [Text]) -> Catalog {
   claim never panics
   claim terminates
+
+  // Nobody goes on serving a file that they think they've withdrawn.
+  claim succeeds == every name in names { @all_names().has(name) }
+  claim if succeeds { every name in names { not result.all_names().has(name) } }
+
   claim identical(result.axes, @axes)
   claim result.variants == @variants.filter(variant => not names.has(variant.name))
   claim every variant: Variant {
