@@ -17,6 +17,7 @@ None.
 11. A trimmed range never covers a number that the original didn't.
 12. A trimmed range still covers every setting that my targets used from it.
 13. A plan tells me of every unneeded variant that lost a target only by its name, and lists no other with them.
+14. If removing variants succeeds, each name that I gave was in the catalog, and is gone from the result.
 
 ## Other rules
 - A variant may have a range of whole numbers in place of one number. It covers both ends, and counts as a number, also in setting an `:exact` axis's kind.
@@ -44,5 +45,5 @@ None.
 - An explanation, a qualifier or an error prints a name or a label in double quotes, unless it's one word of ASCII letters, digits and `- _ . / @ +`. A label that spells a number or "unspecified" is quoted too. Quotes, backslashes and control characters print as `\xhh`. A value that's printed by itself is never quoted.
 - Lists of names keep the catalog's order.
 - One invalid target fails the whole plan, and the error gives the position of the first such target, counting from 0.
-- `without` ignores a name that isn't in the catalog.
+- `without` refuses a name that isn't in the catalog, and gives the first such name in the list. A name that's given twice is fine, and so is an empty list.
 - `combinations` makes no environments if one of its lists is empty.

@@ -130,7 +130,7 @@ Take Sans (weight 100 to 900, width 100) and Flex (weight 100 to 1000, width 25 
 | `catalog.choose_with_settings(environment)` | Chooses and fails as `choose` does, and returns the `variant` with its `settings`. There's a qualifier for each axis where the variant has a value, in the axes' order: the number that its range offers, or else its own value. |
 | `catalog.explain(environment)` | Returns the `incompatible` variants, the `rounds`, the `chosen` name and any that `tied` with it, to read or to print. If some variant lost only by its spans, `narrowest` has the names that were `kept` and `dropped`, and otherwise it's none. |
 | `catalog.plan(targets)` | Returns the names that are `needed` and `unneeded`, and the targets that are `unserved`. `lost_by_name` has those of the unneeded that tied with some target's choice, so look at it before you delete files: you may have forgotten an axis, such as the format. An environment that you didn't list may still want an unneeded variant. It fails with `NoTargets` if the list is empty, and with `BadTarget`, which has a `position` and a `flaw`, if a target is invalid. |
-| `catalog.without(names)` | Returns the catalog less those variants, as if it were made afresh from the rest. |
+| `catalog.without(names)` | Returns the catalog less those variants, as if it were made afresh from the rest. If a name isn't in the catalog, it fails with `UnknownVariant`, whose `name` is the first such. A name may be given twice. |
 | `catalog.trimmed(targets)` | Returns the catalog less its unneeded variants, with its ranges cut down to what the targets use (see Trimming). It fails just as `plan` does. |
 | `combinations(lists)` | Makes an environment of every way to take one qualifier from each list. If a list is empty it makes none, which `plan` refuses with "a plan needs at least one target". |
 | `value_on(qualifiers, axis)` | Looks up a value, such as one of a choice's settings. A variant's own value may be a range. |
@@ -168,7 +168,7 @@ These hold for every catalog and environment, with any number of axes and varian
 - A variant is needed just when some target chooses it, and all the others are unneeded. Each is listed once, in the catalog's order. The unserved targets are just those with no choice.
 - `lost_by_name` has just the unneeded variants that fit some target as well as its choice does on every axis, and have the same spans. Those are just the unneeded ones that some target's explanation shows as tied. Each is listed once, in the catalog's order.
 - Once the unneeded variants are removed, every target is still accepted, and gets the same choice and the same settings.
-- `without` removes just the named variants, and keeps the axes and the order. Its result equals a catalog that's made afresh from the rest.
+- `without` fails just when a name isn't in the catalog, and gives the first such name. Otherwise it removes just the named variants, and keeps the axes and the order. Its result equals a catalog that's made afresh from the rest.
 - `combinations` makes every environment that takes one qualifier from each list, and no others. If no list repeats a qualifier, it repeats no environment.
 
 **Trimming**

@@ -62,6 +62,12 @@ proof fn selecting_is_filtering(
   }
 }
 
+proof fn filtering_keeps_names_distinct(variants: [Variant], passes: fn(Variant) -> Bool) {
+  require are_distinct(variants.map(variant => variant.name))
+
+  claim are_distinct(variants.filter(passes).map(variant => variant.name))
+}
+
 proof fn the_nearest_always_leads(catalog: Catalog, wanted: [Value], count: Int, chosen: Variant) {
   require catalog.is_nearest(wanted, chosen)
 

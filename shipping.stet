@@ -141,23 +141,47 @@ fn mark(edit is_marked: List<Bool>, positions: [Size]) {
   for at in positions { is_marked[at] = true }
 }
 
-// The same catalog, less any variants that have these names.
-pub fn Catalog.without(self, names: [Text]) -> Catalog {
+// The first of the names to remove that isn't in the catalog.
+pub data UnknownVariant { name: Text }
+
+pub UnknownVariant is Shown {
+  fn text(self) -> Text { "there's no variant named {quoting.name(@name)}" }
+}
+
+// The same catalog, less the variants that have these names. A name may be given twice.
+pub fn Catalog.without(self, names: [Text]) -> Catalog fails UnknownVariant {
   claim never panics
   claim terminates
 
   // Nobody goes on serving a file that they think they've withdrawn.
   claim succeeds == every name in names { @all_names().has(name) }
-  claim if succeeds { every name in names { not result.all_names().has(name) } }
-
-  claim identical(result.axes, @axes)
-  claim result.variants == @variants.filter(variant => not names.has(variant.name))
-  claim every variant: Variant {
-    result.variants.has(variant) == (@variants.has(variant) and not names.has(variant.name))
+  claim if succeeds {
+    every name in names { not result.all_names().has(name) }
   }
+
+  claim if fails UnknownVariant(unknown) {
+    names.find_where(name => not @all_names().has(name)) is some(at) and unknown.name == names[at]
+  }
+
+  claim if succeeds {
+    identical(result.axes, @axes)
+      and result.variants == @variants.filter(variant => not names.has(variant.name))
+  }
+
+  claim if succeeds {
+    every variant: Variant {
+      result.variants.has(variant) == (@variants.has(variant) and not names.has(variant.name))
+    }
+  }
+
+  known = Set.of(@variants.map(variant => variant.name))
+  if names.first_where(name => not known.has(name)) is some(name) { fail UnknownVariant { name } }
 
   removed = Set.of(names)
   variants = @variants.filter(variant => not removed.has(variant.name))
+
+  // Without this step, the proof that the names are still distinct takes most of a minute.
+  proof filtering_keeps_names_distinct(@variants, variant => not removed.has(variant.name))
   kinds = kinds_of(@axes, variants)
   Catalog { axes: @axes, variants, kinds }
 }
@@ -219,6 +243,7 @@ pub proof fn only_the_chosen_variant_matters(
   environment: [Qualifier],
 ) {
   require catalog.understands(environment)
+  require every name in names { catalog.all_names().has(name) }
   require if catalog.choose(environment) is some(chosen) { not names.has(chosen.name) }
 
   claim catalog.without(names).choose(environment) == catalog.choose(environment)

@@ -1,6 +1,7 @@
 import tasks
 import variants {
-  BadTarget, Catalog, Environment, NoTargets, Plan, Variant, combinations, labels, number, numbers,
+  BadTarget, Catalog, Environment, NoTargets, Plan, UnknownVariant, Variant, combinations, labels,
+  number, numbers,
 }
 import ./icons { icons, screen }
 import ./kinds
@@ -141,8 +142,11 @@ test "removing the unneeded changes no choice, and removing one more does" (
   }
 }
 
-test "without removes just the names that match exactly, and ignores the rest" {
-  rest = icons().without(["dark-16", "plain-32", "dark-16", "Plain-16", "dark", ""])
+test "without removes just the names that match exactly, and refuses any other" {
+  name = each("Plain-16", "dark", "")
+  expect icons().without(["dark-16", name, "plain-32", "x"]) fails UnknownVariant { name }
+
+  rest = icons().without(["dark-16", "plain-32", "dark-16"])
   expect rest.variants.map(variant => variant.name) == ["plain-16", "plain-32-v3", "dark-32-v9"]
 }
 
