@@ -16,6 +16,23 @@ test "a label isn't printed as the number that it spells" {
   expect "{mixed}" == `a is incompatible on size: wanted "16", has 16`
 }
 
+test "a label of digits is quoted even if it's too large for an Int" {
+  word = each(
+    "9223372036854775807",
+    "9223372036854775808",
+    "-9223372036854775809",
+    "+99999999999999999999",
+    "+5",
+    "007",
+  )
+  expect "{label("id", word)}" == "id=\"{word}\""
+}
+
+test "a label that isn't all digits is still bare" {
+  word = each("12345678901234567890x", "1_000", "1.5", "-", "+", "+-5", "5-")
+  expect "{label("id", word)}" == "id={word}"
+}
+
 test "a label isn't printed as the lack of one" {
   theme = [label("theme", "unspecified")]
   catalog =
