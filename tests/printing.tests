@@ -1,3 +1,4 @@
+import random
 import variants {
   Axis, BadTarget, Catalog, CatalogError, Explanation, Qualifier, Rejection, Round, Tiebreak, Value,
   Variant, label, number,
@@ -31,6 +32,21 @@ test "a label of digits is quoted even if it's too large for an Int" {
 test "a label that isn't all digits is still bare" {
   word = each("12345678901234567890x", "1_000", "1.5", "-", "+", "+-5", "5-")
   expect "{label("id", word)}" == "id={word}"
+}
+
+test "digits of any length are quoted wherever a label is printed, unless a letter joins them" {
+  var rng = random.new(0)
+  digits = List.filled_by(each(1..=45), _ => "{rng.below(10)}").join("")
+  letter = each("", "x")
+  word = "{each("", "+", "-")}{digits}{letter}"
+  printed: Text = if letter.is_empty() { "\"{word}\"" } else { word }
+
+  value = Value.label(word)
+  expect "{Qualifier { axis: "id", value }}" == "id={printed}"
+  expect "{Rejection { variant: "a", axis: "id", wanted: value, offered: value }}"
+    == "a is incompatible on id: wanted {printed}, has {printed}"
+  expect "{Round { axis: "id", wanted: value, nearest: value, kept: ["a"], dropped: [] }}"
+    == "id: wanted {printed}, nearest {printed}; kept a"
 }
 
 test "a label isn't printed as the lack of one" {
