@@ -42,7 +42,7 @@ None.
 - Names and labels are compared byte by byte, so "Dark" isn't "dark".
 - An explanation blames an incompatible variant on the highest axis where it conflicts. It has a round for every axis, even once a single variant is left, and no rounds if nothing is compatible.
 - A round's nearest value is never a range, but an incompatible variant is shown with its whole range. A "narrowest" line follows the rounds only if some variant lost by its spans alone, and such a variant isn't listed as tied.
-- An explanation, a qualifier or an error prints a name or a label in double quotes, unless it's one word of ASCII letters, digits and `- _ . / @ +`. A label that spells a number or "unspecified" is quoted too. Quotes, backslashes and control characters print as `\xhh`. A value that's printed by itself is never quoted.
+- An explanation, a qualifier or an error prints a name or a label in double quotes, unless it's one word of ASCII letters, digits and `- _ . / @ +`. The label "unspecified" is quoted too, and so is one that's all digits after one optional plus or minus sign, however long it is. Quotes, backslashes and control characters print as `\xhh`. A value that's printed by itself is never quoted.
 - Lists of names keep the catalog's order.
 - One invalid target fails the whole plan, and the error gives the position of the first such target, counting from 0.
 - `without` refuses a name that isn't in the catalog, and gives the first such name in the list. A name that's given twice is fine, and so is an empty list.

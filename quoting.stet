@@ -22,9 +22,15 @@ internal fn names(texts: [Text]) -> Text { texts.map(text => name(text)).join(",
 internal fn value(shown: Value) -> Text {
   match shown {
     :number(_) | :range(_, _) => "{shown}"
-    :label(word) if word == no_value or word.to_int() is not none => quoted(word)
+    :label(word) if word == no_value or spells_a_number(word) => quoted(word)
     :label(word) => name(word)
   }
+}
+
+// A reader takes digits for a number even if they wouldn't fit in an Int.
+fn spells_a_number(word: Str) -> Bool {
+  digits = word.strip_prefix("+") else word.strip_prefix("-") else word
+  not digits.is_empty() and digits.bytes.all(byte => byte.is_digit())
 }
 
 // This escapes as a LogLine does, but never cuts a long text short.
