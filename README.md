@@ -139,7 +139,9 @@ A choice looks at every variant, and a plan makes one choice for each target. Wi
 
 ## Limits
 - Nothing in a trimmed catalog marks a range that stayed whole.
+- A misspelled label, in a target or among the substitutes, is just another label, so it can get a file called unneeded.
 - A device that you didn't list may get another variant, another setting or nothing from a trimmed catalog.
+- Once no variant has a value on an `:exact` axis, the smaller catalog that `without` or `trimmed` returns takes either kind of value there.
 
 ## What's proved
 These hold for every catalog and environment, with any number of axes and variants.
