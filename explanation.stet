@@ -233,7 +233,6 @@ pub proof fn the_choice_is_never_ruled_out(catalog: Catalog, environment: [Quali
     }
 
     if shown.narrowest is some(tiebreak) {
-      the_nearest_is_narrowest(catalog, wanted, chosen)
       a_tiebreak_names_its_variants(catalog, wanted, tiebreak, chosen)
     }
   }

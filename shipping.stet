@@ -327,7 +327,6 @@ pub proof fn a_plan_agrees_with_the_explanations(
         shown.tied.has(name) == catalog.is_narrowest(catalog.values_of(target), variant)
       }
     } by {
-      prove not catalog.chooses(target, variant)
       an_explanation_names_its_ties(catalog, target, variant)
     }
   }

@@ -154,7 +154,6 @@ fn Catalog.keeping_choices(self, cuts: [Variant], demands: [Demand]) -> List<Var
 
     spec before = shipped
     shipped[at] = @widened(at, cuts[at], order[..done], shipped, demands)
-    prove @still_serve(shipped, demands)
     prove every settled in order[..done + 1] {
       @is_widened(settled, shipped[settled], cuts[settled], shipped, demands)
     } by {
@@ -177,9 +176,7 @@ fn Catalog.in_tie_order(self) -> List<Size> {
 
   var order: List<Size> = List.filled_by(@variants.size, at => at)
   proof ties_put_variants_in_order(self)
-  spec unsorted = order
   order.sort_with((a, b) => not @breaks_tie_for(@variants[b], @variants[a]))
-  proof permutation_distinct(order, unsorted, at => at)
   order
 }
 
@@ -229,11 +226,6 @@ fn Catalog.widened(
     }
 
     prove @takes_from_another(at, part, shipped, demands)
-    prove every fewer in count..=rank {
-      @takes_when_restored(at, fewer, cut, shipped, demands)
-    } by {
-      prove @is_restored(fewer, part, cut, whole)
-    }
 
     spec before = part
     part.qualifiers[place] = whole.qualifiers[place]
@@ -241,8 +233,6 @@ fn Catalog.widened(
     spec count = rank + 1
   }
 
-  proof all_restored_is_whole(self, part, cut, whole)
-  proof a_restored_cut_is_widened(self, demands, shipped, at, count, part, cut)
   part
 }
 

@@ -185,15 +185,6 @@ proof fn a_winner_can_be_cut(
   require demand.size > 0 and catalog.wins_all(variant, demand)
 
   claim catalog.can_cut(qualifier, demand)
-
-  if catalog.axes.find_where(axis => axis.name == qualifier.axis) is some(rank) {
-    prove every wanted in demand {
-      catalog.axes[rank].policy.accepts(
-        wanted[rank],
-        policy.offer_of(wanted[rank], qualifier.value),
-      )
-    }
-  }
 }
 
 proof fn the_needed_serve_as_all_did(catalog: Catalog, needed: Catalog, targets: [Environment]) {
@@ -264,12 +255,6 @@ proof fn a_cut_offers_as_before(catalog: Catalog, cut: Variant, whole: Variant, 
   prove every wanted in demand {
     every rank, axis in catalog.axes {
       axis.offered(wanted[rank], cut) == axis.offered(wanted[rank], whole)
-    }
-  } by {
-    prove cut.qualifiers.find_where(qualifier => qualifier.axis == axis.name)
-      == whole.qualifiers.find_where(qualifier => qualifier.axis == axis.name)
-    if cut.qualifiers.find_where(qualifier => qualifier.axis == axis.name) is some(at) {
-      prove catalog.spans_the_settings(cut.qualifiers[at], whole.qualifiers[at].value, demand)
     }
   }
 }
@@ -514,7 +499,6 @@ proof fn only_the_narrower_can_be_robbed(
       }
     }
   } by {
-    prove catalog.ties(catalog.axes.size, wanted, parts[owner], catalog.variants[owner])
     a_part_only_ties_if_its_whole_does(
       catalog,
       wanted,
@@ -543,32 +527,6 @@ proof fn restoring_the_next_axis(
   claim catalog.is_restored(rank + 1, after, cut, whole)
 
   prove is_part_of(after, whole)
-  prove every other, axis in catalog.axes {
-    stated(after.qualifiers, axis)
-      == if other == rank {
-        stated(whole.qualifiers, axis)
-      } else {
-        stated(before.qualifiers, axis)
-      }
-  } by {
-    prove after.qualifiers.find_where(qualifier => qualifier.axis == axis.name)
-      == whole.qualifiers.find_where(qualifier => qualifier.axis == axis.name)
-    prove before.qualifiers.find_where(qualifier => qualifier.axis == axis.name)
-      == whole.qualifiers.find_where(qualifier => qualifier.axis == axis.name)
-  }
-}
-
-proof fn all_restored_is_whole(catalog: Catalog, part: Variant, cut: Variant, whole: Variant) {
-  require catalog.variants.has(whole) and catalog.is_restored(catalog.axes.size, part, cut, whole)
-
-  claim part == whole
-
-  prove every at, qualifier in whole.qualifiers { part.qualifiers[at] == qualifier } by {
-    if catalog.axes.find_where(axis => axis.name == qualifier.axis) is some(rank) {
-      prove stated(whole.qualifiers, catalog.axes[rank]) == qualifier.value
-      prove stated(part.qualifiers, catalog.axes[rank]) == part.qualifiers[at].value
-    }
-  }
 }
 
 proof fn a_restored_cut_is_widened(
@@ -659,38 +617,6 @@ proof fn a_cut_is_cut_to_use(
   }
 }
 
-proof fn a_robbed_demand_has_a_target(
-  catalog: Catalog,
-  targets: [Environment],
-  demands: [Demand],
-  parts: [Variant],
-  at: Size,
-  tried: Variant,
-) {
-  require are_parts_of(parts, catalog.variants) and demands.size == parts.size and at < parts.size
-  require every owner, demand in demands {
-    catalog.is_demand(targets, catalog.variants[owner], demand)
-  }
-
-  require tried.name == catalog.variants[at].name
-  require catalog.takes_from_another(at, tried, parts, demands)
-
-  claim catalog.takes_a_target(targets, tried, parts)
-
-  prove every owner, demand in demands {
-    if catalog.would_take(tried, parts[owner], demand) {
-      catalog.wins_tie(tried, parts[owner]) and any target in targets {
-        catalog.chooses(target, catalog.variants[owner])
-          and catalog.ties(catalog.axes.size, catalog.values_of(target), tried, parts[owner])
-      }
-    }
-  }
-
-  prove every i, part in parts {
-    every j, whole in catalog.variants { (part.name == whole.name) == (i == j) }
-  }
-}
-
 proof fn a_widened_cut_ships(
   catalog: Catalog,
   targets: [Environment],
@@ -716,8 +642,6 @@ proof fn a_widened_cut_ships(
     if tried.name == whole.name and catalog.takes_from_another(at, tried, parts, demands) {
       catalog.takes_a_target(targets, tried, parts)
     }
-  } by {
-    a_robbed_demand_has_a_target(catalog, targets, demands, parts, at, tried)
   }
 
   prove every fewer in 0..catalog.axes.size {
@@ -855,7 +779,6 @@ proof fn a_twin_covers_the_setting(
   prove run_forwards(twin.qualifiers) and are_single(wanted)
   if catalog.axes.find_where(listed => listed.name == axis.name) is some(rank) {
     prove catalog.axes[rank].offered(wanted[rank], twin) == setting.value
-    prove catalog.axes[rank].policy.accepts(wanted[rank], setting.value)
   }
 }
 
