@@ -190,13 +190,9 @@ fn Catalog.widened(
   shipped: [Variant],
   demands: [Demand],
 ) -> Variant {
-  proved require @still_serve(shipped, demands) and at < @variants.size
+  proved require @still_serve(shipped, demands) and @has_all_narrower(owners, at)
   proved require is_part_of(cut, @variants[at])
     and @offers_as_before(cut, @variants[at], demands[at])
-  proved require every owner in owners { owner < @variants.size and owner != at }
-  proved require every owner, variant in @variants {
-    if owner != at and @wins_tie(variant, @variants[at]) { owners.has(owner) }
-  }
 
   claim is_part_of(result, @variants[at]) and @offers_as_before(result, @variants[at], demands[at])
   claim @is_widened(at, result, cut, shipped, demands)
@@ -213,19 +209,14 @@ fn Catalog.widened(
     place = whole.qualifiers.find_where(qualifier => qualifier.axis == axis.name) else continue
     if part.qualifiers[place] == whole.qualifiers[place] { continue }
 
-    // It may still rob the same owner, and trying that first saves a search for each axis.
-    if not (robbed is some(last) and @takes_from(part, shipped[last], demands[last])) {
-      robbed = owners.first_where(owner => @takes_from(part, shipped[owner], demands[owner]))
-    }
-
+    robbed = @robbed_owner(at, part, robbed, owners, shipped, demands)
     if robbed is none {
-      proof only_the_narrower_can_be_robbed(self, demands, shipped, at, part)
-      prove not @takes_from_another(at, part, shipped, demands)
       proof a_restored_cut_is_widened(self, demands, shipped, at, count, part, cut)
       return part
     }
 
-    prove @takes_from_another(at, part, shipped, demands)
+    // The axes that were skipped made no difference, so restoring just those wasn't enough either.
+    proof skipped_axes_are_too_few(self, demands, shipped, at, count, rank, part, cut)
 
     spec before = part
     part.qualifiers[place] = whole.qualifiers[place]
@@ -233,7 +224,36 @@ fn Catalog.widened(
     spec count = rank + 1
   }
 
+  // With every axis restored it's the whole variant, which took no target.
+  proof all_restored_is_whole(self, part, cut, whole)
+
+  // The prover finds these last two steps by itself, but only after a long search.
+  proof a_restored_cut_is_widened(self, demands, shipped, at, count, part, cut)
   part
+}
+
+// An owner that this part would take a target from. A part that's just been widened may still take
+// from the same one, so trying that first saves a search for each axis.
+fn Catalog.robbed_owner(
+  self,
+  at: Size,
+  part: Variant,
+  suspect: Size?,
+  owners: [Size],
+  shipped: [Variant],
+  demands: [Demand],
+) -> Size? {
+  proved require @still_serve(shipped, demands) and @has_all_narrower(owners, at)
+  proved require is_part_of(part, @variants[at])
+  proved require if suspect is some(owner) { owners.has(owner) }
+
+  claim if result is some(owner) { owners.has(owner) }
+  claim (result is not none) == @takes_from_another(at, part, shipped, demands)
+
+  if suspect is some(owner) and @takes_from(part, shipped[owner], demands[owner]) { return owner }
+
+  proof only_the_narrower_can_be_robbed(self, demands, shipped, at, part)
+  owners.first_where(owner => @takes_from(part, shipped[owner], demands[owner]))
 }
 
 // Whether a rival would tie with the owner for one of the owner's targets, and win. A cut never

@@ -101,6 +101,15 @@ spec fn Catalog.still_serve(self, parts: [Variant], demands: [Demand]) -> Bool {
     }
 }
 
+// Whether `owners` are other variants than the one at `at`, and include all that beat it in a tie.
+spec fn Catalog.has_all_narrower(self, owners: [Size], at: Size) -> Bool {
+  at < @variants.size
+    and (every owner in owners { owner < @variants.size and owner != at })
+    and every owner, variant in @variants {
+      if owner != at and @wins_tie(variant, @variants[at]) { owners.has(owner) }
+    }
+}
+
 // This is `is_too_few`, in terms of demands.
 spec fn Catalog.takes_when_restored(
   self,
@@ -110,6 +119,7 @@ spec fn Catalog.takes_when_restored(
   parts: [Variant],
   demands: [Demand],
 ) -> Bool {
+  opaque
   0 <= at < @variants.size and any tried: Variant {
     @is_restored(count, tried, cut, @variants[at])
       and @takes_from_another(at, tried, parts, demands)
@@ -527,6 +537,40 @@ proof fn restoring_the_next_axis(
   claim catalog.is_restored(rank + 1, after, cut, whole)
 
   prove is_part_of(after, whole)
+}
+
+proof fn skipped_axes_are_too_few(
+  catalog: Catalog,
+  demands: [Demand],
+  parts: [Variant],
+  at: Size,
+  count: Int,
+  rank: Int,
+  part: Variant,
+  cut: Variant,
+) {
+  require at < catalog.variants.size and catalog.takes_from_another(at, part, parts, demands)
+  require catalog.is_restored(count, part, cut, catalog.variants[at])
+  require catalog.is_restored(rank, part, cut, catalog.variants[at])
+
+  claim every fewer in count..=rank {
+    catalog.takes_when_restored(at, fewer, cut, parts, demands)
+  } by {
+    prove catalog.is_restored(fewer, part, cut, catalog.variants[at])
+  }
+}
+
+proof fn all_restored_is_whole(catalog: Catalog, part: Variant, cut: Variant, whole: Variant) {
+  require catalog.variants.has(whole) and catalog.is_restored(catalog.axes.size, part, cut, whole)
+
+  claim part == whole
+
+  prove every at, qualifier in whole.qualifiers { part.qualifiers[at] == qualifier } by {
+    if catalog.axes.find_where(axis => axis.name == qualifier.axis) is some(rank) {
+      prove stated(whole.qualifiers, catalog.axes[rank]) == qualifier.value
+      prove stated(part.qualifiers, catalog.axes[rank]) == part.qualifiers[at].value
+    }
+  }
 }
 
 proof fn a_restored_cut_is_widened(
