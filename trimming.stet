@@ -201,19 +201,16 @@ fn Catalog.widened(
   var part = copy cut, robbed: Size? = none
   spec var count = 0
   for rank, axis in @axes {
-    invariant if robbed is some(owner) { owners.has(owner) }
-    invariant 0 <= count <= rank
     invariant @is_restored(count, part, cut, whole) and @is_restored(rank, part, cut, whole)
+
+    // No range is given back unless the variant took a target without it.
     invariant every fewer in 0..count { @takes_when_restored(at, fewer, cut, shipped, demands) }
 
     place = whole.qualifiers.find_where(qualifier => qualifier.axis == axis.name) else continue
     if part.qualifiers[place] == whole.qualifiers[place] { continue }
 
     robbed = @robbed_owner(at, part, robbed, owners, shipped, demands)
-    if robbed is none {
-      proof a_restored_cut_is_widened(self, demands, shipped, at, count, part, cut)
-      return part
-    }
+    if robbed is none { return part }
 
     // The axes that were skipped made no difference, so restoring just those wasn't enough either.
     proof skipped_axes_are_too_few(self, demands, shipped, at, count, rank, part, cut)

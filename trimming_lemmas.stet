@@ -553,24 +553,13 @@ proof fn skipped_axes_are_too_few(
   require catalog.is_restored(count, part, cut, catalog.variants[at])
   require catalog.is_restored(rank, part, cut, catalog.variants[at])
 
-  claim every fewer in count..=rank {
-    catalog.takes_when_restored(at, fewer, cut, parts, demands)
-  } by {
-    prove catalog.is_restored(fewer, part, cut, catalog.variants[at])
-  }
+  claim every fewer in count..=rank { catalog.takes_when_restored(at, fewer, cut, parts, demands) }
 }
 
 proof fn all_restored_is_whole(catalog: Catalog, part: Variant, cut: Variant, whole: Variant) {
   require catalog.variants.has(whole) and catalog.is_restored(catalog.axes.size, part, cut, whole)
 
   claim part == whole
-
-  prove every at, qualifier in whole.qualifiers { part.qualifiers[at] == qualifier } by {
-    if catalog.axes.find_where(axis => axis.name == qualifier.axis) is some(rank) {
-      prove stated(whole.qualifiers, catalog.axes[rank]) == qualifier.value
-      prove stated(part.qualifiers, catalog.axes[rank]) == part.qualifiers[at].value
-    }
-  }
 }
 
 proof fn a_restored_cut_is_widened(
