@@ -129,8 +129,8 @@ Take Sans (weight 100 to 900, width 100) and Flex (weight 100 to 1000, width 25 
 | `catalog.choose(environment)` | Returns the nearest variant, or none if none is compatible. An environment is a list of qualifiers, and this fails unless it has just one for each axis, of the right kind, and no range. |
 | `catalog.choose_with_settings(environment)` | Chooses and fails as `choose` does, and returns the `variant` with its `settings`. There's a qualifier for each axis where the variant has a value, in the axes' order: the number that its range offers, or else its own value. |
 | `catalog.explain(environment)` | Returns the `incompatible` variants, the `rounds`, the `chosen` name and any that `tied` with it, to read or to print. If some variant lost only by its spans, `narrowest` has the names that were `kept` and `dropped`, and otherwise it's none. |
-| `catalog.plan(targets)` | Returns the names that are `needed` and `unneeded`, and the targets that are `unserved`. `lost_by_name` has those of the unneeded that tied with some target's choice, so look at it before you delete files: you may have forgotten an axis, such as the format. An environment that you didn't list may still want an unneeded variant. It fails with `NoTargets` if the list is empty, and with `BadTarget`, which has a `position` and a `flaw`, if a target is invalid. |
-| `catalog.without(names)` | Returns the catalog less those variants, as if it were made afresh from the rest. If a name isn't in the catalog, it fails with `UnknownVariant`, whose `name` is the first such. A name may be given twice. |
+| `catalog.plan(targets)` | Returns the names that are `needed` and `unneeded`, and the targets that are `unserved`. `lost_by_name` has those of the unneeded that tied with some target's choice, so look at it before you delete files: you may have forgotten an axis, such as the format. An environment that you didn't list may still want an unneeded variant. It fails with `NoTargets` if the list is empty, and with `BadTarget`, which has the `position` of the first invalid target, counting from 0, and its `flaw`. |
+| `catalog.without(names)` | Returns the catalog less those variants, as if it were made afresh from the rest. If a name isn't in the catalog, it fails with `UnknownVariant`, whose `name` is the first such. A name may be given twice, and the list may be empty. |
 | `catalog.trimmed(targets)` | Returns the catalog less its unneeded variants, with its ranges cut down to what the targets use (see Trimming). It fails just as `plan` does. |
 | `combinations(lists)` | Makes an environment of every way to take one qualifier from each list. If a list is empty it makes none, which `plan` refuses with "a plan needs at least one target". |
 | `value_on(qualifiers, axis)` | Looks up a value, such as one of a choice's settings. A variant's own value may be a range. |
