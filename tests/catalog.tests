@@ -1,4 +1,5 @@
 import variants { Axis, Catalog, Qualifier, Value, Variant, label, number }
+import ./helpers { refusal }
 import ./model { Kind }
 
 fn axes() -> List<Axis> {
@@ -8,12 +9,6 @@ fn axes() -> List<Axis> {
   ]
 }
 
-// The message that a catalog is refused with.
-fn refusal(axes: [Axis], listed: [Variant]) -> Text {
-  _ = Catalog(axes, listed) catch e { return "{e}" }
-  "accepted"
-}
-
 test "a catalog keeps its axes and variants in order" {
   listed = [Variant("b", [number("size", 16), label("theme", "dark")]), Variant("a", [])]
   catalog = Catalog(axes(), listed)
@@ -21,27 +16,31 @@ test "a catalog keeps its axes and variants in order" {
 }
 
 test "names have to be unique" {
-  expect refusal(axes() + axes(), []) == "two axes are named theme"
-  expect refusal(axes(), [Variant("a", []), Variant("b", []), Variant("a", [number("size", 1)])])
-    == "two variants are named a"
+  expect refusal(() => { _ = Catalog(axes() + axes(), []) }) == "two axes are named theme"
+
+  listed = [Variant("a", []), Variant("b", []), Variant("a", [number("size", 1)])]
+  expect refusal(() => { _ = Catalog(axes(), listed) }) == "two variants are named a"
 }
 
 test "a variant's qualifiers have to suit the axes" {
-  expect refusal(axes(), [Variant("a", [number("sise", 16)])])
+  expect refusal(() => { _ = Catalog(axes(), [Variant("a", [number("sise", 16)])]) })
     == "in the variant a, there's no axis named sise"
-  expect refusal(axes(), [Variant("a", [number("size", 16), number("size", 24)])])
-    == "in the variant a, size is given twice"
-  expect refusal(axes(), [Variant("a", [label("size", "16")])])
+  expect refusal(() => {
+    _ = Catalog(axes(), [Variant("a", [number("size", 16), number("size", 24)])])
+  }) == "in the variant a, size is given twice"
+
+  expect refusal(() => { _ = Catalog(axes(), [Variant("a", [label("size", "16")])]) })
     == "in the variant a, size needs a number"
-  expect refusal(axes(), [Variant("a", [number("theme", 1)])])
+  expect refusal(() => { _ = Catalog(axes(), [Variant("a", [number("theme", 1)])]) })
     == "in the variant a, theme needs a label"
 }
 
 test "exact takes either kind of value, substitutes takes labels, and the rest take numbers" {
   kind = each(Kind.all)
   only = [Axis { name: "x", policy: kind.policy }]
-  expect (refusal(only, [Variant("a", [number("x", 1)])]) == "accepted") == (kind != :substitutes)
-  expect (refusal(only, [Variant("a", [label("x", "1")])]) == "accepted")
+  expect (refusal(() => { _ = Catalog(only, [Variant("a", [number("x", 1)])]) }) == "accepted")
+    == (kind != :substitutes)
+  expect (refusal(() => { _ = Catalog(only, [Variant("a", [label("x", "1")])]) }) == "accepted")
     == (kind is :exact | :substitutes)
 }
 

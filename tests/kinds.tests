@@ -4,13 +4,10 @@ import variants {
   Axis, BadTarget, Catalog, Environment, NoTargets, Plan, Variant, combinations, label, labels,
   number, numbers,
 }
+import ./helpers { refusal, size, size_label }
 import ./model
 
 fn exact(names: [Str]) -> List<Axis> { names.map(name => Axis { name, policy: :exact }) }
-
-fn size(amount: Int) -> Environment { [number("size", amount)] }
-
-fn size_label(word: Str) -> Environment { [label("size", word)] }
 
 fn pictures() -> Catalog {
   Catalog(exact(["size"]), [
@@ -96,12 +93,6 @@ test "an axis takes either kind once its last value has been removed" {
 // No value, two numbers and the labels that spell them.
 fn offers_on(axis: Str) -> List<Environment> {
   [Environment()] + combinations([numbers(axis, [1, 2]) + labels(axis, ["1", "2"])])
-}
-
-// The message that a call is refused with.
-pub fn refusal<E: Shown>(call: fn() fails E) -> Text {
-  call() catch e { return "{e}" }
-  "accepted"
 }
 
 test "the refusals are in the words that the other policies use" {

@@ -3,10 +3,9 @@ import variants {
   BadTarget, Catalog, Environment, NoTargets, Plan, UnknownVariant, Variant, combinations, labels,
   number, numbers,
 }
+import ./helpers { by_size, by_weight, refusal, sans_files, size, sizes, weight, weights }
 import ./icons { icons, screen }
-import ./kinds
 import ./model { Spot, World }
-import ./ranges { by_size, by_weight, size, sizes, weight, weights }
 
 test "only the variants that a target chooses are needed" {
   plan = icons().plan([screen("dark", 32, 5), screen("light", 32, 5), screen("light", 24, 4)])
@@ -32,12 +31,6 @@ test "one of two twins is needed" {
   catalog = Catalog(icons().axes, [Variant("b", []), Variant("a", [])])
   expect catalog.plan([screen("dark", 16, 1)])
     == Plan { needed: ["a"], unneeded: ["b"], unserved: [], lost_by_name: ["b"] }
-}
-
-// Three of these differ only in their format, which has no axis.
-fn sans_files() -> Catalog {
-  files = ["Sans.woff2", "Sans.ttf", "Sans.otf"].map(name => weights(name, 100, 900))
-  by_weight(files + [weights("Wide", 1, 1000)])
 }
 
 test "a plan says which files lost only by name, and they're still unneeded" {
@@ -72,15 +65,11 @@ test "a plan for no targets is refused, even if there are no variants" {
   expect Catalog(icons().axes, []).plan([]) fails NoTargets {}
 }
 
-// The message that a plan for the icons is refused with.
-fn refusal(targets: [Environment]) -> Text {
-  _ = icons().plan(targets) catch e { return "{e}" }
-  "accepted"
-}
-
 test "either refusal of a plan can be printed as it's caught" {
-  expect refusal([]) == "a plan needs at least one target"
-  expect refusal([[]]) == "in the target at position 0, theme isn't given"
+  catalog = icons()
+  expect refusal(() => { _ = catalog.plan([]) }) == "a plan needs at least one target"
+  expect refusal(() => { _ = catalog.plan([[]]) })
+    == "in the target at position 0, theme isn't given"
 }
 
 test "with no axes, one empty environment is a target" {
@@ -150,13 +139,10 @@ test "without removes just the names that match exactly, and refuses any other" 
   expect rest.variants.map(variant => variant.name) == ["plain-16", "plain-32-v3", "dark-32-v9"]
 }
 
-fn removal(catalog: Catalog, names: [Text]) -> Text {
-  kinds.refusal(() => { _ = catalog.without(names) })
-}
-
 test "removing a mistyped name is refused, and the first such name is given" {
-  expect removal(sans_files(), ["sans.ttf"]) == "there's no variant named sans.ttf"
-  expect removal(sans_files(), ["Sans.ttf", "Sans Bold.ttf", "x"])
+  catalog = sans_files()
+  expect refusal(() => { _ = catalog.without(["sans.ttf"]) }) == "there's no variant named sans.ttf"
+  expect refusal(() => { _ = catalog.without(["Sans.ttf", "Sans Bold.ttf", "x"]) })
     == `there's no variant named "Sans Bold.ttf"`
 }
 
@@ -164,7 +150,7 @@ test "a name may be given twice, or none at all, but a variant can't be removed 
   rest = sans_files().without(["Sans.otf", "Wide", "Sans.otf"])
   expect rest.variants.map(variant => variant.name) == ["Sans.woff2", "Sans.ttf"]
   expect rest.choose(weight(400))?.name == "Sans.ttf"
-  expect removal(rest, ["Wide"]) == "there's no variant named Wide"
+  expect refusal(() => { _ = rest.without(["Wide"]) }) == "there's no variant named Wide"
   expect sans_files().without([]) == sans_files()
 }
 

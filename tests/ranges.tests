@@ -1,37 +1,12 @@
 // A variant may cover a range of numbers.
 
 import variants {
-  Axis, BadTarget, Catalog, Choice, Environment, Plan, Policy, Qualifier, Tiebreak, Variant, label,
-  number, range,
+  Axis, BadTarget, Catalog, Choice, Environment, Plan, Policy, Tiebreak, Variant, label, number,
+  range,
 }
-import ./kinds { refusal }
-
-pub fn weight(amount: Int) -> Environment { [number("weight", amount)] }
-
-pub fn size(amount: Int) -> Environment { [number("size", amount)] }
-
-pub fn weights(name: Str, low: Int, high: Int) -> Variant {
-  Variant(name, [range("weight", low, high)])
-}
-
-pub fn sizes(name: Str, low: Int, high: Int) -> Variant {
-  Variant(name, [range("size", low, high)])
-}
-
-pub fn by_weight(listed: [Variant]) -> Catalog {
-  Catalog([Axis { name: "weight", policy: :font_weight }], listed)
-}
-
-pub fn by_size(policy: Policy, listed: [Variant]) -> Catalog {
-  Catalog([Axis { name: "size", policy }], listed)
-}
-
-pub fn typeface() -> Catalog {
-  by_weight([Variant("Bold", weight(700)), weights("Variable", 100, 900)])
-}
-
-pub fn small_and_large(policy: Policy) -> Catalog {
-  by_size(policy, [sizes("small", 8, 16), sizes("large", 32, 64)])
+import ./helpers {
+  by_size, by_weight, by_weight_and_width, face, refusal, set_for, size, sizes, small_and_large,
+  typeface, weight, weights,
 }
 
 fn bitmap_and_drawing() -> Catalog {
@@ -45,19 +20,12 @@ fn bitmap_and_drawing() -> Catalog {
 }
 
 fn three_faces() -> Catalog {
-  axes: List<Axis> = [
-    Axis { name: "weight", policy: :font_weight },
-    Axis { name: "width", policy: :closest(:down) },
-  ]
-
-  Catalog(axes, [
+  by_weight_and_width([
     Variant("a", [range("weight", 100, 900), number("width", 100)]),
     Variant("c", [range("weight", 400, 700), range("width", 50, 200)]),
     Variant("b", [range("weight", 300, 600), range("width", 50, 200)]),
   ])
 }
-
-pub fn face(amount: Int, width: Int) -> Environment { weight(amount) + [number("width", width)] }
 
 fn widest_ranges() -> Catalog {
   by_size(:up_then_down, [
@@ -194,12 +162,6 @@ test "the narrowest line quotes names as a round does" {
   catalog = by_size(:exact, [sizes("wide, too", 1, 9), sizes("just so", 1, 2)])
   tiebreak = catalog.explain(size(1)).narrowest else panic("one is wider")
   expect "{tiebreak}" == `narrowest: kept "just so"; dropped "wide, too"`
-}
-
-// The chosen variant's name and its settings, as in "Variable [weight=400]".
-fn set_for(catalog: Catalog, environment: [Qualifier]) -> Text {
-  choice = catalog.choose_with_settings(environment) else return "nothing"
-  "{choice.variant.name} {choice.settings}"
 }
 
 test "a range is set to the number that it offers, and a single number to itself" {

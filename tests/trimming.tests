@@ -4,21 +4,12 @@ import random
 import variants {
   Axis, BadTarget, Catalog, Environment, NoTargets, Plan, Variant, label, number, range,
 }
+import ./helpers {
+  by_size, by_weight, by_weight_and_width, face, refusal, size, sizes, small_and_large, typeface,
+  weight, weight_axis, weights, width_axis,
+}
 import ./icons { icons, screen }
-import ./kinds { refusal }
 import ./model { Spot, World }
-import ./ranges {
-  by_size, by_weight, face, size, sizes, small_and_large, typeface, weight, weights,
-}
-
-fn by_weight_and_width(listed: [Variant]) -> Catalog {
-  axes: List<Axis> = [
-    Axis { name: "weight", policy: :font_weight },
-    Axis { name: "width", policy: :closest(:down) },
-  ]
-
-  Catalog(axes, listed)
-}
 
 test "a range is trimmed to the weights in use, and the full catalog stays as it was" {
   full = typeface()
@@ -49,11 +40,7 @@ test "a target between two ranges uses an end of the one that it chooses" {
 }
 
 test "each variant is trimmed by its own targets, keeps its labels, and gains no values" {
-  axes: List<Axis> = [
-    Axis { name: "style", policy: :exact },
-    Axis { name: "weight", policy: :font_weight },
-  ]
-
+  axes: List<Axis> = [Axis { name: "style", policy: :exact }, weight_axis()]
   full = Catalog(axes, [
     Variant("Roman", [label("style", "normal"), range("weight", 100, 900)]),
     Variant("Italic", [label("style", "italic"), range("weight", 100, 900)]),
@@ -207,7 +194,7 @@ test "a variant with a whole range doesn't lose its own targets to one that's tr
 
 fn with_optical_sizes(listed: [Variant]) -> Catalog {
   optical = Axis { name: "optical", policy: :closest(:down) }
-  Catalog(by_weight_and_width([]).axes + [optical], listed)
+  Catalog([weight_axis(), width_axis(), optical], listed)
 }
 
 fn at_optical_14(faces: [Environment]) -> List<Environment> {
