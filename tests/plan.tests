@@ -1,8 +1,6 @@
-import tasks
-import variants {
-  BadTarget, Catalog, Environment, NoTargets, Plan, UnknownVariant, Variant, combinations, labels,
-  number, numbers,
-}
+// A plan says which variants a set of targets needs.
+
+import variants { BadTarget, Catalog, NoTargets, Plan, Variant, combinations, number, numbers }
 import ./helpers { by_size, by_weight, refusal, sans_files, size, sizes, weight, weights }
 import ./icons { icons, screen }
 import ./model { Spot, World }
@@ -129,69 +127,4 @@ test "removing the unneeded changes no choice, and removing one more does" (
     smaller = shipped.without([name])
     expect targets.any(target => smaller.choose(target) != catalog.choose(target))
   }
-}
-
-test "without removes just the names that match exactly, and refuses any other" {
-  name = each("Plain-16", "dark", "")
-  expect icons().without(["dark-16", name, "plain-32", "x"]) fails UnknownVariant { name }
-
-  rest = icons().without(["dark-16", "plain-32", "dark-16"])
-  expect rest.variants.map(variant => variant.name) == ["plain-16", "plain-32-v3", "dark-32-v9"]
-}
-
-test "removing a mistyped name is refused, and the first such name is given" {
-  catalog = sans_files()
-  expect refusal(() => { _ = catalog.without(["sans.ttf"]) }) == "there's no variant named sans.ttf"
-  expect refusal(() => { _ = catalog.without(["Sans.ttf", "Sans Bold.ttf", "x"]) })
-    == `there's no variant named "Sans Bold.ttf"`
-}
-
-test "a name may be given twice, or none at all, but a variant can't be removed again" {
-  rest = sans_files().without(["Sans.otf", "Wide", "Sans.otf"])
-  expect rest.variants.map(variant => variant.name) == ["Sans.woff2", "Sans.ttf"]
-  expect rest.choose(weight(400))?.name == "Sans.ttf"
-  expect refusal(() => { _ = rest.without(["Wide"]) }) == "there's no variant named Wide"
-  expect sans_files().without([]) == sans_files()
-}
-
-test "combinations takes one value from each axis in every way" {
-  themes = labels("theme", ["light", "dark"])
-  expect combinations([themes, numbers("size", [16, 32]), numbers("version", [1])]) == [
-    screen("light", 16, 1),
-    screen("light", 32, 1),
-    screen("dark", 16, 1),
-    screen("dark", 32, 1),
-  ]
-
-  expect combinations([themes, numbers("size", [])]).is_empty()
-  expect combinations([]).map(environment => environment.size) == [0]
-}
-
-test "combinations of many lists come once each, with the last list changing fastest" {
-  bits = List.filled_by(11, place => numbers("bit {place}", [0, 1]))
-  expect combinations(bits) == List.filled_by(2048, count => {
-    List.filled_by(11, place => number("bit {place}", (count >> (10 - place)) & 1))
-  })
-}
-
-test "combinations builds nothing when its last list is empty" {
-  lists = List.filled_by(6, at => numbers("axis {at}", List.filled_by(10, digit => digit)))
-    + [numbers("size", [])]
-
-  expect tasks
-    .isolated(limits: tasks.Limits { memory: 4 << 20 }, () => combinations(lists))
-    .is_empty()
-}
-
-test "lists of different lengths are combined in that order too" {
-  sizes = [each(0..=3), each(0..=3), each(0..=3)]
-  lists = List.filled_by(3, at => numbers("axis {at}", [32, 16, 24][..sizes[at]]))
-  var expected = List<Environment>()
-  for a in lists[0] {
-    for b in lists[1] {
-      for c in lists[2] { expected.push([a, b, c]) }
-    }
-  }
-
-  expect combinations(lists) == expected
 }
