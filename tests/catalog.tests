@@ -1,6 +1,6 @@
 import variants { Axis, Catalog, Qualifier, Value, Variant, label, number }
 import ./helpers { refusal }
-import ./model { Kind }
+import ./model { SamplePolicy }
 
 fn axes() -> List<Axis> {
   [
@@ -36,19 +36,19 @@ test "a variant's qualifiers have to suit the axes" {
 }
 
 test "exact takes either kind of value, substitutes takes labels, and the rest take numbers" {
-  kind = each(Kind.all)
-  only = [Axis { name: "x", policy: kind.policy }]
+  sample = each(SamplePolicy.all)
+  only = [Axis { name: "x", policy: sample.policy }]
   expect (refusal(() => { _ = Catalog(only, [Variant("a", [number("x", 1)])]) }) == "accepted")
-    == (kind != :substitutes)
+    == (sample != :substitutes)
   expect (refusal(() => { _ = Catalog(only, [Variant("a", [label("x", "1")])]) }) == "accepted")
-    == (kind is :exact | :substitutes)
+    == (sample is :exact | :substitutes)
 }
 
 // Uses the value in a variant and in an environment, through every call that could refuse it.
-fn expect_usable(kind: Kind, value: Value) {
+fn expect_usable(sample: SamplePolicy, value: Value) {
   qualifiers: List<Qualifier> = [Qualifier { axis: "x", value }]
   catalog = Catalog(
-    [Axis { name: "x", policy: kind.policy }],
+    [Axis { name: "x", policy: sample.policy }],
     [Variant("any", []), Variant("just so", qualifiers)],
   )
 
@@ -59,12 +59,15 @@ fn expect_usable(kind: Kind, value: Value) {
 
 test "no number is too large or too small" {
   expect_usable(
-    each(Kind.all.filter(kind => kind != :substitutes)),
+    each(SamplePolicy.all.filter(sample => sample != :substitutes)),
     :number(each(Int.min_value(), -1, 0, 1000, 1024, Int.max_value())),
   )
 }
 
 test "no label is too odd" {
   long = "x".repeat(10_000)
-  expect_usable(each(Kind.exact, :substitutes), :label(each("", " ", "16", "Dunkel ü", long[..])))
+  expect_usable(
+    each(SamplePolicy.exact, :substitutes),
+    :label(each("", " ", "16", "Dunkel ü", long[..])),
+  )
 }

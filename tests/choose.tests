@@ -1,6 +1,6 @@
 import variants { Axis, Catalog, Variant, label, number, value_on }
 import ./icons { icons, screen }
-import ./model { Kind, Point, Scale, Spot, World }
+import ./model { Point, SamplePolicy, Scale, Spot, World }
 
 test "the nearest variant is chosen, with its qualifiers" {
   catalog = icons()
@@ -108,7 +108,7 @@ test "the choice is the model's, in whichever order the variants are listed" (
 
 test "every policy decides between any two offers as the model does" {
   offers: List<Point?> = [none, 0, 1, 2, 3, 4, 5, 6]
-  scales = List.filled(3, Scale { kind: each(Kind.all), usual: 0 })
+  scales = List.filled(3, Scale { sample: each(SamplePolicy.all), usual: 0 })
   for a in offers {
     for b in offers {
       world = World {
@@ -131,7 +131,7 @@ test "every policy decides between any two ranges, and sets the winner, as the m
 
   // This usual point gives an exact axis numbers.
   scales: List<Scale> = [
-    Scale { kind: each(Kind.all.filter(kind => kind != :substitutes)), usual: 4 },
+    Scale { sample: each(SamplePolicy.all.filter(sample => sample != :substitutes)), usual: 4 },
   ]
   for a in ranges {
     for b in ranges {

@@ -19,19 +19,20 @@ pub type Spot = List<(Rank, Point)> where it.size <= 3
 // Each of these turns a variant's number on an axis into a range, from there to another point.
 pub type Stretches = List<(Rank, Point)> where it.size <= 3
 
-pub table Kind | policy: Policy {
-  exact        | :exact
-  at_most      | :at_most
-  at_least     | :at_least
-  up_then_down | :up_then_down
-  down_then_up | :down_then_up
-  closest_up   | :closest(:up)
-  closest_down | :closest(:down)
-  font_weight  | :font_weight
-  substitutes  | :substitutes(Map.of_pairs([("0", ["2", "1", "2"]), ("1", ["0", "1", "3"])]))
+// One policy of each sort, so that a test can draw one or try them all.
+pub table SamplePolicy | policy: Policy {
+  exact                | :exact
+  at_most              | :at_most
+  at_least             | :at_least
+  up_then_down         | :up_then_down
+  down_then_up         | :down_then_up
+  closest_up           | :closest(:up)
+  closest_down         | :closest(:down)
+  font_weight          | :font_weight
+  substitutes          | :substitutes(Map.of_pairs([("0", ["2", "1", "2"]), ("1", ["0", "1", "3"])]))
 }
 
-pub data Scale { kind: Kind, usual: Point }
+pub data Scale { sample: SamplePolicy, usual: Point }
 pub type Scales = List<Scale> where it.size <= max_axes
 
 pub data World {
@@ -42,7 +43,7 @@ pub data World {
 }
 
 fn World.qualifier(self, rank: Int, point: Point) -> Qualifier {
-  value: Value = match @scales[rank].kind {
+  value: Value = match @scales[rank].sample {
     // An exact axis holds one kind of value, so its usual point picks which.
     :exact if @scales[rank].usual >= 4 => :number(point % 4)
     :exact | :substitutes => :label("{point % 4}")
@@ -80,7 +81,7 @@ fn World.stretched(self, qualifier: Qualifier, stretches: [(Rank, Point)]) -> Qu
 
 pub fn World.catalog(self) -> Catalog {
   axes = List.filled_by(@scales.size, rank => {
-    Axis { name: "axis {rank}", policy: @scales[rank].kind.policy }
+    Axis { name: "axis {rank}", policy: @scales[rank].sample.policy }
   })
 
   var listed = List<Variant>()

@@ -281,10 +281,10 @@ test "the trimmed catalog is the model's" (world: World, spots: List<Spot>) {
 
 // A variant only takes a target where ranges overlap on several axes, which a World's seldom do.
 // With these sizes it happens for many seeds, and for a few, one whole range leads to another.
-test "so is that of a crowd of variants whose ranges overlap" {
+test "a crowd of variants whose ranges overlap is trimmed as the model trims it" {
   var rng = random.new(each(0..200))
   axes = ["a", "b", "c"].map(name => {
-    Axis { name, policy: model.Kind.all[1 + rng.below(7)].policy }
+    Axis { name, policy: model.SamplePolicy.all[1 + rng.below(7)].policy }
   })
 
   listed = List.filled_by(12, at => {
@@ -301,7 +301,7 @@ test "so is that of a crowd of variants whose ranges overlap" {
 
 // Here spans are often equal, so a variant may need several of its ranges whole. Some of its axes
 // have a single number or no value, and its qualifiers are in any order.
-test "so is that of a crowd whose spans are often equal" {
+test "a crowd of variants whose spans are often equal is trimmed as the model trims it" {
   var rng = random.new(each(0..200))
   axes = ["a", "b", "c", "d"].map(name => Axis { name, policy: :closest(:down) })
   listed = List.filled_by(10, at => {
