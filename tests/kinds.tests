@@ -4,7 +4,7 @@ import variants {
   Axis, BadTarget, Catalog, Environment, NoTargets, Plan, Variant, combinations, label, labels,
   number, numbers,
 }
-import ./helpers { refusal, size, size_label }
+import ./helpers { by_size, refusal, size, size_label }
 import ./model
 
 fn exact(names: [Str]) -> List<Axis> { names.map(name => Axis { name, policy: :exact }) }
@@ -88,6 +88,14 @@ test "an axis takes either kind once its last value has been removed" {
   expect rest.choose(size_label("16"))?.name == "any.svg"
   expect rest.plan([size(16), size_label("16")])
     == Plan { needed: ["any.svg"], unneeded: [], unserved: [] }
+}
+
+test "once every variant has been removed, targets of either kind are only unserved" {
+  emptied = by_size(:exact, [Variant("16", size_label("16"))]).without(["16"])
+  expect emptied.variants.is_empty()
+
+  targets = [size_label("16"), size(16)]
+  expect emptied.plan(targets) == Plan { needed: [], unneeded: [], unserved: targets }
 }
 
 // No value, two numbers and the labels that spell them.

@@ -1,6 +1,9 @@
 // A plan says which variants a set of targets needs.
 
-import variants { BadTarget, Catalog, NoTargets, Plan, Variant, combinations, number, numbers }
+import variants {
+  Axis, BadTarget, Catalog, NoTargets, Plan, Policy, Variant, combinations, label, labels, number,
+  numbers,
+}
 import ./helpers { by_size, by_weight, refusal, sans_files, size, sizes, weight, weights }
 import ./icons { icons, screen }
 import ./model { Spot, World }
@@ -55,6 +58,42 @@ test "a variant that lost by name is listed once, and only if no other target ne
     == Plan { needed: ["a", "b"], unneeded: ["c", "d"], unserved: [], lost_by_name: [] }
   expect catalog.plan([24, 64, 64].map(size))
     == Plan { needed: ["b", "c"], unneeded: ["a", "d"], unserved: [], lost_by_name: ["d"] }
+}
+
+test "only a target's tie is a loss by name, and an unserved target is listed each time" {
+  catalog = by_size(:exact, [
+    Variant("b", size(16)),
+    Variant("a", size(16)),
+    Variant("c", size(32)),
+    Variant("d", size(32)),
+  ])
+
+  expect catalog.plan([24, 16, 24].map(size)) == Plan {
+    needed: ["a"],
+    unneeded: ["b", "c", "d"],
+    unserved: [size(24), size(24)],
+    lost_by_name: ["b"],
+  }
+}
+
+test "a misspelled label in a target can get a variant called unneeded" {
+  axes: List<Axis> = [Axis { name: "theme", policy: :exact }]
+  catalog = Catalog(axes, [Variant("dark", [label("theme", "dark")]), Variant("any", [])])
+  targets = combinations([labels("theme", ["Dark", "light"])])
+  expect catalog.plan(targets)
+    == Plan { needed: ["any"], unneeded: ["dark"], unserved: [], lost_by_name: [] }
+  expect catalog.trimmed(targets) == Catalog(axes, [Variant("any", [])])
+}
+
+test "a misspelled substitute can get a variant called unneeded" {
+  policy = Policy.substitutes(Map.of_pairs([("italic", ["obliqe", "normal"])]))
+  catalog = Catalog(
+    [Axis { name: "style", policy }],
+    [Variant("Roman", [label("style", "normal")]), Variant("Oblique", [label("style", "oblique")])],
+  )
+
+  expect catalog.plan([[label("style", "italic")]])
+    == Plan { needed: ["Roman"], unneeded: ["Oblique"], unserved: [] }
 }
 
 test "a plan for no targets is refused, even if there are no variants" {

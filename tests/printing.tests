@@ -3,6 +3,7 @@ import variants {
   Axis, BadTarget, Catalog, CatalogError, Explanation, Qualifier, Rejection, Round, Tiebreak, Value,
   Variant, label, number,
 }
+import ./helpers { by_size, refusal, size_label }
 
 test "a label isn't printed as the number that it spells" {
   catalog = Catalog([Axis { name: "size", policy: :exact }], [Variant("a", [label("size", "32")])])
@@ -15,6 +16,13 @@ test "a label isn't printed as the number that it spells" {
 
   mixed = Rejection { variant: "a", axis: "size", wanted: :label("16"), offered: :number(16) }
   expect "{mixed}" == `a is incompatible on size: wanted "16", has 16`
+}
+
+test "a name of digits is bare though such a label is quoted, and an empty name is quoted" {
+  catalog = by_size(:exact, [Variant("16", size_label("16"))])
+  expect "{catalog.explain(size_label("16"))}".lines()[0]
+    == `size: wanted "16", nearest "16"; kept 16`
+  expect refusal(() => { _ = catalog.without([""]) }) == `there's no variant named ""`
 }
 
 test "a label of digits is quoted even if it's too large for an Int" {

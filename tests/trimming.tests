@@ -2,11 +2,12 @@
 
 import random
 import variants {
-  Axis, BadTarget, Catalog, Environment, NoTargets, Plan, Variant, label, number, range,
+  Axis, BadTarget, Catalog, Environment, NoTargets, Plan, Variant, combinations, label, number,
+  numbers, range,
 }
 import ./helpers {
-  by_size, by_weight, by_weight_and_width, face, refusal, size, sizes, small_and_large, typeface,
-  weight, weight_axis, weights, width_axis,
+  by_size, by_weight, by_weight_and_width, face, refusal, set_for, size, sizes, small_and_large,
+  typeface, weight, weight_axis, weights, width_axis,
 }
 import ./icons { icons, screen }
 import ./model { Spot, World }
@@ -75,6 +76,34 @@ test "an unserved target uses nothing" {
   expect full.trimmed([size(24)]) == by_size(:exact, [])
 }
 
+test "a size that wasn't listed may get nothing from the trimmed catalog" {
+  full = by_size(:exact, [sizes("large", 32, 64)])
+  expect full.choose(size(32))?.name == "large"
+
+  shipped = full.trimmed([40, 48].map(size))
+  expect shipped.choose(size(32)) is none
+  expect "{shipped.explain(size(32))}" == """
+    large is incompatible on size: wanted 32, has 40 to 48
+    no variant is compatible
+    """
+}
+
+test "a weight that wasn't listed may get another variant from the trimmed catalog" {
+  expect set_for(typeface(), weight(600)) == "Variable [weight=600]"
+  expect set_for(typeface().trimmed([400, 700].map(weight)), weight(600)) == "Bold [weight=700]"
+}
+
+test "a range of negative numbers is set, trimmed and printed as any other" {
+  full = Catalog(
+    [Axis { name: "slant", policy: :closest(:down) }],
+    [Variant("Slanted", [range("slant", -10, 0)])],
+  )
+  targets = combinations([numbers("slant", [-14, -4])])
+  expect targets.map(target => set_for(full, target))
+    == ["Slanted [slant=-10]", "Slanted [slant=-4]"]
+  expect "{full.trimmed(targets).variants[0].qualifiers[0]}" == "slant=-10 to -4"
+}
+
 test "a range that reaches both ends of Int can be trimmed" {
   full = by_size(:up_then_down, [sizes("all", Int.min_value(), Int.max_value())])
   expect full.trimmed([0, Int.min_value()].map(size))
@@ -140,6 +169,34 @@ test "a range stays whole if trimming it would win another's target, and the res
     Variant("Text", [range("weight", 100, 500), number("width", 100)]),
     flex("Flex", (100, 900), (75, 125)),
   ]
+}
+
+test "one more target can let a whole range be trimmed" {
+  text = Variant("Text", [range("weight", 100, 500), number("width", 100)])
+  listed = [text, flex("Flex", (100, 900), (50, 200))]
+  targets = [face(100, 100), face(500, 100), face(400, 75), face(600, 125)]
+  expect trimmed_faces(listed, targets) == [text, flex("Flex", (100, 900), (75, 125))]
+  expect trimmed_faces(listed, targets + [face(100, 75)])
+    == [text, flex("Flex", (100, 600), (75, 125))]
+}
+
+test "a range stays whole below an axis of labels, and trimming again changes nothing" {
+  axes: List<Axis> = [Axis { name: "style", policy: :exact }, weight_axis(), width_axis()]
+  normal = label("style", "normal")
+  full = Catalog(axes, [
+    Variant("Sans", [normal, range("weight", 100, 900), number("width", 100)]),
+    Variant("Flex", [normal, range("weight", 100, 1000), range("width", 25, 151)]),
+  ])
+
+  faces = [face(300, 100), face(400, 100), face(700, 100), face(400, 75), face(400, 125)]
+  targets = faces.map(target => [normal] + target)
+  shipped = full.trimmed(targets)
+  expect shipped == Catalog(axes, [
+    Variant("Sans", [normal, range("weight", 300, 700), number("width", 100)]),
+    Variant("Flex", [normal, range("weight", 100, 1000), range("width", 75, 125)]),
+  ])
+
+  expect shipped.trimmed(targets) == shipped
 }
 
 test "a variant that becomes the narrower is trimmed if it covers none of the other's targets" {
