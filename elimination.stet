@@ -1,4 +1,9 @@
-// Chooses a variant by removing the incompatible ones, and narrowing the rest one axis at a time.
+// Chooses a variant in four steps, each of which works on what the one before has left:
+// 1. `keep_compatible` removes the variants that some axis rules out.
+// 2. `run_round` keeps those that are nearest on one axis. There's a round for each axis, from the
+//    highest down, and the variants that last through them all are the finalists.
+// 3. `keep_narrowest` keeps the finalists with the least spans. "Narrow" is only said of spans.
+// 4. `first_by_name` picks one of those.
 
 part of variants
 
@@ -18,11 +23,11 @@ pub fn Catalog.choose(self, environment: [Qualifier]) -> read Variant? fails Fla
     }
   }
 
-  @variants[try @nearest(@wanted_values(environment))]
+  @variants[try @chosen_position(@wanted_values(environment))]
 }
 
-// The position of the variant to choose.
-fn Catalog.nearest(self, wanted: [Value]) -> Size? {
+// Takes all four steps, and gives the position of the variant to choose.
+fn Catalog.chosen_position(self, wanted: [Value]) -> Size? {
   proved require wanted.size == @axes.size
 
   claim if result is some(at) {
@@ -31,22 +36,22 @@ fn Catalog.nearest(self, wanted: [Value]) -> Size? {
     not @serves(wanted)
   }
 
-  @winner(@best(wanted))
+  @first_by_name(@left_before_names(wanted))
 }
 
-// The variants that only their names can decide among.
-fn Catalog.best(self, wanted: [Value]) -> Stage {
+// Takes the first three steps, which leave the variants that only their names can decide among.
+fn Catalog.left_before_names(self, wanted: [Value]) -> Stage {
   proved require wanted.size == @axes.size
 
   claim selects(result, @variants, variant => @is_narrowest(wanted, variant))
-  claim if @winner(result) is some(at) {
+  claim if @first_by_name(result) is some(at) {
     @is_nearest(wanted, @variants[at])
   } else {
     not @serves(wanted)
   }
 
-  stages = @eliminate(wanted)
-  narrowest = @narrowest(stages[@axes.size])
+  stages = @run_rounds(wanted)
+  narrowest = @keep_narrowest(stages[@axes.size])
   proof the_last_stage_holds_the_narrowest(self, wanted, stages[@axes.size], narrowest)
   narrowest
 }
@@ -54,30 +59,31 @@ fn Catalog.best(self, wanted: [Value]) -> Stage {
 // The positions of the variants that are still in the running, in the catalog's order.
 type Stage = List<Size>
 
-// Returns the compatible variants, and then those that are left after each axis.
-fn Catalog.eliminate(self, wanted: [Value]) -> List<Stage> {
+// Takes the first two steps. Returns the compatible variants, and then those that are left after
+// each round.
+fn Catalog.run_rounds(self, wanted: [Value]) -> List<Stage> {
   proved require wanted.size == @axes.size
 
   claim result.size == @axes.size + 1
   claim every count, stage in result { @is_stage(wanted, count, stage) }
   claim every stage in result { is_ascending(stage) }
 
-  var stages: List<Stage> = [@compatible(wanted)]
+  var stages: List<Stage> = [@keep_compatible(wanted)]
   for rank in 0..@axes.size {
     // Whatever was dropped has lost on a higher axis, so no later round could favor it.
     invariant every count, stage in stages { @is_stage(wanted, count, stage) }
 
-    next = @narrow(stages[rank], @axes[rank], wanted[rank])
-    proof narrowing_makes_the_next_stage(self, wanted, rank, stages[rank], next)
+    next = @run_round(stages[rank], @axes[rank], wanted[rank])
+    proof a_round_makes_the_next_stage(self, wanted, rank, stages[rank], next)
     stages.push(next)
   }
 
   stages
 }
 
-// This looks at every axis before any is narrowed. Otherwise a variant could knock out the others
+// This looks at every axis before any round is run. Otherwise a variant could knock out the others
 // on a high axis, and then turn out to be unusable on a low one.
-fn Catalog.compatible(self, wanted: [Value]) -> Stage {
+fn Catalog.keep_compatible(self, wanted: [Value]) -> Stage {
   proved require wanted.size == @axes.size
 
   claim @is_stage(wanted, 0, result)
@@ -106,12 +112,12 @@ fn Catalog.first_conflict(self, wanted: [Value], variant: Variant) -> Size? {
 }
 
 // Keeps the contenders that are nearest on one axis.
-fn Catalog.narrow(self, contenders: [Size], axis: Axis, wanted: Value) -> Stage {
+fn Catalog.run_round(self, contenders: [Size], axis: Axis, wanted: Value) -> Stage {
   proved require every at in contenders {
     at < @variants.size and axis.policy.accepts(wanted, axis.offered(wanted, @variants[at]))
   }
 
-  claim @is_narrowed(contenders, axis, wanted, result)
+  claim @keeps_the_nearest(contenders, axis, wanted, result)
   claim if is_ascending(contenders) { is_ascending(result) }
 
   kept = all_least(contenders, at => axis.misfit_of_contender(wanted, @variants[at]))
@@ -137,7 +143,7 @@ fn Catalog.narrow(self, contenders: [Size], axis: Axis, wanted: Value) -> Stage 
 
 // Keeps the finalists with the least spans. This waits until after the last round, so that being
 // narrower never beats a better fit.
-fn Catalog.narrowest(self, finalists: [Size]) -> Stage {
+fn Catalog.keep_narrowest(self, finalists: [Size]) -> Stage {
   proved require every at in finalists { at < @variants.size }
 
   claim @is_span_stage(finalists, @axes.size, result)
@@ -186,7 +192,7 @@ fn all_least<Cost: Ordered + Equal + Plain>(
 }
 
 // These tie in fit and in span. Going by name keeps the order of the list from mattering.
-fn Catalog.winner(self, finalists: [Size]) -> Size? {
+fn Catalog.first_by_name(self, finalists: [Size]) -> Size? {
   proved require every at in finalists { at < @variants.size }
 
   claim if result is some(first) {
@@ -212,7 +218,7 @@ fn Axis.offer(self, wanted: Value, variant: Variant) -> Value? {
 
 // A span needn't fit in an Int.
 fn Axis.span(self, variant: Variant) -> i128 {
-  claim result == @width(variant)
+  claim result == @stated_span(variant)
 
   if @value(variant) is some(:range(low, high)) { i128(high) - low } else { 0 }
 }

@@ -56,11 +56,11 @@ pub fn Catalog.explain(self, environment: [Qualifier]) -> Explanation fails Flaw
   }
 
   wanted = @wanted_values(environment)
-  stages = @eliminate(wanted)
+  stages = @run_rounds(wanted)
   incompatible = @variants.filter_map(variant => @rejection(wanted, variant))
   finalists = stages[@axes.size]
-  narrowest = @narrowest(finalists)
-  winner = @winner(narrowest)
+  narrowest = @keep_narrowest(finalists)
+  winner = @first_by_name(narrowest)
     else return Explanation { incompatible, rounds: [], chosen: none, tied: [] }
 
   proof the_last_stage_holds_the_narrowest(self, wanted, finalists, narrowest)
@@ -101,7 +101,7 @@ fn Catalog.tiebreak(self, wanted: [Value], finalists: [Size], kept: [Size]) -> T
     dropped,
     @variants,
     @variants.size,
-    variant => @is_too_wide(wanted, variant),
+    variant => @loses_by_span(wanted, variant),
   )
 
   if dropped.is_empty() { return none }
@@ -259,7 +259,7 @@ pub proof fn no_variant_vanishes(catalog: Catalog, environment: [Qualifier], var
       a_round_names_its_variants(catalog, wanted, rank, shown.rounds[rank], variant)
     }
 
-    // A finalist is either tied, or too wide.
+    // A finalist is either tied, or loses by its spans.
     prove if catalog.is_narrowest(wanted, variant) { shown.tied.has(variant.name) }
     if shown.narrowest is some(tiebreak) {
       a_tiebreak_names_its_variants(catalog, wanted, tiebreak, variant)

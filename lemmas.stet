@@ -2,7 +2,7 @@
 
 part of variants
 
-proof fn narrowing_makes_the_next_stage(
+proof fn a_round_makes_the_next_stage(
   catalog: Catalog,
   wanted: [Value],
   rank: Size,
@@ -11,7 +11,7 @@ proof fn narrowing_makes_the_next_stage(
 ) {
   require wanted.size == catalog.axes.size and rank < catalog.axes.size
   require catalog.is_stage(wanted, rank, contenders)
-  require catalog.is_narrowed(contenders, catalog.axes[rank], wanted[rank], kept)
+  require catalog.keeps_the_nearest(contenders, catalog.axes[rank], wanted[rank], kept)
 
   claim catalog.is_stage(wanted, rank + 1, kept)
 }
@@ -92,14 +92,14 @@ proof fn the_narrowest_match_the_choice(
   claim catalog.is_narrowest(wanted, variant) == any chosen in catalog.variants {
     catalog.chooses(environment, chosen)
       and catalog.ties(count, wanted, variant, chosen)
-      and catalog.are_as_wide(count, variant, chosen)
+      and catalog.have_equal_spans(count, variant, chosen)
   }
 
   prove every chosen in catalog.variants {
     if catalog.is_nearest(wanted, chosen) {
       catalog.is_narrowest(wanted, variant)
         == (catalog.ties(count, wanted, variant, chosen)
-          and catalog.are_as_wide(count, variant, chosen))
+          and catalog.have_equal_spans(count, variant, chosen))
     }
   } by {
     the_nearest_is_narrowest(catalog, wanted, chosen)
@@ -146,7 +146,7 @@ proof fn a_tiebreak_names_its_variants(
   require catalog.is_tiebreak(wanted, tiebreak) and catalog.variants.has(variant)
 
   claim tiebreak.kept.has(variant.name) == catalog.is_narrowest(wanted, variant)
-  claim tiebreak.dropped.has(variant.name) == catalog.is_too_wide(wanted, variant)
+  claim tiebreak.dropped.has(variant.name) == catalog.loses_by_span(wanted, variant)
 }
 
 proof fn the_compatible_are_not_blamed(catalog: Catalog, wanted: [Value], variant: Variant) {
@@ -214,8 +214,8 @@ proof fn one_of_two_fits_better(catalog: Catalog, wanted: [Value], a: Variant, b
 proof fn one_of_two_wins_a_tie(catalog: Catalog, a: Variant, b: Variant) {
   claim catalog.wins_tie(a, b) or catalog.wins_tie(b, a)
 
-  if catalog.axes.find_where(axis => axis.width(a) != axis.width(b)) is some(rank) {
-    prove catalog.are_as_wide(rank, a, b) and catalog.are_as_wide(rank, b, a)
+  if catalog.axes.find_where(axis => axis.stated_span(a) != axis.stated_span(b)) is some(rank) {
+    prove catalog.have_equal_spans(rank, a, b) and catalog.have_equal_spans(rank, b, a)
   }
 }
 

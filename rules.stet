@@ -146,27 +146,29 @@ spec fn Catalog.beats(self, count: Int, wanted: [Value], a: Variant, b: Variant)
   }
 }
 
-spec fn Axis.width(self, variant: Variant) -> Int {
+spec fn Axis.stated_span(self, variant: Variant) -> Int {
   :range(low, high) = stated(variant.qualifiers, self) else return 0
   high - low
 }
 
 // Whether a and b have equal spans on the highest `count` axes.
-spec fn Catalog.are_as_wide(self, count: Int, a: Variant, b: Variant) -> Bool {
+spec fn Catalog.have_equal_spans(self, count: Int, a: Variant, b: Variant) -> Bool {
   every rank, axis in @axes {
-    if rank < count { axis.width(a) == axis.width(b) }
+    if rank < count { axis.stated_span(a) == axis.stated_span(b) }
   }
 }
 
 // Whether their spans differ on one of the highest `count` axes, and a's is less on the first such.
 spec fn Catalog.is_narrower(self, count: Int, a: Variant, b: Variant) -> Bool {
   any rank in 0..@axes.size {
-    rank < count and @are_as_wide(rank, a, b) and @axes[rank].width(a) < @axes[rank].width(b)
+    rank < count
+      and @have_equal_spans(rank, a, b)
+      and @axes[rank].stated_span(a) < @axes[rank].stated_span(b)
   }
 }
 
 spec fn Catalog.wins_tie(self, a: Variant, b: Variant) -> Bool {
-  @is_narrower(@axes.size, a, b) or (@are_as_wide(@axes.size, a, b) and a.name <= b.name)
+  @is_narrower(@axes.size, a, b) or (@have_equal_spans(@axes.size, a, b) and a.name <= b.name)
 }
 
 spec fn Catalog.is_nearest(self, wanted: [Value], chosen: Variant) -> Bool {
@@ -193,7 +195,7 @@ spec fn Catalog.is_narrowest(self, wanted: [Value], variant: Variant) -> Bool {
   }
 }
 
-spec fn Catalog.is_too_wide(self, wanted: [Value], variant: Variant) -> Bool {
+spec fn Catalog.loses_by_span(self, wanted: [Value], variant: Variant) -> Bool {
   @leads(@axes.size, wanted, variant) and not @is_narrowest(wanted, variant)
 }
 
@@ -223,10 +225,10 @@ spec fn Catalog.is_round(self, wanted: [Value], rank: Int, round: Round) -> Bool
 
 // Whether there's a tiebreak just when some variant loses only by its spans, with the right names.
 spec fn Catalog.is_tiebreak(self, wanted: [Value], shown: Tiebreak?) -> Bool {
-  too_wide = @names_where(variant => @is_too_wide(wanted, variant))
-  tiebreak = shown else return too_wide.size == 0
-  too_wide.size > 0
-    and tiebreak.dropped == too_wide
+  losers = @names_where(variant => @loses_by_span(wanted, variant))
+  tiebreak = shown else return losers.size == 0
+  losers.size > 0
+    and tiebreak.dropped == losers
     and tiebreak.kept == @names_where(variant => @is_narrowest(wanted, variant))
 }
 
@@ -281,7 +283,7 @@ spec fn Catalog.is_stage(self, wanted: [Value], count: Int, stage: [Size]) -> Bo
 }
 
 // Whether `kept` has just those contenders that are nearest on one axis.
-spec fn Catalog.is_narrowed(
+spec fn Catalog.keeps_the_nearest(
   self,
   contenders: [Size],
   axis: Axis,
@@ -301,13 +303,13 @@ spec fn Catalog.is_narrowed(
   }
 }
 
-// What holds once spans have been compared on `count` axes. Those that are kept are as wide as each
-// other so far, and narrower than every other finalist.
+// What holds once spans have been compared on `count` axes. Those that are kept have equal spans
+// so far, and narrower than every other finalist.
 spec fn Catalog.is_span_stage(self, finalists: [Size], count: Int, kept: [Size]) -> Bool {
   (if finalists.size > 0 { kept.size > 0 }) and every at in kept {
     finalists.has(at) and at < @variants.size and every other, rival in @variants {
       if kept.has(other) {
-        @are_as_wide(count, @variants[at], rival)
+        @have_equal_spans(count, @variants[at], rival)
       } else if finalists.has(other) {
         @is_narrower(count, @variants[at], rival)
       } else {

@@ -99,10 +99,10 @@ pub fn Catalog.plan(self, targets: [Environment]) -> Plan fails BadTarget | NoTa
 
     wanted = @wanted_values(target) catch flaw { fail BadTarget { position, flaw } }
     prove wanted == @values_of(target)
-    best = @best(wanted)
+    best = @left_before_names(wanted)
     mark(edit is_ever_best, best)
 
-    winner = @winner(best)
+    winner = @first_by_name(best)
     spec choice = @choose(target)
     prove if winner is some(at) { choice == @variants[at] } else { choice is none }
     prove every variant in @variants {
@@ -277,7 +277,7 @@ pub proof fn a_loss_by_name_is_never_hidden(
         any chosen in catalog.variants {
           catalog.chooses(target, chosen)
             and catalog.ties(count, catalog.values_of(target), variant, chosen)
-            and catalog.are_as_wide(count, variant, chosen)
+            and catalog.have_equal_spans(count, variant, chosen)
         }
       })
   }
@@ -291,7 +291,7 @@ pub proof fn a_loss_by_name_is_never_hidden(
       catalog.is_narrowest(catalog.values_of(target), variant) == any chosen in catalog.variants {
         catalog.chooses(target, chosen)
           and catalog.ties(count, catalog.values_of(target), variant, chosen)
-          and catalog.are_as_wide(count, variant, chosen)
+          and catalog.have_equal_spans(count, variant, chosen)
       }
     } by {
       the_narrowest_match_the_choice(catalog, target, variant)

@@ -88,16 +88,16 @@ fn Catalog.demands(self, targets: [Environment]) -> List<Demand> {
 
     wanted = @wanted_values(target) catch _ { panic("the plan accepted every target") }
     prove wanted == @values_of(target)
-    nearest = @nearest(wanted)
+    choice = @chosen_position(wanted)
     prove every at, variant in @variants {
-      if @chooses(target, variant) { nearest == at }
+      if @chooses(target, variant) { choice == at }
     } by {
-      if nearest is some(chosen) {
+      if choice is some(chosen) {
         only_one_is_nearest(self, wanted, variant, @variants[chosen])
       }
     }
 
-    if nearest is some(at) { demands[at].push(wanted) }
+    if choice is some(at) { demands[at].push(wanted) }
   }
 
   demands

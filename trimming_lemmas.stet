@@ -253,7 +253,7 @@ proof fn beating_a_part_in_a_tie(catalog: Catalog, rival: Variant, part: Variant
 
   claim catalog.wins_tie(rival, whole)
 
-  prove every axis in catalog.axes { axis.width(part) <= axis.width(whole) }
+  prove every axis in catalog.axes { axis.stated_span(part) <= axis.stated_span(whole) }
 }
 
 proof fn a_cut_offers_as_before(catalog: Catalog, cut: Variant, whole: Variant, demand: Demand) {
