@@ -4,6 +4,7 @@
 //    highest down, and the variants that last through them all are the finalists.
 // 3. `keep_narrowest` keeps the finalists with the least spans. "Narrow" is only said of spans.
 // 4. `first_by_name` picks one of those.
+// The last two are in ties.stet.
 
 part of variants
 
@@ -141,24 +142,6 @@ fn Catalog.run_round(self, contenders: [Size], axis: Axis, wanted: Value) -> Sta
   kept
 }
 
-// Keeps the finalists with the least spans. This waits until after the last round, so that being
-// narrower never beats a better fit.
-fn Catalog.keep_narrowest(self, finalists: [Size]) -> Stage {
-  proved require every at in finalists { at < @variants.size }
-
-  claim @is_span_stage(finalists, @axes.size, result)
-  claim if is_ascending(finalists) { is_ascending(result) }
-
-  var kept = copy finalists
-  for rank, axis in @axes {
-    invariant @is_span_stage(finalists, rank, kept)
-
-    kept = all_least(kept, at => axis.span(@variants[at]))
-  }
-
-  kept
-}
-
 // Every contender that has the least cost. Each cost is only worked out once.
 fn all_least<Cost: Ordered + Equal + Plain>(
   contenders: [Size],
@@ -191,19 +174,6 @@ fn all_least<Cost: Ordered + Equal + Plain>(
   kept
 }
 
-// These tie in fit and in span. Going by name keeps the order of the list from mattering.
-fn Catalog.first_by_name(self, finalists: [Size]) -> Size? {
-  proved require every at in finalists { at < @variants.size }
-
-  claim if result is some(first) {
-    finalists.has(first) and every at in finalists { @variants[first].name <= @variants[at].name }
-  } else {
-    finalists.is_empty()
-  }
-
-  finalists.min_by(at => @variants[at].name[..])
-}
-
 fn Axis.value(self, variant: Variant) -> read Value? {
   claim result == stated(variant.qualifiers, self)
 
@@ -214,13 +184,6 @@ fn Axis.offer(self, wanted: Value, variant: Variant) -> Value? {
   claim result == @offered(wanted, variant)
 
   (try @value(variant)).offer(wanted)
-}
-
-// A span needn't fit in an Int.
-fn Axis.span(self, variant: Variant) -> i128 {
-  claim result == @stated_span(variant)
-
-  if @value(variant) is some(:range(low, high)) { i128(high) - low } else { 0 }
 }
 
 fn Axis.misfit(self, wanted: Value, variant: Variant) -> policy.Misfit? {

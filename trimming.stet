@@ -275,13 +275,6 @@ fn Catalog.offer_the_same(self, wanted: [Value], a: Variant, b: Variant) -> Bool
   true
 }
 
-fn Catalog.breaks_tie_for(self, a: Variant, b: Variant) -> Bool {
-  claim result == @wins_tie(a, b)
-
-  axis = @axes.first_where(axis => axis.span(a) != axis.span(b)) else return a.name <= b.name
-  axis.span(a) < axis.span(b)
-}
-
 // The app can use the trimmed catalog in place of the full one.
 pub proof fn trimming_changes_no_choice(
   catalog: Catalog,

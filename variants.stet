@@ -5,7 +5,7 @@ pub module
 
 must only panic explicitly
 
-part elimination, settings, explanation, shipping, trimming, rules, lemmas, trimming_lemmas
+part elimination, ties, settings, explanation, shipping, trimming, rules, lemmas, trimming_lemmas
 
 import ./policy
 import ./quoting
