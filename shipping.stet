@@ -186,56 +186,6 @@ pub fn Catalog.without(self, names: [Text]) -> Catalog fails UnknownVariant {
   Catalog { axes: @axes, variants, kinds }
 }
 
-// Every environment that takes one qualifier from each list, with the last list changing fastest.
-// So if a list is empty, there are none.
-pub fn combinations(options: [List<Qualifier>]) -> List<Environment> {
-  // A missing target could get a variant that it needs left out.
-  claim every environment: Environment {
-    result.has(environment) == takes_one_of_each(options, environment)
-  }
-
-  claim if every choices in options { are_distinct(choices) } { are_distinct(result) }
-
-  if options.any(choices => choices.is_empty()) { return [] }
-
-  var environments: List<Environment> = [[]]
-  for choices in options { environments = extended(environments, choices) }
-
-  environments
-}
-
-// Each of the starts, followed by each of the choices.
-fn extended(starts: [Environment], choices: [Qualifier]) -> List<Environment> {
-  proved require choices.size > 0
-
-  claim every environment: Environment {
-    result.has(environment)
-      == (environment.last() is some(choice)
-        and choices.has(choice)
-        and starts.has(environment[..environment.size - 1]))
-  }
-
-  claim if are_distinct(starts) and are_distinct(choices) { are_distinct(result) }
-
-  // Nothing that was built is thrown away, so no step holds more than the final answer does.
-  claim result.size >= starts.size
-
-  starts.flat_map(start => choices.map(choice => start + [choice]))
-}
-
-pub fn numbers(axis: Str, amounts: [Int]) -> List<Qualifier> {
-  claim result.size == amounts.size
-    and every at, amount in amounts { result[at] == number(axis, amount) }
-
-  amounts.map(amount => number(axis, amount))
-}
-
-pub fn labels(axis: Str, words: [Str]) -> List<Qualifier> {
-  claim result.size == words.size and every at, word in words { result[at] == label(axis, word) }
-
-  words.map(word => label(axis, word))
-}
-
 // Removing any variants but the chosen one leaves the choice as it was.
 pub proof fn only_the_chosen_variant_matters(
   catalog: Catalog,

@@ -5,7 +5,16 @@ pub module
 
 must only panic explicitly
 
-part elimination, ties, settings, explanation, shipping, trimming, rules, lemmas, trimming_lemmas
+part elimination
+part ties
+part settings
+part explanation
+part combinations
+part shipping
+part trimming
+part rules
+part lemmas
+part trimming_lemmas
 
 import ./policy
 import ./quoting
@@ -41,6 +50,21 @@ pub fn range(axis: Str, low: Int, high: Int) -> Qualifier {
   claim result.axis == axis and result.value == :range(low, high)
 
   Qualifier { axis, value: :range(low, high) }
+}
+
+// A qualifier for each of the amounts, to give to `combinations`.
+pub fn numbers(axis: Str, amounts: [Int]) -> List<Qualifier> {
+  claim result.size == amounts.size
+    and every at, amount in amounts { result[at] == number(axis, amount) }
+
+  amounts.map(amount => number(axis, amount))
+}
+
+// The same, for labels.
+pub fn labels(axis: Str, words: [Str]) -> List<Qualifier> {
+  claim result.size == words.size and every at, word in words { result[at] == label(axis, word) }
+
+  words.map(word => label(axis, word))
 }
 
 // One form of the asset, under a name such as its file's. On an axis that it has no qualifier for,
