@@ -68,6 +68,17 @@ proof fn filtering_keeps_names_distinct(variants: [Variant], passes: fn(Variant)
   claim are_distinct(variants.filter(passes).map(variant => variant.name))
 }
 
+proof fn filtering_by_name(
+  variants: [Variant],
+  passes: fn(Variant) -> Bool,
+  is_listed: fn(Text) -> Bool,
+) {
+  require every variant in variants { passes(variant) == is_listed(variant.name) }
+
+  claim variants.filter(passes).map(variant => variant.name)
+    == variants.map(variant => variant.name).filter(is_listed)
+}
+
 proof fn the_nearest_always_leads(catalog: Catalog, wanted: [Value], count: Int, chosen: Variant) {
   require catalog.is_nearest(wanted, chosen)
 
@@ -259,4 +270,105 @@ proof fn fewer_variants_take_no_fewer_kinds(
   prove every variant in fewer.variants { have_like_kinds(environment, variant.qualifiers) } by {
     valid_lists_have_like_kinds(catalog.axes, catalog.variants, environment, variant)
   }
+}
+
+spec fn Catalog.standing(self, targets: [Environment], variant: Variant) -> Standing {
+  if @is_needed(targets, variant) { return :chosen }
+  if @is_ever_narrowest(targets, variant) { :tied } else { :beaten }
+}
+
+spec fn Catalog.are_standings(self, targets: [Environment], standings: [Standing]) -> Bool {
+  standings.size == @variants.size
+    and every at, variant in @variants { standings[at] == @standing(targets, variant) }
+}
+
+proof fn choose_gives_the_nearest(catalog: Catalog, target: [Qualifier]) {
+  claim if catalog.choose(target) returns choice {
+    catalog.has_a_choice_if_served(target)
+      and (if choice is some(chosen) { catalog.variants.has(chosen) })
+      and every variant in catalog.variants {
+        catalog.chooses(target, variant) == (choice?.name == variant.name)
+      }
+  }
+
+  if catalog.choose(target) returns made {
+    prove catalog.wanted_values(target) == catalog.values_of(target)
+    prove every variant in catalog.variants {
+      catalog.chooses(target, variant) == (made?.name == variant.name)
+    } by {
+      if made is some(chosen) and catalog.chooses(target, variant) {
+        only_one_is_nearest(catalog, catalog.values_of(target), variant, chosen)
+      }
+    }
+  }
+}
+
+// `plan` says what's needed in terms of `choose`. The proofs that build on a plan go by `is_needed`
+// instead, and have to know that a target with a compatible variant has a nearest one.
+proof fn the_needed_are_the_chosen(catalog: Catalog, targets: [Environment]) {
+  require every target in targets { catalog.choose(target) returns _ }
+
+  claim every target in targets { catalog.has_a_choice_if_served(target) } by {
+    choose_gives_the_nearest(catalog, target)
+  }
+
+  claim every variant in catalog.variants {
+    catalog.is_needed(targets, variant)
+      == any target in targets { catalog.choose(target)?.name == variant.name }
+  }
+
+  prove every target in targets {
+    every variant in catalog.variants {
+      catalog.chooses(target, variant) == (catalog.choose(target)?.name == variant.name)
+    }
+  } by {
+    choose_gives_the_nearest(catalog, target)
+  }
+}
+
+proof fn standings_sort_the_names(
+  catalog: Catalog,
+  targets: [Environment],
+  needed: [Text],
+  unneeded: [Text],
+  lost: [Text],
+) {
+  require every target in targets { catalog.choose(target) returns _ }
+  require needed == catalog.names_where(variant => catalog.standing(targets, variant) == :chosen)
+  require unneeded == catalog.names_where(variant => catalog.standing(targets, variant) != :chosen)
+  require lost == catalog.names_where(variant => catalog.standing(targets, variant) == :tied)
+
+  claim every name: Text {
+    needed.has(name) == (any target in targets { catalog.choose(target)?.name == name })
+      and unneeded.has(name)
+        == (not needed.has(name) and any variant in catalog.variants { variant.name == name })
+  }
+
+  claim needed == catalog.all_names().filter(name => needed.has(name))
+  claim unneeded == catalog.all_names().filter(name => not needed.has(name))
+  claim lost == catalog.names_where(variant => {
+    not needed.has(variant.name) and catalog.is_ever_narrowest(targets, variant)
+  })
+
+  the_needed_are_the_chosen(catalog, targets)
+  prove every variant in catalog.variants {
+    needed.has(variant.name) == catalog.is_needed(targets, variant)
+  } by {
+    a_name_stands_for_its_variant(
+      catalog,
+      variant,
+      listed => catalog.standing(targets, listed) == :chosen,
+    )
+  }
+
+  filtering_by_name(
+    catalog.variants,
+    variant => catalog.standing(targets, variant) == :chosen,
+    name => needed.has(name),
+  )
+  filtering_by_name(
+    catalog.variants,
+    variant => catalog.standing(targets, variant) != :chosen,
+    name => not needed.has(name),
+  )
 }

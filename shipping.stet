@@ -48,16 +48,6 @@ pub fn Catalog.plan(self, targets: [Environment]) -> Plan fails BadTarget | NoTa
     }
   }
 
-  claim if succeeds {
-    every variant in @variants {
-      result.needed.has(variant.name) == @is_needed(targets, variant)
-    }
-  }
-
-  claim if succeeds {
-    every target in targets { @has_a_choice_if_served(target) }
-  }
-
   // The names keep the catalog's order, and none is repeated.
   claim if succeeds {
     result.needed == @all_names().filter(name => result.needed.has(name))
@@ -76,69 +66,115 @@ pub fn Catalog.plan(self, targets: [Environment]) -> Plan fails BadTarget | NoTa
 
   if targets.is_empty() { fail NoTargets {} }
 
-  var chosen = Set<Text>(), unserved = List<Environment>()
-  var is_ever_best = List.filled(@variants.size, false)
+  Tally { standings, unserved } = @tally(targets)
+  needed = @names_by_standing(targets, standings, standing => standing == :chosen)
+  unneeded = @names_by_standing(targets, standings, standing => standing != :chosen)
+  lost_by_name = @names_by_standing(targets, standings, standing => standing == :tied)
+  proof standings_sort_the_names(self, targets, needed, unneeded, lost_by_name)
+  Plan { needed, unneeded, unserved, lost_by_name }
+}
+
+// The best that a variant has done with any target. One that's `tied` has lost only by its name.
+type Standing = beaten | tied | chosen
+
+// There's a standing for each variant, in the catalog's order.
+type Tally { standings: List<Standing>, unserved: List<Environment> }
+
+// Makes each target's choice, and keeps track of how every variant has done.
+fn Catalog.tally(self, targets: [Environment]) -> Tally fails BadTarget {
+  claim succeeds == every target in targets { @understands(target) }
+  claim if fails BadTarget { position, flaw } {
+    position < targets.size
+      and has_flaw(@axes, @variants, targets[position], flaw)
+      and every earlier in targets[..position] { @understands(earlier) }
+  }
+
+  claim if succeeds { @are_standings(targets, result.standings) }
+  claim if succeeds {
+    result.unserved == targets.filter(target => @choose(target) is none)
+  }
+
+  // `plan` claims what `choose` gives for each target, and a proof can't take for granted that
+  // those calls have the memory to return.
+  claim if succeeds {
+    every target in targets { @choose(target) returns _ }
+  }
+
+  var standings = List.filled(@variants.size, Standing.beaten), unserved = List<Environment>()
   for position, target in targets {
-    invariant every name: Text {
-      chosen.has(name) == any done in targets[..position] { @choose(done)?.name == name }
-    }
-
-    invariant every name: Text {
-      if chosen.has(name) { @all_names().has(name) }
-    }
-
-    invariant every done in targets[..position] { @has_a_choice_if_served(done) }
-    invariant every variant in @variants {
-      chosen.has(variant.name) == @is_needed(targets[..position], variant)
-    }
-
-    invariant is_ever_best.size == @variants.size
-    invariant every at, variant in @variants {
-      is_ever_best[at] == @is_ever_narrowest(targets[..position], variant)
-    }
+    invariant @are_standings(targets[..position], standings)
+    invariant every done in targets[..position] { @choose(done) returns _ }
 
     wanted = @wanted_values(target) catch flaw { fail BadTarget { position, flaw } }
     prove wanted == @values_of(target)
-    best = @left_before_names(wanted)
-    mark(edit is_ever_best, best)
-
-    winner = @first_by_name(best)
+    is_served = @raise_standings(edit standings, wanted)
     spec choice = @choose(target)
-    prove if winner is some(at) { choice == @variants[at] } else { choice is none }
-    prove every variant in @variants {
-      @chooses(target, variant) == (choice?.name == variant.name)
-    } by {
-      if choice is some(nearest) and @chooses(target, variant) {
-        only_one_is_nearest(self, @values_of(target), variant, nearest)
-      }
-    }
-
-    if winner is some(at) { chosen.add(@variants[at].name) } else { unserved.push(target) }
+    prove is_served == (choice is not none)
+    if not is_served { unserved.push(target) }
   }
 
-  names = @variants.map(variant => variant.name)
-  positions: List<Size> = List.filled_by(names.size, at => at)
-  lost = positions.filter(at => is_ever_best[at] and not chosen.has(names[at]))
-  needed = names.filter(name => chosen.has(name))
-  proof selecting_is_filtering(lost, @variants, @variants.size, variant => {
-    not needed.has(variant.name) and @is_ever_narrowest(targets, variant)
-  })
-
-  Plan {
-    needed,
-    unneeded: names.filter(name => not chosen.has(name)),
-    unserved,
-    lost_by_name: @names(lost),
-  }
+  Tally { standings, unserved }
 }
 
-fn mark(edit is_marked: List<Bool>, positions: [Size]) {
-  proved require every at in positions { at < is_marked.size }
+// Counts one more target. Returns false if no variant is compatible with it.
+fn Catalog.raise_standings(self, edit standings: List<Standing>, wanted: [Value]) -> Bool {
+  proved require wanted.size == @axes.size and standings.size == @variants.size
 
-  claim is_marked.size == old is_marked.size
-  claim every at, was_marked in old is_marked { is_marked[at] == (was_marked or positions.has(at)) }
+  claim result == @serves(wanted)
+  claim standings.size == old standings.size
+  claim every at, variant in @variants {
+    standings[at]
+      == if @is_nearest(wanted, variant) {
+        Standing.chosen
+      } else if @is_narrowest(wanted, variant) and (old standings)[at] == :beaten {
+        Standing.tied
+      } else {
+        (old standings)[at]
+      }
+  }
 
-  for at in positions { is_marked[at] = true }
+  left = @left_before_names(wanted)
+  winner = @first_by_name(left) else return false
+  for done, at in left {
+    invariant standings.size == old standings.size
+    invariant every other, was in old standings {
+      standings[other]
+        == if was == :beaten and left[..done].has(other) { Standing.tied } else { was }
+    }
+
+    if standings[at] == :beaten { standings[at] = :tied }
+  }
+
+  prove every at, variant in @variants {
+    if @is_nearest(wanted, variant) { at == winner }
+  } by {
+    only_one_is_nearest(self, wanted, variant, @variants[winner])
+  }
+
+  standings[winner] = :chosen
+  true
+}
+
+// The names are in the catalog's order. Only the claims read `targets`.
+fn Catalog.names_by_standing(
+  self,
+  targets: [Environment],
+  standings: [Standing],
+  passes: fn(Standing) -> Bool,
+) -> List<Text> {
+  proved require @are_standings(targets, standings)
+
+  claim result == @names_where(variant => passes(@standing(targets, variant)))
+
+  positions: List<Size> = List.filled_by(standings.size, at => at)
+  passed = positions.filter(at => passes(standings[at]))
+  proof selecting_is_filtering(
+    passed,
+    @variants,
+    @variants.size,
+    variant => passes(@standing(targets, variant)),
+  )
+  @names(passed)
 }
 
 // The first of the names to remove that isn't in the catalog.
@@ -233,6 +269,7 @@ pub proof fn a_loss_by_name_is_never_hidden(
   }
 
   if catalog.plan(targets) returns made {
+    the_needed_are_the_chosen(catalog, targets)
     a_name_stands_for_its_variant(catalog, variant, listed => {
       not made.needed.has(listed.name) and catalog.is_ever_narrowest(targets, listed)
     })
@@ -266,6 +303,7 @@ pub proof fn a_plan_agrees_with_the_explanations(
 
   if catalog.plan(targets) returns made
       and catalog.variants.first_where(listed => listed.name == name) is some(variant) {
+    the_needed_are_the_chosen(catalog, targets)
     a_name_stands_for_its_variant(catalog, variant, listed => {
       not made.needed.has(listed.name) and catalog.is_ever_narrowest(targets, listed)
     })

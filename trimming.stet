@@ -37,6 +37,7 @@ pub fn Catalog.trimmed(self, targets: [Environment]) -> Catalog fails BadTarget 
 
   unneeded = @plan(targets).unneeded
   needed = @without(unneeded) catch _ { panic("a plan only names the catalog's variants") }
+  proof the_needed_are_the_chosen(self, targets)
   proof the_needed_serve_as_all_did(self, needed, targets)
   shipped = needed.with_ranges_trimmed(targets)
   proof trimming_the_needed_trims_all(self, needed, shipped, targets)
