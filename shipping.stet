@@ -189,7 +189,8 @@ pub fn Catalog.without(self, names: [Text]) -> Catalog fails UnknownVariant {
   claim never panics
   claim terminates
 
-  // Nobody goes on serving a file that they think they've withdrawn.
+  // Rule 9: nobody goes on serving a file that they think they've withdrawn. The claim about the
+  // filter, below, implies the second of these, which stays because it's the rule in its own words.
   claim succeeds == every name in names { @all_names().has(name) }
   claim if succeeds {
     every name in names { not result.all_names().has(name) }
@@ -202,12 +203,6 @@ pub fn Catalog.without(self, names: [Text]) -> Catalog fails UnknownVariant {
   claim if succeeds {
     identical(result.axes, @axes)
       and result.variants == @variants.filter(variant => not names.has(variant.name))
-  }
-
-  claim if succeeds {
-    every variant: Variant {
-      result.variants.has(variant) == (@variants.has(variant) and not names.has(variant.name))
-    }
   }
 
   known = Set.of(@variants.map(variant => variant.name))
