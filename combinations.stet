@@ -7,7 +7,7 @@ part of variants
 pub fn combinations(options: [List<Qualifier>]) -> List<Environment> {
   // A missing target could get a variant that it needs left out.
   claim every environment: Environment {
-    result.has(environment) == takes_one_of_each(options, environment)
+    result.has(environment) == has_one_of_each(options, environment)
   }
 
   claim if every choices in options { are_distinct(choices) } { are_distinct(result) }

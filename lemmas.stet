@@ -256,7 +256,7 @@ proof fn the_nearest_of_all_is_nearest_of_fewer(
 }
 
 // `fewer` has the same axes, and some of the variants.
-proof fn fewer_variants_take_no_fewer_kinds(
+proof fn fewer_variants_allow_no_fewer_kinds(
   catalog: Catalog,
   fewer: Catalog,
   environment: [Qualifier],

@@ -70,7 +70,9 @@ pub type Policy =
 
 // The kind of value that the policy compares, or none if it can compare either.
 internal fn Policy.kind(self) -> Kind? {
-  claim every value: Value { @takes(value) == (result is none or result == value.kind()) }
+  claim every value: Value {
+    @allows_kind_of(value) == (result is none or result == value.kind())
+  }
 
   match self {
     :exact => none
@@ -132,7 +134,7 @@ fn font_weight_pass(wanted: Int, offered: Int) -> Int {
 // in these terms, which are never compiled.
 
 // Only a value's kind matters, so no number is too large or too small, and no label is too odd.
-internal spec fn Policy.takes(self, value: Value) -> Bool {
+internal spec fn Policy.allows_kind_of(self, value: Value) -> Bool {
   match value {
     :number(_) | :range(_, _) => self is not :substitutes(_)
     :label(_) => self is :exact | :substitutes(_)

@@ -27,8 +27,8 @@ spec fn have_like_kinds(these: [Qualifier], those: [Qualifier]) -> Bool {
 }
 
 // Whether a value is of the right kind for an axis, in a catalog of these variants.
-spec fn Axis.takes(self, variants: [Variant], value: Value) -> Bool {
-  @policy.takes(value)
+spec fn Axis.allows_kind_of(self, variants: [Variant], value: Value) -> Bool {
+  @policy.allows_kind_of(value)
     and if @policy is :exact and first_stated(variants, self) is some(first) {
       are_comparable(first, value)
     }
@@ -37,7 +37,7 @@ spec fn Axis.takes(self, variants: [Variant], value: Value) -> Bool {
 spec fn are_kinds(axes: [Axis], variants: [Variant], kinds: [policy.Kind?]) -> Bool {
   kinds.size == axes.size and every rank, axis in axes {
     every value: Value {
-      axis.takes(variants, value) == (kinds[rank] is none or kinds[rank] == value.kind())
+      axis.allows_kind_of(variants, value) == (kinds[rank] is none or kinds[rank] == value.kind())
     }
   }
 }
@@ -52,7 +52,7 @@ spec fn are_distinct<T: Equal>(items: [T]) -> Bool {
 spec fn are_valid(axes: [Axis], variants: [Variant], qualifiers: [Qualifier]) -> Bool {
   every i, qualifier in qualifiers {
     axes.find_where(axis => axis.name == qualifier.axis) is some(rank)
-      and axes[rank].takes(variants, qualifier.value)
+      and axes[rank].allows_kind_of(variants, qualifier.value)
       and every j in 0..i { qualifiers[j].axis != qualifier.axis }
   }
 }
@@ -104,7 +104,7 @@ spec fn has_flaw(axes: [Axis], variants: [Variant], qualifiers: [Qualifier], fla
 
 spec fn is_wrong_kind(axes: [Axis], variants: [Variant], qualifier: Qualifier) -> Bool {
   any axis in axes {
-    axis.name == qualifier.axis and not axis.takes(variants, qualifier.value)
+    axis.name == qualifier.axis and not axis.allows_kind_of(variants, qualifier.value)
   }
 }
 
@@ -319,7 +319,7 @@ spec fn Catalog.is_span_stage(self, finalists: [Size], count: Int, kept: [Size])
   }
 }
 
-spec fn takes_one_of_each(options: [List<Qualifier>], environment: [Qualifier]) -> Bool {
+spec fn has_one_of_each(options: [List<Qualifier>], environment: [Qualifier]) -> Bool {
   environment.size == options.size and every at, choices in options { choices.has(environment[at]) }
 }
 
@@ -375,10 +375,10 @@ spec fn Catalog.answers_alike(self, other: Catalog, environment: [Qualifier]) ->
     and (if other.serves(wanted) { @serves(wanted) })
     and every variant in @variants {
       if @is_nearest(wanted, variant) {
-        any twin in other.variants {
-          other.is_nearest(wanted, twin)
-            and twin.name == variant.name
-            and @ties(@axes.size, wanted, twin, variant)
+        any part in other.variants {
+          other.is_nearest(wanted, part)
+            and part.name == variant.name
+            and @ties(@axes.size, wanted, part, variant)
         }
       }
     }
@@ -444,7 +444,7 @@ spec fn Catalog.is_restored(self, count: Int, part: Variant, cut: Variant, whole
 }
 
 // Whether a variant would take another's target with just its highest `count` axes whole.
-spec fn Catalog.is_too_few(
+spec fn Catalog.takes_a_target_when_restored(
   self,
   targets: [Environment],
   count: Int,
@@ -467,8 +467,9 @@ spec fn Catalog.ships_trimmed(
 ) -> Bool {
   any cut: Variant {
     @is_cut_to_use(targets, cut, whole) and any count in 0..=@axes.size {
-      (any part in shipped { @is_restored(count, part, cut, whole) })
-        and every fewer in 0..count { @is_too_few(targets, fewer, cut, whole, shipped) }
+      (any part in shipped { @is_restored(count, part, cut, whole) }) and every fewer in 0..count {
+        @takes_a_target_when_restored(targets, fewer, cut, whole, shipped)
+      }
     }
   }
 }

@@ -230,7 +230,7 @@ pub proof fn only_the_chosen_variant_matters(
   claim catalog.without(names).choose(environment) == catalog.choose(environment)
 
   smaller = catalog.without(names)
-  fewer_variants_take_no_fewer_kinds(catalog, smaller, environment)
+  fewer_variants_allow_no_fewer_kinds(catalog, smaller, environment)
   wanted = catalog.values_of(environment)
   prove catalog.wanted_values(environment) == wanted
   prove smaller.wanted_values(environment) == wanted

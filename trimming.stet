@@ -65,7 +65,7 @@ fn Catalog.with_ranges_trimmed(self, targets: [Environment]) -> Catalog {
   }
 
   prove every at, variant in @variants { @ships_trimmed(targets, variant, shipped.variants) } by {
-    a_widened_cut_ships(self, targets, demands, shipped.variants, at, cuts[at])
+    a_restored_cut_ships(self, targets, demands, shipped.variants, at, cuts[at])
   }
 
   shipped
@@ -136,27 +136,27 @@ fn Catalog.cut_range(self, qualifier: Qualifier, demand: Demand) -> Qualifier {
   range(qualifier.axis, low, high)
 }
 
-// A cut makes a variant narrower, so it may win a tie that it used to lose. This widens each cut
+// A cut makes a variant narrower, so it may win a tie that it used to lose. This restores each cut
 // until it takes no other's target. It can only take one from a variant that beat it in a tie when
 // both were whole, so those are settled first, and none has to be looked at twice.
 fn Catalog.keeping_choices(self, cuts: [Variant], demands: [Demand]) -> List<Variant> {
   proved require @still_serve(cuts, demands)
 
   claim @still_serve(result, demands) and @take_no_targets(result, demands)
-  claim every at, cut in cuts { @is_widened(at, result[at], cut, result, demands) }
+  claim every at, cut in cuts { @is_restored_enough(at, result[at], cut, result, demands) }
 
   order = @in_tie_order()
   var shipped = copy cuts
   for done, at in order {
     invariant @still_serve(shipped, demands)
     invariant every settled in order[..done] {
-      @is_widened(settled, shipped[settled], cuts[settled], shipped, demands)
+      @is_restored_enough(settled, shipped[settled], cuts[settled], shipped, demands)
     }
 
     spec before = shipped
-    shipped[at] = @widened(at, cuts[at], order[..done], shipped, demands)
+    shipped[at] = @restored(at, cuts[at], order[..done], shipped, demands)
     prove every settled in order[..done + 1] {
-      @is_widened(settled, shipped[settled], cuts[settled], shipped, demands)
+      @is_restored_enough(settled, shipped[settled], cuts[settled], shipped, demands)
     } by {
       a_later_part_changes_nothing(self, demands, before, shipped, at, settled, cuts[settled])
     }
@@ -183,7 +183,7 @@ fn Catalog.in_tie_order(self) -> List<Size> {
 
 // Gives a cut back its whole ranges, from the highest axis down, until it takes no target from
 // what ships of these owners.
-fn Catalog.widened(
+fn Catalog.restored(
   self,
   at: Size,
   cut: Variant,
@@ -191,15 +191,15 @@ fn Catalog.widened(
   shipped: [Variant],
   demands: [Demand],
 ) -> Variant {
-  proved require @still_serve(shipped, demands) and @has_all_narrower(owners, at)
+  proved require @still_serve(shipped, demands) and @has_all_ahead_of(owners, at)
   proved require is_part_of(cut, @variants[at])
     and @offers_as_before(cut, @variants[at], demands[at])
 
   claim is_part_of(result, @variants[at]) and @offers_as_before(result, @variants[at], demands[at])
-  claim @is_widened(at, result, cut, shipped, demands)
+  claim @is_restored_enough(at, result, cut, shipped, demands)
 
   whole = @variants[at]
-  var part = copy cut, robbed: Size? = none
+  var part = copy cut, loser: Size? = none
   spec var count = 0
   for rank, axis in @axes {
     invariant @is_restored(count, part, cut, whole) and @is_restored(rank, part, cut, whole)
@@ -210,11 +210,11 @@ fn Catalog.widened(
     place = whole.qualifiers.find_where(qualifier => qualifier.axis == axis.name) else continue
     if part.qualifiers[place] == whole.qualifiers[place] { continue }
 
-    robbed = @robbed_owner(at, part, robbed, owners, shipped, demands)
-    if robbed is none { return part }
+    loser = @losing_owner(at, part, loser, owners, shipped, demands)
+    if loser is none { return part }
 
     // The axes that were skipped made no difference, so restoring just those wasn't enough either.
-    proof skipped_axes_are_too_few(self, demands, shipped, at, count, rank, part, cut)
+    proof skipped_axes_are_not_enough(self, demands, shipped, at, count, rank, part, cut)
 
     spec before = part
     part.qualifiers[place] = whole.qualifiers[place]
@@ -226,13 +226,13 @@ fn Catalog.widened(
   proof all_restored_is_whole(self, part, cut, whole)
 
   // The prover finds these last two steps by itself, but only after a long search.
-  proof a_restored_cut_is_widened(self, demands, shipped, at, count, part, cut)
+  proof a_safe_part_is_restored_enough(self, demands, shipped, at, count, part, cut)
   part
 }
 
-// An owner that this part would take a target from. A part that's just been widened may still take
-// from the same one, so trying that first saves a search for each axis.
-fn Catalog.robbed_owner(
+// An owner that this part would take a target from. A part that's just been restored on one more
+// axis may still take from the same one, so trying that first saves a search for each axis.
+fn Catalog.losing_owner(
   self,
   at: Size,
   part: Variant,
@@ -241,7 +241,7 @@ fn Catalog.robbed_owner(
   shipped: [Variant],
   demands: [Demand],
 ) -> Size? {
-  proved require @still_serve(shipped, demands) and @has_all_narrower(owners, at)
+  proved require @still_serve(shipped, demands) and @has_all_ahead_of(owners, at)
   proved require is_part_of(part, @variants[at])
   proved require if suspect is some(owner) { owners.has(owner) }
 
@@ -250,7 +250,7 @@ fn Catalog.robbed_owner(
 
   if suspect is some(owner) and @takes_from(part, shipped[owner], demands[owner]) { return owner }
 
-  proof only_the_narrower_can_be_robbed(self, demands, shipped, at, part)
+  proof only_those_ahead_can_lose_a_target(self, demands, shipped, at, part)
   owners.first_where(owner => @takes_from(part, shipped[owner], demands[owner]))
 }
 
@@ -259,7 +259,7 @@ fn Catalog.robbed_owner(
 fn Catalog.takes_from(self, rival: Variant, owner: Variant, demand: Demand) -> Bool {
   proved require every wanted in demand { wanted.size == @axes.size }
 
-  claim result == @would_take(rival, owner, demand)
+  claim result == @takes_a_target_from(rival, owner, demand)
 
   demand.any(wanted => @offer_the_same(wanted, rival, owner)) and @breaks_tie_for(rival, owner)
 }
@@ -344,6 +344,6 @@ pub proof fn trimming_loses_no_setting(
       and made.variant.name == after.name
       and made.settings.has(setting) {
     prove catalog.wanted_values(target) == catalog.values_of(target)
-    a_twin_covers_the_setting(catalog, trimmed, target, made.variant, after, setting, axis)
+    a_part_covers_the_setting(catalog, trimmed, target, made.variant, after, setting, axis)
   }
 }

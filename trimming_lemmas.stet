@@ -66,7 +66,7 @@ spec fn Catalog.offers_as_before(self, part: Variant, whole: Variant, demand: De
 }
 
 // Whether a rival ties with the owner for one of the owner's targets, and wins that tie.
-spec fn Catalog.would_take(self, rival: Variant, owner: Variant, demand: Demand) -> Bool {
+spec fn Catalog.takes_a_target_from(self, rival: Variant, owner: Variant, demand: Demand) -> Bool {
   opaque
   @wins_tie(rival, owner) and any wanted in demand { @ties(@axes.size, wanted, rival, owner) }
 }
@@ -75,7 +75,7 @@ spec fn Catalog.would_take(self, rival: Variant, owner: Variant, demand: Demand)
 spec fn Catalog.take_no_targets(self, parts: [Variant], demands: [Demand]) -> Bool {
   parts.size == @variants.size and demands.size == @variants.size and every at, part in parts {
     every owner, demand in demands {
-      at == owner or part == @variants[at] or not @would_take(part, parts[owner], demand)
+      at == owner or part == @variants[at] or not @takes_a_target_from(part, parts[owner], demand)
     }
   }
 }
@@ -88,7 +88,7 @@ spec fn Catalog.takes_from_another(
   demands: [Demand],
 ) -> Bool {
   parts.size == demands.size and any owner in 0..demands.size {
-    owner != at and @would_take(cut, parts[owner], demands[owner])
+    owner != at and @takes_a_target_from(cut, parts[owner], demands[owner])
   }
 }
 
@@ -102,7 +102,7 @@ spec fn Catalog.still_serve(self, parts: [Variant], demands: [Demand]) -> Bool {
 }
 
 // Whether `owners` are other variants than the one at `at`, and include all that beat it in a tie.
-spec fn Catalog.has_all_narrower(self, owners: [Size], at: Size) -> Bool {
+spec fn Catalog.has_all_ahead_of(self, owners: [Size], at: Size) -> Bool {
   at < @variants.size
     and (every owner in owners { owner < @variants.size and owner != at })
     and every owner, variant in @variants {
@@ -110,7 +110,7 @@ spec fn Catalog.has_all_narrower(self, owners: [Size], at: Size) -> Bool {
     }
 }
 
-// This is `is_too_few`, in terms of demands.
+// This is `takes_a_target_when_restored`, in terms of demands.
 spec fn Catalog.takes_when_restored(
   self,
   at: Int,
@@ -127,7 +127,7 @@ spec fn Catalog.takes_when_restored(
 }
 
 // Whether `part` is a cut with just enough of its highest axes whole to take no target.
-spec fn Catalog.is_widened(
+spec fn Catalog.is_restored_enough(
   self,
   at: Int,
   part: Variant,
@@ -154,10 +154,12 @@ proof fn a_part_has_the_same_axes(part: Variant, whole: Variant, axis: Axis) {
   }
 }
 
-proof fn parts_take_the_same_kinds(parts: [Variant], wholes: [Variant], axis: Axis) {
+proof fn parts_allow_the_same_kinds(parts: [Variant], wholes: [Variant], axis: Axis) {
   require are_parts_of(parts, wholes)
 
-  claim every value: Value { axis.takes(parts, value) == axis.takes(wholes, value) }
+  claim every value: Value {
+    axis.allows_kind_of(parts, value) == axis.allows_kind_of(wholes, value)
+  }
 
   prove every at, whole in wholes {
     if stated(whole.qualifiers, axis) is some(outer) {
@@ -178,10 +180,10 @@ proof fn parts_make_a_catalog(catalog: Catalog, parts: [Variant]) {
 
   prove every axis in catalog.axes {
     every value: Value {
-      axis.takes(parts, value) == axis.takes(catalog.variants, value)
+      axis.allows_kind_of(parts, value) == axis.allows_kind_of(catalog.variants, value)
     }
   } by {
-    parts_take_the_same_kinds(parts, catalog.variants, axis)
+    parts_allow_the_same_kinds(parts, catalog.variants, axis)
   }
 }
 
@@ -208,7 +210,7 @@ proof fn the_needed_serve_as_all_did(catalog: Catalog, needed: Catalog, targets:
   claim needed.is_all_needed(targets)
 
   prove every target in targets { needed.understands(target) } by {
-    fewer_variants_take_no_fewer_kinds(catalog, needed, target)
+    fewer_variants_allow_no_fewer_kinds(catalog, needed, target)
   }
 
   prove every target in targets {
@@ -334,7 +336,8 @@ proof fn a_safe_part_is_still_nearest(
         or (catalog.ties(count, wanted, part, rival) and catalog.wins_tie(part, rival))
     }
   } by {
-    prove rival == catalog.variants[at] or not catalog.would_take(rival, part, demands[owner])
+    prove rival == catalog.variants[at]
+      or not catalog.takes_a_target_from(rival, part, demands[owner])
     a_safe_rival_still_loses(
       catalog,
       wanted,
@@ -367,10 +370,10 @@ proof fn safe_parts_answer_alike(
   wanted = catalog.values_of(target)
   prove every axis in catalog.axes {
     every value: Value {
-      axis.takes(shipped.variants, value) == axis.takes(catalog.variants, value)
+      axis.allows_kind_of(shipped.variants, value) == axis.allows_kind_of(catalog.variants, value)
     }
   } by {
-    parts_take_the_same_kinds(shipped.variants, catalog.variants, axis)
+    parts_allow_the_same_kinds(shipped.variants, catalog.variants, axis)
   }
 
   prove every at, part in shipped.variants {
@@ -427,10 +430,10 @@ proof fn alike_answers_are_the_same(catalog: Catalog, other: Catalog, environmen
   prove other.wanted_values(environment) == wanted
   if catalog.choose(environment) returns some(before)
       and other.choose(environment) returns some(after) {
-    prove every twin in other.variants {
-      if other.is_nearest(wanted, twin) { twin == after }
+    prove every part in other.variants {
+      if other.is_nearest(wanted, part) { part == after }
     } by {
-      only_one_is_nearest(other, wanted, twin, after)
+      only_one_is_nearest(other, wanted, part, after)
     }
 
     prove after.name == before.name and catalog.ties(catalog.axes.size, wanted, after, before)
@@ -486,7 +489,7 @@ proof fn a_part_only_ties_if_its_whole_does(
   }
 }
 
-proof fn only_the_narrower_can_be_robbed(
+proof fn only_those_ahead_can_lose_a_target(
   catalog: Catalog,
   demands: [Demand],
   parts: [Variant],
@@ -497,7 +500,7 @@ proof fn only_the_narrower_can_be_robbed(
   require is_part_of(rival, catalog.variants[at])
 
   claim every owner, demand in demands {
-    if catalog.would_take(rival, parts[owner], demand) {
+    if catalog.takes_a_target_from(rival, parts[owner], demand) {
       catalog.wins_tie(catalog.variants[owner], catalog.variants[at])
     }
   }
@@ -539,7 +542,7 @@ proof fn restoring_the_next_axis(
   prove is_part_of(after, whole)
 }
 
-proof fn skipped_axes_are_too_few(
+proof fn skipped_axes_are_not_enough(
   catalog: Catalog,
   demands: [Demand],
   parts: [Variant],
@@ -562,7 +565,7 @@ proof fn all_restored_is_whole(catalog: Catalog, part: Variant, cut: Variant, wh
   claim part == whole
 }
 
-proof fn a_restored_cut_is_widened(
+proof fn a_safe_part_is_restored_enough(
   catalog: Catalog,
   demands: [Demand],
   parts: [Variant],
@@ -578,7 +581,7 @@ proof fn a_restored_cut_is_widened(
   require part == catalog.variants[at] or not catalog.takes_from_another(at, part, parts, demands)
 
   claim catalog.offers_as_before(part, catalog.variants[at], demands[at])
-  claim catalog.is_widened(at, part, cut, parts, demands)
+  claim catalog.is_restored_enough(at, part, cut, parts, demands)
 }
 
 // `after` is `before` with a new part for a variant that's no earlier in the order of ties.
@@ -595,9 +598,9 @@ proof fn a_later_part_changes_nothing(
   require changed < after.size and at < after.size
   require every other, part in after { other == changed or part == before[other] }
   require changed == at or not catalog.wins_tie(catalog.variants[changed], catalog.variants[at])
-  require catalog.is_widened(at, after[at], cut, before, demands)
+  require catalog.is_restored_enough(at, after[at], cut, before, demands)
 
-  claim catalog.is_widened(at, after[at], cut, after, demands)
+  claim catalog.is_restored_enough(at, after[at], cut, after, demands)
 
   prove every tried: Variant {
     if is_part_of(tried, catalog.variants[at]) {
@@ -605,8 +608,8 @@ proof fn a_later_part_changes_nothing(
         == catalog.takes_from_another(at, tried, before, demands)
     }
   } by {
-    only_the_narrower_can_be_robbed(catalog, demands, before, at, tried)
-    only_the_narrower_can_be_robbed(catalog, demands, after, at, tried)
+    only_those_ahead_can_lose_a_target(catalog, demands, before, at, tried)
+    only_those_ahead_can_lose_a_target(catalog, demands, after, at, tried)
   }
 
   prove every fewer in 0..catalog.axes.size {
@@ -650,7 +653,7 @@ proof fn a_cut_is_cut_to_use(
   }
 }
 
-proof fn a_widened_cut_ships(
+proof fn a_restored_cut_ships(
   catalog: Catalog,
   targets: [Environment],
   demands: [Demand],
@@ -665,7 +668,7 @@ proof fn a_widened_cut_ships(
   }
 
   require catalog.is_cut(cut, catalog.variants[at], demands[at])
-  require catalog.is_widened(at, parts[at], cut, parts, demands)
+  require catalog.is_restored_enough(at, parts[at], cut, parts, demands)
 
   claim catalog.ships_trimmed(targets, catalog.variants[at], parts)
 
@@ -679,7 +682,7 @@ proof fn a_widened_cut_ships(
 
   prove every fewer in 0..catalog.axes.size {
     if catalog.takes_when_restored(at, fewer, cut, parts, demands) {
-      catalog.is_too_few(targets, fewer, cut, whole, parts)
+      catalog.takes_a_target_when_restored(targets, fewer, cut, whole, parts)
     }
   }
 }
@@ -768,8 +771,8 @@ proof fn the_needed_are_trimmed_as_all_are(
 
   prove every cut: Variant {
     every fewer in 0..catalog.axes.size {
-      if needed.is_too_few(targets, fewer, cut, variant, shipped) {
-        catalog.is_too_few(targets, fewer, cut, variant, shipped)
+      if needed.takes_a_target_when_restored(targets, fewer, cut, variant, shipped) {
+        catalog.takes_a_target_when_restored(targets, fewer, cut, variant, shipped)
       }
     }
   }
@@ -785,33 +788,33 @@ proof fn a_name_picks_out_the_whole(catalog: Catalog, fewer: [Variant], parts: [
   }
 }
 
-proof fn a_twin_covers_the_setting(
+proof fn a_part_covers_the_setting(
   catalog: Catalog,
   other: Catalog,
   environment: [Qualifier],
   chosen: Variant,
-  twin: Variant,
+  part: Variant,
   setting: Qualifier,
   axis: Axis,
 ) {
   require catalog.understands(environment) and catalog.answers_alike(other, environment)
   require catalog.chooses(environment, chosen)
-    and other.variants.has(twin)
-    and twin.name == chosen.name
+    and other.variants.has(part)
+    and part.name == chosen.name
   require catalog.axes.has(axis) and setting.axis == axis.name
   require catalog.axes.filter_map(listed => listed.due_setting(environment, chosen)).has(setting)
 
-  claim twin.covers(axis, setting.value)
+  claim part.covers(axis, setting.value)
 
   wanted = catalog.values_of(environment)
   prove every listed in other.variants {
-    if listed.name == chosen.name { listed == twin }
+    if listed.name == chosen.name { listed == part }
   }
 
-  prove catalog.ties(catalog.axes.size, wanted, twin, chosen)
-  prove run_forwards(twin.qualifiers) and are_single(wanted)
+  prove catalog.ties(catalog.axes.size, wanted, part, chosen)
+  prove run_forwards(part.qualifiers) and are_single(wanted)
   if catalog.axes.find_where(listed => listed.name == axis.name) is some(rank) {
-    prove catalog.axes[rank].offered(wanted[rank], twin) == setting.value
+    prove catalog.axes[rank].offered(wanted[rank], part) == setting.value
   }
 }
 

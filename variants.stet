@@ -185,8 +185,8 @@ fn is_backwards(qualifier: Qualifier) -> Bool {
   qualifier.value is :range(low, high) and low > high
 }
 
-// The kind of value that each axis takes, or none if it takes either. Where the policy leaves that
-// open, the first variant with a value there decides.
+// The kind of value that each axis allows, or none if it allows either. Where the policy leaves
+// that open, the first variant with a value there decides.
 fn kinds_of(axes: [Axis], variants: [Variant]) -> List<policy.Kind?> {
   claim are_kinds(axes, variants, result)
 
@@ -276,7 +276,7 @@ pub proof fn only_axes_and_variants_matter(a: Catalog, b: Catalog) {
   claim a == b
 
   prove every rank, axis in a.axes { a.kinds[rank] == b.kinds[rank] } by {
-    prove axis.takes(a.variants, :number(0)) == axis.takes(b.variants, :number(0))
-    prove axis.takes(a.variants, :label("")) == axis.takes(b.variants, :label(""))
+    prove axis.allows_kind_of(a.variants, :number(0)) == axis.allows_kind_of(b.variants, :number(0))
+    prove axis.allows_kind_of(a.variants, :label("")) == axis.allows_kind_of(b.variants, :label(""))
   }
 }
