@@ -416,20 +416,21 @@ spec fn Catalog.is_cut_to_use(self, targets: [Environment], cut: Variant, whole:
   }
 }
 
-// Whether some target chooses another variant, and what ships of that one would lose a tie to
-// `cut`.
+// Whether some target chooses another variant, and the part of that one that ships would lose a tie
+// for it to `rival`.
 spec fn Catalog.takes_a_target(
   self,
   targets: [Environment],
-  cut: Variant,
+  rival: Variant,
   shipped: [Variant],
 ) -> Bool {
+  opaque
   any target in targets {
     any owner in @variants {
-      owner.name != cut.name and @chooses(target, owner) and any part in shipped {
+      owner.name != rival.name and @chooses(target, owner) and any part in shipped {
         part.name == owner.name
-          and @ties(@axes.size, @values_of(target), cut, part)
-          and @wins_tie(cut, part)
+          and @ties(@axes.size, @values_of(target), rival, part)
+          and @wins_tie(rival, part)
       }
     }
   }
@@ -452,6 +453,7 @@ spec fn Catalog.takes_a_target_when_restored(
   whole: Variant,
   shipped: [Variant],
 ) -> Bool {
+  opaque
   any tried: Variant {
     @is_restored(count, tried, cut, whole) and @takes_a_target(targets, tried, shipped)
   }

@@ -1,4 +1,13 @@
 // Cuts a catalog down to the variants and the ranges that a set of targets uses.
+//
+// The code, its claims and its lemmas use these words:
+// - A variant is *whole* as the full catalog has it. A *part* is the same variant with ranges that
+//   may be narrower, and one part of each needed variant ships.
+// - A variant *owns* the targets that choose it in the full catalog, and those are its *demand*.
+// - Its *cut* is the part that has each range trimmed to what that demand uses.
+// - A part *takes* a target if it ties for it with the owner's part, and wins the tie.
+// - To *restore* an axis is to give a part back its whole range there.
+// - One variant is *ahead* of another if, both whole, it would win their tie, by span or by name.
 
 part of variants
 
@@ -57,15 +66,15 @@ fn Catalog.with_ranges_trimmed(self, targets: [Environment]) -> Catalog {
     a_cut_offers_as_before(self, cut, @variants[at], demands[at])
   }
 
-  variants = @keeping_choices(cuts, demands)
+  variants = @keeping_choices(targets, demands, cuts)
   proof parts_make_a_catalog(self, variants)
   shipped = Catalog { axes: @axes, variants, kinds: @kinds }
   prove every target in targets { @answers_alike(shipped, target) } by {
-    safe_parts_answer_alike(self, shipped, demands, targets, target)
+    safe_parts_answer_alike(self, shipped, targets, demands, target)
   }
 
   prove every at, variant in @variants { @ships_trimmed(targets, variant, shipped.variants) } by {
-    a_restored_cut_ships(self, targets, demands, shipped.variants, at, cuts[at])
+    a_restored_cut_ships(self, targets, demands[at], shipped.variants, at, cuts[at])
   }
 
   shipped
@@ -78,8 +87,7 @@ type Demand = List<List<Value>>
 fn Catalog.demands(self, targets: [Environment]) -> List<Demand> {
   proved require @is_all_needed(targets)
 
-  claim result.size == @variants.size
-  claim every at, demand in result { @is_demand(targets, @variants[at], demand) }
+  claim @are_demands(targets, result)
   claim every at, demand in result { demand.size > 0 and @wins_all(@variants[at], demand) }
 
   var demands = List.filled(@variants.size, Demand())
@@ -136,36 +144,55 @@ fn Catalog.cut_range(self, qualifier: Qualifier, demand: Demand) -> Qualifier {
   range(qualifier.axis, low, high)
 }
 
-// A cut makes a variant narrower, so it may win a tie that it used to lose. This restores each cut
-// until it takes no other's target. It can only take one from a variant that beat it in a tie when
-// both were whole, so those are settled first, and none has to be looked at twice.
-fn Catalog.keeping_choices(self, cuts: [Variant], demands: [Demand]) -> List<Variant> {
-  proved require @still_serve(cuts, demands)
+// Trimming under way. There's a demand and a part for each variant, in the catalog's order.
+type Draft {
+  // Only the claims read these.
+  targets: [Environment],
+  demands: [Demand],
+  parts: [Variant],
+  // The positions of the variants whose parts won't change again.
+  settled: [Size],
+}
 
-  claim @still_serve(result, demands) and @take_no_targets(result, demands)
-  claim every at, cut in cuts { @is_restored_enough(at, result[at], cut, result, demands) }
+// A cut makes a variant narrower, so it may win a tie that it used to lose. This restores each cut
+// until it takes no target. It can only take one from a variant that's ahead of it, so those are
+// settled first, and none has to be looked at twice.
+fn Catalog.keeping_choices(
+  self,
+  targets: [Environment],
+  demands: [Demand],
+  cuts: [Variant],
+) -> List<Variant> {
+  proved require @are_demands(targets, demands) and @still_serve(cuts, demands)
+
+  claim @still_serve(result, demands)
+  claim every at, part in result { @is_safe(targets, part, @variants[at], result) }
+  claim every at, cut in cuts {
+    @is_restored_enough(targets, result[at], cut, @variants[at], result)
+  }
 
   order = @in_tie_order()
-  var shipped = copy cuts
-  for done, at in order {
-    invariant @still_serve(shipped, demands)
-    invariant every settled in order[..done] {
-      @is_restored_enough(settled, shipped[settled], cuts[settled], shipped, demands)
+  var parts = copy cuts
+  for done, next in order {
+    invariant @still_serve(parts, demands)
+    invariant every at in order[..done] {
+      @is_restored_enough(targets, parts[at], cuts[at], @variants[at], parts)
     }
 
-    spec before = shipped
-    shipped[at] = @restored(at, cuts[at], order[..done], shipped, demands)
-    prove every settled in order[..done + 1] {
-      @is_restored_enough(settled, shipped[settled], cuts[settled], shipped, demands)
+    spec before = parts
+    parts[next] =
+      @restored(next, cuts[next], Draft { targets, demands, parts, settled: order[..done] })
+    prove every at in order[..done + 1] {
+      @is_restored_enough(targets, parts[at], cuts[at], @variants[at], parts)
     } by {
-      a_later_part_changes_nothing(self, demands, before, shipped, at, settled, cuts[settled])
+      a_later_part_changes_nothing(self, targets, demands, before, parts, next, at, cuts[at])
     }
   }
 
-  shipped
+  parts
 }
 
-// The variants' positions, so that each would win a tie with all those after it.
+// The variants' positions, so that each is ahead of all those after it.
 fn Catalog.in_tie_order(self) -> List<Size> {
   claim every at in result { at < @variants.size }
   claim every at in 0..@variants.size { result.has(at) }
@@ -181,40 +208,37 @@ fn Catalog.in_tie_order(self) -> List<Size> {
   order
 }
 
-// Gives a cut back its whole ranges, from the highest axis down, until it takes no target from
-// what ships of these owners.
-fn Catalog.restored(
-  self,
-  at: Size,
-  cut: Variant,
-  owners: [Size],
-  shipped: [Variant],
-  demands: [Demand],
-) -> Variant {
-  proved require @still_serve(shipped, demands) and @has_all_ahead_of(owners, at)
+// Restores a cut, from the highest axis down, until it takes no target.
+fn Catalog.restored(self, at: Size, cut: Variant, draft: Draft) -> Variant {
+  proved require @is_ready_to_settle(at, draft)
   proved require is_part_of(cut, @variants[at])
-    and @offers_as_before(cut, @variants[at], demands[at])
+    and @offers_as_before(cut, @variants[at], draft.demands[at])
 
-  claim is_part_of(result, @variants[at]) and @offers_as_before(result, @variants[at], demands[at])
-  claim @is_restored_enough(at, result, cut, shipped, demands)
+  claim is_part_of(result, @variants[at])
+    and @offers_as_before(result, @variants[at], draft.demands[at])
+  claim @is_restored_enough(draft.targets, result, cut, @variants[at], draft.parts)
 
   whole = @variants[at]
-  var part = copy cut, loser: Size? = none
+  var part = copy cut, owner: Size? = none
   spec var count = 0
   for rank, axis in @axes {
     invariant @is_restored(count, part, cut, whole) and @is_restored(rank, part, cut, whole)
 
-    // No range is given back unless the variant took a target without it.
-    invariant every fewer in 0..count { @takes_when_restored(at, fewer, cut, shipped, demands) }
+    // No axis is restored unless the part took a target without it.
+    invariant every fewer in 0..count {
+      @takes_a_target_when_restored(draft.targets, fewer, cut, whole, draft.parts)
+    }
 
     place = whole.qualifiers.find_where(qualifier => qualifier.axis == axis.name) else continue
     if part.qualifiers[place] == whole.qualifiers[place] { continue }
 
-    loser = @losing_owner(at, part, loser, owners, shipped, demands)
-    if loser is none { return part }
+    owner = @owner_taken_from(at, part, owner, draft)
+    if owner is none { return part }
 
     // The axes that were skipped made no difference, so restoring just those wasn't enough either.
-    proof skipped_axes_are_not_enough(self, demands, shipped, at, count, rank, part, cut)
+    proof skipped_axes_are_not_enough(
+      self, draft.targets, draft.parts, count, rank, part, cut, whole,
+    )
 
     spec before = part
     part.qualifiers[place] = whole.qualifiers[place]
@@ -226,42 +250,46 @@ fn Catalog.restored(
   proof all_restored_is_whole(self, part, cut, whole)
 
   // The prover finds these last two steps by itself, but only after a long search.
-  proof a_safe_part_is_restored_enough(self, demands, shipped, at, count, part, cut)
+  proof a_safe_part_is_restored_enough(
+    self,
+    draft.targets,
+    draft.demands[at],
+    draft.parts,
+    count,
+    part,
+    cut,
+    whole,
+  )
   part
 }
 
-// An owner that this part would take a target from. A part that's just been restored on one more
-// axis may still take from the same one, so trying that first saves a search for each axis.
-fn Catalog.losing_owner(
-  self,
-  at: Size,
-  part: Variant,
-  suspect: Size?,
-  owners: [Size],
-  shipped: [Variant],
-  demands: [Demand],
-) -> Size? {
-  proved require @still_serve(shipped, demands) and @has_all_ahead_of(owners, at)
-  proved require is_part_of(part, @variants[at])
-  proved require if suspect is some(owner) { owners.has(owner) }
+// The position of an owner that this part takes a target from, if it takes any. A part may still
+// take from the same one after an axis is restored, so trying that `suspect` first saves a search.
+fn Catalog.owner_taken_from(self, at: Size, part: Variant, suspect: Size?, draft: Draft) -> Size? {
+  proved require @is_ready_to_settle(at, draft) and is_part_of(part, @variants[at])
+  proved require if suspect is some(owner) { draft.settled.has(owner) }
 
-  claim if result is some(owner) { owners.has(owner) }
-  claim (result is not none) == @takes_from_another(at, part, shipped, demands)
+  claim if result is some(owner) { draft.settled.has(owner) }
+  claim (result is not none) == @takes_a_target(draft.targets, part, draft.parts)
 
-  if suspect is some(owner) and @takes_from(part, shipped[owner], demands[owner]) { return owner }
-
-  proof only_those_ahead_can_lose_a_target(self, demands, shipped, at, part)
-  owners.first_where(owner => @takes_from(part, shipped[owner], demands[owner]))
+  proof only_those_ahead_can_lose_a_target(
+    self, draft.targets, draft.demands, draft.parts, at, part,
+  )
+  if suspect is some(owner) and @takes_from(part, owner, draft) { return owner }
+  draft.settled.first_where(owner => @takes_from(part, owner, draft))
 }
 
-// Whether a rival would tie with the owner for one of the owner's targets, and win. A cut never
-// fits better than the whole did, so that's the only way for it to take one.
-fn Catalog.takes_from(self, rival: Variant, owner: Variant, demand: Demand) -> Bool {
-  proved require every wanted in demand { wanted.size == @axes.size }
+// Whether a part takes a target from the owner at one position. A part never fits better than its
+// whole did, so winning a tie is the only way for it to be chosen in the owner's place.
+fn Catalog.takes_from(self, part: Variant, owner: Size, draft: Draft) -> Bool {
+  proved require owner < draft.parts.size and owner < draft.demands.size
+  proved require every wanted in draft.demands[owner] { wanted.size == @axes.size }
 
-  claim result == @takes_a_target_from(rival, owner, demand)
+  claim result == @takes_a_target_from(part, draft.parts[owner], draft.demands[owner])
 
-  demand.any(wanted => @offer_the_same(wanted, rival, owner)) and @breaks_tie_for(rival, owner)
+  rival = draft.parts[owner]
+  draft.demands[owner].any(wanted => @offer_the_same(wanted, part, rival))
+    and @breaks_tie_for(part, rival)
 }
 
 fn Catalog.offer_the_same(self, wanted: [Value], a: Variant, b: Variant) -> Bool {

@@ -19,6 +19,11 @@ spec fn Catalog.is_demand(self, targets: [Environment], variant: Variant, demand
     }
 }
 
+spec fn Catalog.are_demands(self, targets: [Environment], demands: [Demand]) -> Bool {
+  demands.size == @variants.size
+    and every at, demand in demands { @is_demand(targets, @variants[at], demand) }
+}
+
 spec fn are_single(values: [Value]) -> Bool {
   every value in values { value is not :range(_, _) }
 }
@@ -65,31 +70,21 @@ spec fn Catalog.offers_as_before(self, part: Variant, whole: Variant, demand: De
   every wanted in demand { @ties(@axes.size, wanted, part, whole) }
 }
 
-// Whether a rival ties with the owner for one of the owner's targets, and wins that tie.
+// This is `takes_a_target` for a single owner, given that owner's part and its demand.
 spec fn Catalog.takes_a_target_from(self, rival: Variant, owner: Variant, demand: Demand) -> Bool {
   opaque
   @wins_tie(rival, owner) and any wanted in demand { @ties(@axes.size, wanted, rival, owner) }
 }
 
-// Whether each part is the whole variant, or else would take no target from another part.
-spec fn Catalog.take_no_targets(self, parts: [Variant], demands: [Demand]) -> Bool {
-  parts.size == @variants.size and demands.size == @variants.size and every at, part in parts {
-    every owner, demand in demands {
-      at == owner or part == @variants[at] or not @takes_a_target_from(part, parts[owner], demand)
-    }
-  }
-}
-
-spec fn Catalog.takes_from_another(
+// Whether a part can ship beside these others: it's whole, or else it takes no target.
+spec fn Catalog.is_safe(
   self,
-  at: Int,
-  cut: Variant,
+  targets: [Environment],
+  part: Variant,
+  whole: Variant,
   parts: [Variant],
-  demands: [Demand],
 ) -> Bool {
-  parts.size == demands.size and any owner in 0..demands.size {
-    owner != at and @takes_a_target_from(cut, parts[owner], demands[owner])
-  }
+  part == whole or not @takes_a_target(targets, part, parts)
 }
 
 // Whether each variant wins its demand, and its part offers those targets just what it does.
@@ -101,47 +96,32 @@ spec fn Catalog.still_serve(self, parts: [Variant], demands: [Demand]) -> Bool {
     }
 }
 
-// Whether `owners` are other variants than the one at `at`, and include all that beat it in a tie.
-spec fn Catalog.has_all_ahead_of(self, owners: [Size], at: Size) -> Bool {
-  at < @variants.size
-    and (every owner in owners { owner < @variants.size and owner != at })
+// Whether a draft is sound so far, and has settled each variant that's ahead of the one at `at`.
+spec fn Catalog.is_ready_to_settle(self, at: Size, draft: Draft) -> Bool {
+  @are_demands(draft.targets, draft.demands)
+    and @still_serve(draft.parts, draft.demands)
+    and at < @variants.size
+    and (every owner in draft.settled { owner < @variants.size and owner != at })
     and every owner, variant in @variants {
-      if owner != at and @wins_tie(variant, @variants[at]) { owners.has(owner) }
+      if owner != at and @wins_tie(variant, @variants[at]) { draft.settled.has(owner) }
     }
 }
 
-// This is `takes_a_target_when_restored`, in terms of demands.
-spec fn Catalog.takes_when_restored(
-  self,
-  at: Int,
-  count: Int,
-  cut: Variant,
-  parts: [Variant],
-  demands: [Demand],
-) -> Bool {
-  opaque
-  0 <= at < @variants.size and any tried: Variant {
-    @is_restored(count, tried, cut, @variants[at])
-      and @takes_from_another(at, tried, parts, demands)
-  }
-}
-
-// Whether `part` is a cut with just enough of its highest axes whole to take no target.
+// Whether `part` is a cut with just enough of its highest axes restored to be safe.
 spec fn Catalog.is_restored_enough(
   self,
-  at: Int,
+  targets: [Environment],
   part: Variant,
   cut: Variant,
+  whole: Variant,
   parts: [Variant],
-  demands: [Demand],
 ) -> Bool {
   opaque
-  0 <= at < @variants.size
-    and (part == @variants[at] or not @takes_from_another(at, part, parts, demands))
-    and any count in 0..=@axes.size {
-      @is_restored(count, part, cut, @variants[at])
-        and every fewer in 0..count { @takes_when_restored(at, fewer, cut, parts, demands) }
+  @is_safe(targets, part, whole, parts) and any count in 0..=@axes.size {
+    @is_restored(count, part, cut, whole) and every fewer in 0..count {
+      @takes_a_target_when_restored(targets, fewer, cut, whole, parts)
     }
+  }
 }
 
 proof fn a_part_has_the_same_axes(part: Variant, whole: Variant, axis: Axis) {
@@ -316,28 +296,36 @@ proof fn a_safe_rival_still_loses(
 proof fn a_safe_part_is_still_nearest(
   catalog: Catalog,
   shipped: Catalog,
-  demands: [Demand],
+  targets: [Environment],
+  target: Environment,
   owner: Size,
-  wanted: [Value],
 ) {
+  spec count = catalog.axes.size
+  spec wanted = catalog.values_of(target)
+
   require identical(shipped.axes, catalog.axes) and are_parts_of(shipped.variants, catalog.variants)
-  require catalog.take_no_targets(shipped.variants, demands) and owner < demands.size
-  require are_single(wanted) and catalog.is_nearest(wanted, catalog.variants[owner])
-  require any held in demands[owner] { held == wanted }
-  require catalog.ties(catalog.axes.size, wanted, shipped.variants[owner], catalog.variants[owner])
+  require every at, part in shipped.variants {
+    catalog.is_safe(targets, part, catalog.variants[at], shipped.variants)
+  }
+
+  require targets.has(target) and are_single(wanted)
+  require owner < catalog.variants.size and catalog.chooses(target, catalog.variants[owner])
+  require catalog.ties(count, wanted, shipped.variants[owner], catalog.variants[owner])
 
   claim shipped.is_nearest(wanted, shipped.variants[owner])
 
   part = shipped.variants[owner]
-  count = catalog.axes.size
   prove every at, rival in shipped.variants {
     if at != owner and catalog.is_compatible(wanted, rival) {
       catalog.beats(count, wanted, part, rival)
         or (catalog.ties(count, wanted, part, rival) and catalog.wins_tie(part, rival))
     }
   } by {
-    prove rival == catalog.variants[at]
-      or not catalog.takes_a_target_from(rival, part, demands[owner])
+    prove rival.name != catalog.variants[owner].name and part.name == catalog.variants[owner].name
+    prove if catalog.ties(count, wanted, rival, part) and catalog.wins_tie(rival, part) {
+      catalog.takes_a_target(targets, rival, shipped.variants)
+    }
+
     a_safe_rival_still_loses(
       catalog,
       wanted,
@@ -352,13 +340,16 @@ proof fn a_safe_part_is_still_nearest(
 proof fn safe_parts_answer_alike(
   catalog: Catalog,
   shipped: Catalog,
-  demands: [Demand],
   targets: [Environment],
+  demands: [Demand],
   target: Environment,
 ) {
   require identical(shipped.axes, catalog.axes) and are_parts_of(shipped.variants, catalog.variants)
-  require catalog.take_no_targets(shipped.variants, demands)
-  require every at, demand in demands { catalog.is_demand(targets, catalog.variants[at], demand) }
+  require every at, part in shipped.variants {
+    catalog.is_safe(targets, part, catalog.variants[at], shipped.variants)
+  }
+
+  require catalog.are_demands(targets, demands)
   require every at, demand in demands {
     catalog.offers_as_before(shipped.variants[at], catalog.variants[at], demand)
   }
@@ -390,7 +381,7 @@ proof fn safe_parts_answer_alike(
   } by {
     prove catalog.is_demand(targets, variant, demands[at])
     prove any held in demands[at] { held == wanted }
-    a_safe_part_is_still_nearest(catalog, shipped, demands, at, wanted)
+    a_safe_part_is_still_nearest(catalog, shipped, targets, target, at)
   }
 }
 
@@ -489,15 +480,50 @@ proof fn a_part_only_ties_if_its_whole_does(
   }
 }
 
-proof fn only_those_ahead_can_lose_a_target(
+proof fn a_taken_target_is_in_a_demand(
   catalog: Catalog,
+  targets: [Environment],
   demands: [Demand],
   parts: [Variant],
   at: Size,
   rival: Variant,
 ) {
-  require catalog.still_serve(parts, demands) and at < parts.size
-  require is_part_of(rival, catalog.variants[at])
+  require catalog.are_demands(targets, demands) and are_parts_of(parts, catalog.variants)
+  require at < parts.size and rival.name == catalog.variants[at].name
+
+  claim catalog.takes_a_target(targets, rival, parts) == any owner in 0..demands.size {
+    owner != at and catalog.takes_a_target_from(rival, parts[owner], demands[owner])
+  }
+
+  prove every owner, demand in demands {
+    catalog.takes_a_target_from(rival, parts[owner], demand) == any target in targets {
+      catalog.chooses(target, catalog.variants[owner])
+        and catalog.ties(catalog.axes.size, catalog.values_of(target), rival, parts[owner])
+        and catalog.wins_tie(rival, parts[owner])
+    }
+  } by {
+    prove catalog.is_demand(targets, catalog.variants[owner], demand)
+  }
+
+  prove every owner, variant in catalog.variants {
+    every other, part in parts { (part.name == variant.name) == (other == owner) }
+  }
+}
+
+proof fn only_those_ahead_can_lose_a_target(
+  catalog: Catalog,
+  targets: [Environment],
+  demands: [Demand],
+  parts: [Variant],
+  at: Size,
+  rival: Variant,
+) {
+  require catalog.are_demands(targets, demands) and catalog.still_serve(parts, demands)
+  require at < parts.size and is_part_of(rival, catalog.variants[at])
+
+  claim catalog.takes_a_target(targets, rival, parts) == any owner in 0..demands.size {
+    owner != at and catalog.takes_a_target_from(rival, parts[owner], demands[owner])
+  }
 
   claim every owner, demand in demands {
     if catalog.takes_a_target_from(rival, parts[owner], demand) {
@@ -505,6 +531,7 @@ proof fn only_those_ahead_can_lose_a_target(
     }
   }
 
+  a_taken_target_is_in_a_demand(catalog, targets, demands, parts, at, rival)
   prove every owner, demand in demands {
     every wanted in demand {
       if catalog.ties(catalog.axes.size, wanted, rival, parts[owner]) {
@@ -544,19 +571,23 @@ proof fn restoring_the_next_axis(
 
 proof fn skipped_axes_are_not_enough(
   catalog: Catalog,
-  demands: [Demand],
+  targets: [Environment],
   parts: [Variant],
-  at: Size,
   count: Int,
   rank: Int,
   part: Variant,
   cut: Variant,
+  whole: Variant,
 ) {
-  require at < catalog.variants.size and catalog.takes_from_another(at, part, parts, demands)
-  require catalog.is_restored(count, part, cut, catalog.variants[at])
-  require catalog.is_restored(rank, part, cut, catalog.variants[at])
+  require catalog.takes_a_target(targets, part, parts)
+  require catalog.is_restored(count, part, cut, whole)
+    and catalog.is_restored(rank, part, cut, whole)
 
-  claim every fewer in count..=rank { catalog.takes_when_restored(at, fewer, cut, parts, demands) }
+  claim every fewer in count..=rank {
+    catalog.takes_a_target_when_restored(targets, fewer, cut, whole, parts)
+  }
+
+  prove every fewer in count..=rank { catalog.is_restored(fewer, part, cut, whole) }
 }
 
 proof fn all_restored_is_whole(catalog: Catalog, part: Variant, cut: Variant, whole: Variant) {
@@ -567,26 +598,30 @@ proof fn all_restored_is_whole(catalog: Catalog, part: Variant, cut: Variant, wh
 
 proof fn a_safe_part_is_restored_enough(
   catalog: Catalog,
-  demands: [Demand],
+  targets: [Environment],
+  demand: Demand,
   parts: [Variant],
-  at: Size,
   count: Int,
   part: Variant,
   cut: Variant,
+  whole: Variant,
 ) {
-  require at < catalog.variants.size and at < demands.size and 0 <= count <= catalog.axes.size
-  require catalog.offers_as_before(cut, catalog.variants[at], demands[at])
-  require catalog.is_restored(count, part, cut, catalog.variants[at])
-  require every fewer in 0..count { catalog.takes_when_restored(at, fewer, cut, parts, demands) }
-  require part == catalog.variants[at] or not catalog.takes_from_another(at, part, parts, demands)
+  require catalog.offers_as_before(cut, whole, demand)
+  require 0 <= count <= catalog.axes.size and catalog.is_restored(count, part, cut, whole)
+  require every fewer in 0..count {
+    catalog.takes_a_target_when_restored(targets, fewer, cut, whole, parts)
+  }
 
-  claim catalog.offers_as_before(part, catalog.variants[at], demands[at])
-  claim catalog.is_restored_enough(at, part, cut, parts, demands)
+  require catalog.is_safe(targets, part, whole, parts)
+
+  claim catalog.offers_as_before(part, whole, demand)
+  claim catalog.is_restored_enough(targets, part, cut, whole, parts)
 }
 
-// `after` is `before` with a new part for a variant that's no earlier in the order of ties.
+// `after` is `before` with a new part for a variant that isn't ahead of the one at `at`.
 proof fn a_later_part_changes_nothing(
   catalog: Catalog,
+  targets: [Environment],
   demands: [Demand],
   before: [Variant],
   after: [Variant],
@@ -594,27 +629,29 @@ proof fn a_later_part_changes_nothing(
   at: Size,
   cut: Variant,
 ) {
+  require catalog.are_demands(targets, demands)
   require catalog.still_serve(before, demands) and catalog.still_serve(after, demands)
   require changed < after.size and at < after.size
   require every other, part in after { other == changed or part == before[other] }
   require changed == at or not catalog.wins_tie(catalog.variants[changed], catalog.variants[at])
-  require catalog.is_restored_enough(at, after[at], cut, before, demands)
+  require catalog.is_restored_enough(targets, after[at], cut, catalog.variants[at], before)
 
-  claim catalog.is_restored_enough(at, after[at], cut, after, demands)
+  claim catalog.is_restored_enough(targets, after[at], cut, catalog.variants[at], after)
 
+  whole = catalog.variants[at]
   prove every tried: Variant {
-    if is_part_of(tried, catalog.variants[at]) {
-      catalog.takes_from_another(at, tried, after, demands)
-        == catalog.takes_from_another(at, tried, before, demands)
+    if is_part_of(tried, whole) {
+      catalog.takes_a_target(targets, tried, after)
+        == catalog.takes_a_target(targets, tried, before)
     }
   } by {
-    only_those_ahead_can_lose_a_target(catalog, demands, before, at, tried)
-    only_those_ahead_can_lose_a_target(catalog, demands, after, at, tried)
+    only_those_ahead_can_lose_a_target(catalog, targets, demands, before, at, tried)
+    only_those_ahead_can_lose_a_target(catalog, targets, demands, after, at, tried)
   }
 
   prove every fewer in 0..catalog.axes.size {
-    if catalog.takes_when_restored(at, fewer, cut, before, demands) {
-      catalog.takes_when_restored(at, fewer, cut, after, demands)
+    if catalog.takes_a_target_when_restored(targets, fewer, cut, whole, before) {
+      catalog.takes_a_target_when_restored(targets, fewer, cut, whole, after)
     }
   }
 }
@@ -656,35 +693,20 @@ proof fn a_cut_is_cut_to_use(
 proof fn a_restored_cut_ships(
   catalog: Catalog,
   targets: [Environment],
-  demands: [Demand],
+  demand: Demand,
   parts: [Variant],
   at: Size,
   cut: Variant,
 ) {
-  require are_parts_of(parts, catalog.variants) and demands.size == parts.size and at < parts.size
+  require at < parts.size and at < catalog.variants.size
   require every target in targets { catalog.understands(target) }
-  require every owner, demand in demands {
-    catalog.is_demand(targets, catalog.variants[owner], demand)
-  }
-
-  require catalog.is_cut(cut, catalog.variants[at], demands[at])
-  require catalog.is_restored_enough(at, parts[at], cut, parts, demands)
+  require catalog.is_demand(targets, catalog.variants[at], demand)
+  require catalog.is_cut(cut, catalog.variants[at], demand)
+  require catalog.is_restored_enough(targets, parts[at], cut, catalog.variants[at], parts)
 
   claim catalog.ships_trimmed(targets, catalog.variants[at], parts)
 
-  whole = catalog.variants[at]
-  a_cut_is_cut_to_use(catalog, targets, cut, whole, demands[at])
-  prove every tried: Variant {
-    if tried.name == whole.name and catalog.takes_from_another(at, tried, parts, demands) {
-      catalog.takes_a_target(targets, tried, parts)
-    }
-  }
-
-  prove every fewer in 0..catalog.axes.size {
-    if catalog.takes_when_restored(at, fewer, cut, parts, demands) {
-      catalog.takes_a_target_when_restored(targets, fewer, cut, whole, parts)
-    }
-  }
+  a_cut_is_cut_to_use(catalog, targets, cut, catalog.variants[at], demand)
 }
 
 proof fn the_same_choices_lose_the_same_targets(
