@@ -7,6 +7,13 @@ spec fn Catalog.is_all_needed(self, targets: [Environment]) -> Bool {
     and every variant in @variants { @is_needed(targets, variant) }
 }
 
+// Whether `needed` is this catalog, less the variants that no target chooses.
+spec fn Catalog.needs_just(self, targets: [Environment], needed: Catalog) -> Bool {
+  identical(needed.axes, @axes) and every variant: Variant {
+    needed.variants.has(variant) == (@variants.has(variant) and @is_needed(targets, variant))
+  }
+}
+
 // Whether a demand has the values of just those targets that choose a variant.
 spec fn Catalog.is_demand(self, targets: [Environment], variant: Variant, demand: Demand) -> Bool {
   (every target in targets {
@@ -180,12 +187,8 @@ proof fn a_winner_can_be_cut(
 }
 
 proof fn the_needed_serve_as_all_did(catalog: Catalog, needed: Catalog, targets: [Environment]) {
-  require identical(needed.axes, catalog.axes)
+  require catalog.needs_just(targets, needed)
   require every target in targets { catalog.understands(target) }
-  require every variant: Variant {
-    needed.variants.has(variant)
-      == (catalog.variants.has(variant) and catalog.is_needed(targets, variant))
-  }
 
   claim needed.is_all_needed(targets)
 
@@ -392,12 +395,7 @@ proof fn the_needed_stand_in_for_all(
   targets: [Environment],
   target: Environment,
 ) {
-  require identical(needed.axes, catalog.axes)
-  require every variant: Variant {
-    needed.variants.has(variant)
-      == (catalog.variants.has(variant) and catalog.is_needed(targets, variant))
-  }
-
+  require catalog.needs_just(targets, needed)
   require targets.has(target) and needed.answers_alike(shipped, target)
 
   claim catalog.answers_alike(shipped, target)
@@ -737,12 +735,7 @@ proof fn the_needed_choose_as_all_do(
   target: Environment,
   variant: Variant,
 ) {
-  require identical(needed.axes, catalog.axes) and targets.has(target)
-  require every listed: Variant {
-    needed.variants.has(listed)
-      == (catalog.variants.has(listed) and catalog.is_needed(targets, listed))
-  }
-
+  require catalog.needs_just(targets, needed) and targets.has(target)
   require catalog.has_a_choice_if_served(target)
 
   claim needed.chooses(target, variant) == catalog.chooses(target, variant)
@@ -846,12 +839,7 @@ proof fn trimming_the_needed_trims_all(
   shipped: Catalog,
   targets: [Environment],
 ) {
-  require identical(needed.axes, catalog.axes)
-  require every variant: Variant {
-    needed.variants.has(variant)
-      == (catalog.variants.has(variant) and catalog.is_needed(targets, variant))
-  }
-
+  require catalog.needs_just(targets, needed)
   require are_parts_of(shipped.variants, needed.variants)
   require every target in targets { catalog.has_a_choice_if_served(target) }
   require every target in targets { needed.answers_alike(shipped, target) }
