@@ -1,7 +1,13 @@
-// The terms that the claims are written in. They compare whole variants, know nothing of misfits,
-// and are never compiled. `wanted` holds an environment's values, in the order of the axes.
+// The terms that the promises are written in: the claims of the public types and functions, and the
+// laws in proved.stet. The proofs trust these definitions, and those of `accepts`, `prefers` and a
+// few more at the end of policy.stet, which say what a policy means on one axis.
+//
+// They compare whole variants, know nothing of misfits, and are never compiled. `wanted` holds an
+// environment's values, in the order of the axes.
 
 part of variants
+
+// --- Reading qualifiers and names ---
 
 // The value of the first qualifier for an axis. A valid list has no second one.
 spec fn stated(qualifiers: [Qualifier], axis: Axis) -> Value? {
@@ -13,6 +19,37 @@ spec fn first_stated(variants: [Variant], axis: Axis) -> Value? {
   at = try variants.find_where(variant => stated(variant.qualifiers, axis) is not none)
   stated(variants[at].qualifiers, axis)
 }
+
+// An environment's values, in the order of the axes. A valid one leaves none to be filled in.
+spec fn Catalog.values_of(self, environment: [Qualifier]) -> [Value] {
+  @axes.map(axis => stated(environment, axis) else Value.number(0))
+}
+
+spec fn Variant.covers(self, axis: Axis, single: Value) -> Bool {
+  stated(@qualifiers, axis) is some(value) and value.covers(single)
+}
+
+spec fn Catalog.all_names(self) -> [Text] { @variants.map(variant => variant.name) }
+
+// The names of the variants that pass a test, in the catalog's order.
+spec fn Catalog.names_where(self, passes: fn(Variant) -> Bool) -> [Text] {
+  @variants.filter(passes).map(variant => variant.name)
+}
+
+spec fn are_distinct<T: Equal>(items: [T]) -> Bool {
+  every i in 0..items.size {
+    every j in 0..i { items[i] != items[j] }
+  }
+}
+
+spec fn is_repeated(names: [Text], name: Str) -> Bool {
+  any i in 0..names.size {
+    names[i] == name and any j in 0..i { names[j] == name }
+  }
+}
+
+// --- Valid input ---
+// What a catalog and an environment have to be, and what a refusal says of them.
 
 // Whether both are numbers, or both are labels. A range counts as a number.
 spec fn are_comparable(a: Value, b: Value) -> Bool { (a is :label(_)) == (b is :label(_)) }
@@ -34,17 +71,12 @@ spec fn Axis.allows_kind_of(self, variants: [Variant], value: Value) -> Bool {
     }
 }
 
+// Whether `kinds` has the kind of value that each axis allows, or none where it allows either.
 spec fn are_kinds(axes: [Axis], variants: [Variant], kinds: [policy.Kind?]) -> Bool {
   kinds.size == axes.size and every rank, axis in axes {
     every value: Value {
       axis.allows_kind_of(variants, value) == (kinds[rank] is none or kinds[rank] == value.kind())
     }
-  }
-}
-
-spec fn are_distinct<T: Equal>(items: [T]) -> Bool {
-  every i in 0..items.size {
-    every j in 0..i { items[i] != items[j] }
   }
 }
 
@@ -63,15 +95,16 @@ spec fn run_forwards(qualifiers: [Qualifier]) -> Bool {
   }
 }
 
+// Whether an environment is valid: it has a single value of the right kind for each axis.
 spec fn Catalog.understands(self, environment: [Qualifier]) -> Bool {
   are_valid(@axes, @variants, environment)
     and (every qualifier in environment { qualifier.value is not :range(_, _) })
     and every axis in @axes { stated(environment, axis) is not none }
 }
 
-spec fn is_repeated(names: [Text], name: Str) -> Bool {
-  any i in 0..names.size {
-    names[i] == name and any j in 0..i { names[j] == name }
+spec fn is_wrong_kind(axes: [Axis], variants: [Variant], qualifier: Qualifier) -> Bool {
+  any axis in axes {
+    axis.name == qualifier.axis and not axis.allows_kind_of(variants, qualifier.value)
   }
 }
 
@@ -102,18 +135,11 @@ spec fn has_flaw(axes: [Axis], variants: [Variant], qualifiers: [Qualifier], fla
   }
 }
 
-spec fn is_wrong_kind(axes: [Axis], variants: [Variant], qualifier: Qualifier) -> Bool {
-  any axis in axes {
-    axis.name == qualifier.axis and not axis.allows_kind_of(variants, qualifier.value)
-  }
-}
+// --- Fit ---
+// Which variants are compatible, and which of two fits better.
 
 spec fn Axis.offered(self, wanted: Value, variant: Variant) -> Value? {
   policy.offer_of(wanted, stated(variant.qualifiers, self))
-}
-
-spec fn Axis.due_setting(self, environment: [Qualifier], variant: Variant) -> Qualifier? {
-  Qualifier { axis: @name, value: try @offered(try stated(environment, self), variant) }
 }
 
 spec fn Catalog.is_compatible(self, wanted: [Value], variant: Variant) -> Bool {
@@ -146,6 +172,9 @@ spec fn Catalog.beats(self, count: Int, wanted: [Value], a: Variant, b: Variant)
   }
 }
 
+// --- Breaking a tie ---
+// By span, and then by name.
+
 spec fn Axis.stated_span(self, variant: Variant) -> Int {
   :range(low, high) = stated(variant.qualifiers, self) else return 0
   high - low
@@ -171,6 +200,10 @@ spec fn Catalog.wins_tie(self, a: Variant, b: Variant) -> Bool {
   @is_narrower(@axes.size, a, b) or (@have_equal_spans(@axes.size, a, b) and a.name <= b.name)
 }
 
+// --- The choice and its settings ---
+
+// Whether a variant is the one to choose: it's compatible, and against each other that is, it fits
+// better or else wins the tie.
 spec fn Catalog.is_nearest(self, wanted: [Value], chosen: Variant) -> Bool {
   @variants.has(chosen) and @is_compatible(wanted, chosen) and every rival in @variants {
     if @is_compatible(wanted, rival) {
@@ -180,30 +213,39 @@ spec fn Catalog.is_nearest(self, wanted: [Value], chosen: Variant) -> Bool {
   }
 }
 
+spec fn Catalog.chooses(self, environment: [Qualifier], variant: Variant) -> Bool {
+  @is_nearest(@values_of(environment), variant)
+}
+
+spec fn Axis.due_setting(self, environment: [Qualifier], variant: Variant) -> Qualifier? {
+  Qualifier { axis: @name, value: try @offered(try stated(environment, self), variant) }
+}
+
+// --- The explanation ---
+
+// The rank of the highest axis on which a variant is incompatible.
+spec fn Catalog.conflict(self, wanted: [Value], variant: Variant) -> Int? {
+  if wanted.size != @axes.size { return none }
+
+  range_list(0, @axes.size).find_where(rank => {
+    not @axes[rank].policy.accepts(wanted[rank], @axes[rank].offered(wanted[rank], variant))
+  })
+}
+
+spec fn Catalog.blame(self, wanted: [Value], variant: Variant) -> Rejection? {
+  claim if wanted.size == @axes.size { (result is none) == @is_compatible(wanted, variant) }
+
+  rank = try @conflict(wanted, variant)
+  offered = try stated(variant.qualifiers, @axes[rank])
+  Rejection { variant: variant.name, axis: @axes[rank].name, wanted: wanted[rank], offered }
+}
+
 // Whether a variant is still in the running after `count` rounds: it's compatible, and no
 // compatible variant beats it on those axes.
 spec fn Catalog.leads(self, count: Int, wanted: [Value], variant: Variant) -> Bool {
   @is_compatible(wanted, variant) and every rival in @variants {
     not (@is_compatible(wanted, rival) and @beats(count, wanted, rival, variant))
   }
-}
-
-// Whether a variant lasts through every round, and no other that does is narrower.
-spec fn Catalog.is_narrowest(self, wanted: [Value], variant: Variant) -> Bool {
-  @leads(@axes.size, wanted, variant) and every rival in @variants {
-    not (@leads(@axes.size, wanted, rival) and @is_narrower(@axes.size, rival, variant))
-  }
-}
-
-spec fn Catalog.loses_by_span(self, wanted: [Value], variant: Variant) -> Bool {
-  @leads(@axes.size, wanted, variant) and not @is_narrowest(wanted, variant)
-}
-
-spec fn Catalog.all_names(self) -> [Text] { @variants.map(variant => variant.name) }
-
-// The names of the variants that pass a test, in the catalog's order.
-spec fn Catalog.names_where(self, passes: fn(Variant) -> Bool) -> [Text] {
-  @variants.filter(passes).map(variant => variant.name)
 }
 
 spec fn Catalog.is_round(self, wanted: [Value], rank: Int, round: Round) -> Bool {
@@ -223,6 +265,17 @@ spec fn Catalog.is_round(self, wanted: [Value], rank: Int, round: Round) -> Bool
     }
 }
 
+// Whether a variant lasts through every round, and no other that does is narrower.
+spec fn Catalog.is_narrowest(self, wanted: [Value], variant: Variant) -> Bool {
+  @leads(@axes.size, wanted, variant) and every rival in @variants {
+    not (@leads(@axes.size, wanted, rival) and @is_narrower(@axes.size, rival, variant))
+  }
+}
+
+spec fn Catalog.loses_by_span(self, wanted: [Value], variant: Variant) -> Bool {
+  @leads(@axes.size, wanted, variant) and not @is_narrowest(wanted, variant)
+}
+
 // Whether there's a tiebreak just when some variant loses only by its spans, with the right names.
 spec fn Catalog.is_tiebreak(self, wanted: [Value], shown: Tiebreak?) -> Bool {
   losers = @names_where(variant => @loses_by_span(wanted, variant))
@@ -232,104 +285,10 @@ spec fn Catalog.is_tiebreak(self, wanted: [Value], shown: Tiebreak?) -> Bool {
     and tiebreak.kept == @names_where(variant => @is_narrowest(wanted, variant))
 }
 
-// The rank of the highest axis on which a variant is incompatible.
-spec fn Catalog.conflict(self, wanted: [Value], variant: Variant) -> Int? {
-  if wanted.size != @axes.size { return none }
-
-  range_list(0, @axes.size).find_where(rank => {
-    not @axes[rank].policy.accepts(wanted[rank], @axes[rank].offered(wanted[rank], variant))
-  })
-}
-
-spec fn Catalog.blame(self, wanted: [Value], variant: Variant) -> Rejection? {
-  claim if wanted.size == @axes.size { (result is none) == @is_compatible(wanted, variant) }
-
-  rank = try @conflict(wanted, variant)
-  offered = try stated(variant.qualifiers, @axes[rank])
-  Rejection { variant: variant.name, axis: @axes[rank].name, wanted: wanted[rank], offered }
-}
-
-spec fn is_ascending(positions: [Size]) -> Bool {
-  every i in 0..positions.size {
-    every j in 0..i { positions[j] < positions[i] }
-  }
-}
-
-// Whether these are the positions of just the variants that pass a test, in order.
-spec fn selects(positions: [Size], variants: [Variant], passes: fn(Variant) -> Bool) -> Bool {
-  is_ascending(positions)
-    and (every at in positions { at < variants.size })
-    and every at, variant in variants { positions.has(at) == passes(variant) }
-}
-
-// What holds after `count` rounds. Those in the stage tie so far, and beat every other variant
-// that's compatible. It's only empty if none is.
-spec fn Catalog.is_stage(self, wanted: [Value], count: Int, stage: [Size]) -> Bool {
-  (every at in stage {
-    at < @variants.size and @is_compatible(wanted, @variants[at])
-  })
-    and (if @serves(wanted) { stage.size > 0 })
-    and every at in stage {
-      every other, rival in @variants {
-        if @is_compatible(wanted, rival) {
-          if stage.has(other) {
-            @ties(count, wanted, @variants[at], rival)
-          } else {
-            @beats(count, wanted, @variants[at], rival)
-          }
-        }
-      }
-    }
-}
-
-// Whether `kept` has just those contenders that are nearest on one axis.
-spec fn Catalog.keeps_the_nearest(
-  self,
-  contenders: [Size],
-  axis: Axis,
-  wanted: Value,
-  kept: [Size],
-) -> Bool {
-  (if contenders.size > 0 { kept.size > 0 }) and every at in kept {
-    contenders.has(at) and at < @variants.size and every other, rival in @variants {
-      if kept.has(other) {
-        axis.offered(wanted, @variants[at]) == axis.offered(wanted, rival)
-      } else if contenders.has(other) {
-        axis.prefers(wanted, @variants[at], rival)
-      } else {
-        true
-      }
-    }
-  }
-}
-
-// What holds once spans have been compared on `count` axes. Those that are kept have equal spans
-// so far, and narrower than every other finalist.
-spec fn Catalog.is_span_stage(self, finalists: [Size], count: Int, kept: [Size]) -> Bool {
-  (if finalists.size > 0 { kept.size > 0 }) and every at in kept {
-    finalists.has(at) and at < @variants.size and every other, rival in @variants {
-      if kept.has(other) {
-        @have_equal_spans(count, @variants[at], rival)
-      } else if finalists.has(other) {
-        @is_narrower(count, @variants[at], rival)
-      } else {
-        true
-      }
-    }
-  }
-}
+// --- Targets and plans ---
 
 spec fn has_one_of_each(options: [List<Qualifier>], environment: [Qualifier]) -> Bool {
   environment.size == options.size and every at, choices in options { choices.has(environment[at]) }
-}
-
-// An environment's values, in the order of the axes. A valid one leaves none to be filled in.
-spec fn Catalog.values_of(self, environment: [Qualifier]) -> [Value] {
-  @axes.map(axis => stated(environment, axis) else Value.number(0))
-}
-
-spec fn Catalog.chooses(self, environment: [Qualifier], variant: Variant) -> Bool {
-  @is_nearest(@values_of(environment), variant)
 }
 
 spec fn Catalog.is_needed(self, targets: [Environment], variant: Variant) -> Bool {
@@ -341,11 +300,8 @@ spec fn Catalog.is_ever_narrowest(self, targets: [Environment], variant: Variant
   any target in targets { @is_narrowest(@values_of(target), variant) }
 }
 
-spec fn Catalog.has_a_choice_if_served(self, environment: [Qualifier]) -> Bool {
-  if @serves(@values_of(environment)) {
-    any variant in @variants { @chooses(environment, variant) }
-  }
-}
+// --- Trimming ---
+// trimming.stet explains the words.
 
 // Whether `part` is the same single value as `whole`, or a range inside that range.
 spec fn lies_within(part: Value, whole: Value) -> Bool {
@@ -382,10 +338,6 @@ spec fn Catalog.answers_alike(self, other: Catalog, environment: [Qualifier]) ->
         }
       }
     }
-}
-
-spec fn Variant.covers(self, axis: Axis, single: Value) -> Bool {
-  stated(@qualifiers, axis) is some(value) and value.covers(single)
 }
 
 // Whether some target chooses a variant, and has this number as its setting on an axis.
