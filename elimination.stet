@@ -193,27 +193,3 @@ fn Axis.misfit(self, wanted: Value, variant: Variant) -> policy.Misfit? {
 fn Axis.misfit_of_contender(self, wanted: Value, variant: Variant) -> policy.Misfit {
   @misfit(wanted, variant) else panic("incompatible variants have been removed")
 }
-
-// Being narrower never beats a better fit. However wide a rival is, if it ties on the higher axes,
-// then nothing that it covers on the next is nearer than what the chosen variant offers.
-pub proof fn a_better_fit_never_loses(
-  catalog: Catalog,
-  environment: [Qualifier],
-  rival: Variant,
-  rank: Size,
-  other: Value,
-) {
-  require catalog.understands(environment) and catalog.variants.has(rival)
-  require rank < catalog.axes.size
-
-  spec wanted = catalog.wanted_values(environment)
-  spec axis = catalog.axes[rank]
-  claim if catalog.choose(environment) is some(chosen)
-      and catalog.is_compatible(wanted, rival)
-      and catalog.ties(rank, wanted, chosen, rival)
-      and stated(rival.qualifiers, axis) is some(value)
-      and value.covers(other)
-      and axis.policy.accepts(wanted[rank], other) {
-    not axis.policy.prefers(wanted[rank], other, axis.offered(wanted[rank], chosen))
-  }
-}

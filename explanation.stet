@@ -207,62 +207,3 @@ pub Explanation is Shown {
     (lines + [verdict]).join("\n")
   }
 }
-
-// Nobody is given a variant, and then told that it was ruled out.
-pub proof fn the_choice_is_never_ruled_out(catalog: Catalog, environment: [Qualifier]) {
-  claim if catalog.explain(environment) returns shown
-      and catalog.choose(environment) returns some(chosen) {
-    (every rejection in shown.incompatible { rejection.variant != chosen.name })
-      and (every round in shown.rounds {
-        round.kept.has(chosen.name) and not round.dropped.has(chosen.name)
-      })
-      and if shown.narrowest is some(tiebreak) {
-        tiebreak.kept.has(chosen.name) and not tiebreak.dropped.has(chosen.name)
-      }
-  }
-
-  if catalog.explain(environment) returns shown
-      and catalog.choose(environment) returns some(chosen) {
-    wanted = catalog.wanted_values(environment)
-    the_compatible_are_not_blamed(catalog, wanted, chosen)
-    prove every rank, round in shown.rounds {
-      round.kept.has(chosen.name) and not round.dropped.has(chosen.name)
-    } by {
-      the_nearest_always_leads(catalog, wanted, rank + 1, chosen)
-      a_round_names_its_variants(catalog, wanted, rank, round, chosen)
-    }
-
-    if shown.narrowest is some(tiebreak) {
-      a_tiebreak_names_its_variants(catalog, wanted, tiebreak, chosen)
-    }
-  }
-}
-
-// Whoever asks why a variant wasn't chosen finds an answer.
-pub proof fn no_variant_vanishes(catalog: Catalog, environment: [Qualifier], variant: Variant) {
-  require catalog.variants.has(variant)
-
-  claim if catalog.explain(environment) returns shown and shown.chosen != variant.name {
-    (any rejection in shown.incompatible { rejection.variant == variant.name })
-      or (any round in shown.rounds { round.dropped.has(variant.name) })
-      or (shown.narrowest is some(tiebreak) and tiebreak.dropped.has(variant.name))
-      or shown.tied.has(variant.name)
-  }
-
-  if catalog.explain(environment) returns shown and shown.chosen != variant.name {
-    wanted = catalog.wanted_values(environment)
-
-    // A variant that's neither rejected nor a finalist has to have lost some round.
-    if catalog.blame(wanted, variant) is none
-        and not catalog.leads(catalog.axes.size, wanted, variant) {
-      rank = catalog.losing_round(catalog.axes.size, wanted, variant)
-      a_round_names_its_variants(catalog, wanted, rank, shown.rounds[rank], variant)
-    }
-
-    // A finalist is either tied, or loses by its spans.
-    prove if catalog.is_narrowest(wanted, variant) { shown.tied.has(variant.name) }
-    if shown.narrowest is some(tiebreak) {
-      a_tiebreak_names_its_variants(catalog, wanted, tiebreak, variant)
-    }
-  }
-}

@@ -227,44 +227,3 @@ internal proof fn misfits_follow_the_policy(policy: Policy, wanted: Value, a: Va
       and (x == y) == (offer_of(wanted, a) == offer_of(wanted, b))
   }
 }
-
-// Of all that a value covers, it offers the one that the policy would try first. So if the policy
-// refuses that one, it refuses them all.
-pub proof fn a_range_offers_its_best(policy: Policy, wanted: Value, value: Value, other: Value) {
-  require wanted is not :range(_, _)
-
-  claim if value.covers(other) and policy.accepts(wanted, other) {
-    offer_of(wanted, value) is some(offer)
-      and value.covers(offer)
-      and policy.accepts(wanted, offer)
-      and (offer == other or policy.prefers(wanted, offer, other))
-  }
-}
-
-// The next three hold whatever `accepts` and `prefers` say, so a slip that's made both there and in
-// the code can't hide from them.
-
-// Nobody gets a stand-in when the value that they wanted is there.
-pub proof fn the_wanted_value_is_never_passed_over(policy: Policy, wanted: Value, other: Value?) {
-  require offer_of(wanted, other) != wanted
-
-  claim policy.misfit(wanted, wanted) is some(best)
-    and (if policy.misfit(wanted, other) is some(rival) { best < rival })
-}
-
-// Nor when a range covers it.
-pub proof fn a_covered_number_fits_perfectly(policy: Policy, wanted: Int, low: Int, high: Int) {
-  require low <= wanted <= high
-
-  claim policy.misfit(:number(wanted), Value.range(low, high))
-    == policy.misfit(:number(wanted), Value.number(wanted))
-}
-
-// Nobody who wants 24 gets 64 when there's a 32, or 8 when there's a 16.
-pub proof fn a_search_never_skips_a_number(policy: Policy, wanted: Int, near: Int, far: Int) {
-  require wanted < near < far or far < near < wanted
-
-  claim if policy.misfit(:number(wanted), Value.number(far)) is some(worse) {
-    policy.misfit(:number(wanted), Value.number(near)) is some(better) and better < worse
-  }
-}

@@ -139,7 +139,7 @@ spec fn has_flaw(axes: [Axis], variants: [Variant], qualifiers: [Qualifier], fla
 // Which variants are compatible, and which of two fits better.
 
 spec fn Axis.offered(self, wanted: Value, variant: Variant) -> Value? {
-  policy.offer_of(wanted, stated(variant.qualifiers, self))
+  offer_of(wanted, stated(variant.qualifiers, self))
 }
 
 spec fn Catalog.is_compatible(self, wanted: [Value], variant: Variant) -> Bool {

@@ -31,26 +31,3 @@ fn Axis.setting(self, environment: [Qualifier], variant: Variant) -> Qualifier? 
   wanted = value_on(environment, @name) else panic("an environment gives every axis")
   Qualifier { axis: @name, value: try @offer(wanted, variant) }
 }
-
-// The renderer is never told to use a value that the variant lacks, that the policy rules out, or
-// that's further off than it has to be. This doesn't go by what a range is said to offer.
-pub proof fn a_setting_is_the_best_that_is_covered(
-  catalog: Catalog,
-  environment: [Qualifier],
-  setting: Qualifier,
-  other: Value,
-) {
-  claim if catalog.choose_with_settings(environment) returns some(choice)
-      and choice.settings.has(setting) {
-    any axis in catalog.axes {
-      axis.name == setting.axis
-        and stated(environment, axis) is some(wanted)
-        and stated(choice.variant.qualifiers, axis) is some(value)
-        and value.covers(setting.value)
-        and axis.policy.accepts(wanted, setting.value)
-        and if value.covers(other) and axis.policy.accepts(wanted, other) {
-          other == setting.value or axis.policy.prefers(wanted, setting.value, other)
-        }
-    }
-  }
-}

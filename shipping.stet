@@ -216,120 +216,3 @@ pub fn Catalog.without(self, names: [Text]) -> Catalog fails UnknownVariant {
   kinds = kinds_of(@axes, variants)
   Catalog { axes: @axes, variants, kinds }
 }
-
-// Removing any variants but the chosen one leaves the choice as it was.
-pub proof fn only_the_chosen_variant_matters(
-  catalog: Catalog,
-  names: [Text],
-  environment: [Qualifier],
-) {
-  require catalog.understands(environment)
-  require every name in names { catalog.all_names().has(name) }
-  require if catalog.choose(environment) is some(chosen) { not names.has(chosen.name) }
-
-  claim catalog.without(names).choose(environment) == catalog.choose(environment)
-
-  smaller = catalog.without(names)
-  fewer_variants_allow_no_fewer_kinds(catalog, smaller, environment)
-  wanted = catalog.values_of(environment)
-  prove catalog.wanted_values(environment) == wanted
-  prove smaller.wanted_values(environment) == wanted
-  if catalog.choose(environment) is some(before) {
-    prove smaller.is_nearest(wanted, before)
-    if smaller.choose(environment) is some(after) {
-      only_one_is_nearest(smaller, wanted, before, after)
-    }
-  }
-}
-
-// Nobody deletes a file without being told that it fits some target just as well as the one that's
-// chosen, and is just as narrow. Nor are they told so of any other.
-pub proof fn a_loss_by_name_is_never_hidden(
-  catalog: Catalog,
-  targets: [Environment],
-  variant: Variant,
-) {
-  require catalog.variants.has(variant)
-
-  spec count = catalog.axes.size
-  claim if catalog.plan(targets) returns plan {
-    plan.lost_by_name.has(variant.name)
-      == (plan.unneeded.has(variant.name) and any target in targets {
-        any chosen in catalog.variants {
-          catalog.chooses(target, chosen)
-            and catalog.ties(count, catalog.values_of(target), variant, chosen)
-            and catalog.have_equal_spans(count, variant, chosen)
-        }
-      })
-  }
-
-  if catalog.plan(targets) returns made {
-    the_needed_are_the_chosen(catalog, targets)
-    a_name_stands_for_its_variant(catalog, variant, listed => {
-      not made.needed.has(listed.name) and catalog.is_ever_narrowest(targets, listed)
-    })
-
-    prove every target in targets {
-      catalog.is_narrowest(catalog.values_of(target), variant) == any chosen in catalog.variants {
-        catalog.chooses(target, chosen)
-          and catalog.ties(count, catalog.values_of(target), variant, chosen)
-          and catalog.have_equal_spans(count, variant, chosen)
-      }
-    } by {
-      the_narrowest_match_the_choice(catalog, target, variant)
-    }
-  }
-}
-
-// A plan tells of just the ties that its targets' explanations show.
-pub proof fn a_plan_agrees_with_the_explanations(
-  catalog: Catalog,
-  targets: [Environment],
-  name: Text,
-) {
-  // Once the plan has accepted a target, these can only fail to return if memory runs out.
-  claim if catalog.plan(targets) returns plan and every target in targets {
-    catalog.choose(target) returns _ and catalog.explain(target) returns _
-  } {
-    plan.lost_by_name.has(name)
-      == (plan.unneeded.has(name)
-        and any target in targets { catalog.explain(target).tied.has(name) })
-  }
-
-  if catalog.plan(targets) returns made
-      and catalog.variants.first_where(listed => listed.name == name) is some(variant) {
-    the_needed_are_the_chosen(catalog, targets)
-    a_name_stands_for_its_variant(catalog, variant, listed => {
-      not made.needed.has(listed.name) and catalog.is_ever_narrowest(targets, listed)
-    })
-
-    prove every target in targets {
-      if catalog.choose(target) returns _
-          and catalog.explain(target) returns shown
-          and not made.needed.has(name) {
-        shown.tied.has(name) == catalog.is_narrowest(catalog.values_of(target), variant)
-      }
-    } by {
-      an_explanation_names_its_ties(catalog, target, variant)
-    }
-  }
-}
-
-// No variant is passed over, or called unneeded, because a number was compared with a label. This
-// looks at every qualifier under every policy, and doesn't go by which variant sets a kind.
-pub proof fn no_number_meets_a_label(
-  catalog: Catalog,
-  environment: Environment,
-  targets: [Environment],
-  variant: Variant,
-) {
-  require catalog.variants.has(variant)
-
-  spec is_like_for_like = have_like_kinds(environment, variant.qualifiers)
-  claim if catalog.choose(environment) returns _ { is_like_for_like }
-  claim if catalog.choose_with_settings(environment) returns _ { is_like_for_like }
-  claim if catalog.explain(environment) returns _ { is_like_for_like }
-  claim if catalog.plan(targets) returns _ and targets.has(environment) { is_like_for_like }
-
-  valid_lists_have_like_kinds(catalog.axes, catalog.variants, environment, variant)
-}

@@ -303,75 +303,3 @@ fn Catalog.offer_the_same(self, wanted: [Value], a: Variant, b: Variant) -> Bool
 
   true
 }
-
-// The app can use the trimmed catalog in place of the full one.
-pub proof fn trimming_changes_no_choice(
-  catalog: Catalog,
-  targets: [Environment],
-  target: Environment,
-) {
-  require targets.has(target)
-
-  claim if catalog.trimmed(targets) returns shipped {
-    shipped.choose(target)?.name == catalog.choose(target)?.name
-      and shipped.choose_with_settings(target)?.settings
-        == catalog.choose_with_settings(target)?.settings
-  }
-
-  if catalog.trimmed(targets) returns trimmed {
-    alike_answers_are_the_same(catalog, trimmed, target)
-  }
-}
-
-// The next two don't go by how a range is said to be trimmed.
-
-// No font is said to have a weight that it never had.
-pub proof fn trimming_covers_nothing_new(
-  catalog: Catalog,
-  targets: [Environment],
-  before: Variant,
-  after: Variant,
-  axis: Axis,
-  value: Value,
-) {
-  require catalog.variants.has(before) and after.name == before.name
-
-  claim if catalog.trimmed(targets) returns shipped
-      and shipped.variants.has(after)
-      and after.covers(axis, value) {
-    before.covers(axis, value)
-  }
-
-  if catalog.trimmed(targets) returns trimmed and trimmed.variants.has(after) {
-    a_part_has_the_same_axes(after, before, axis)
-  }
-}
-
-// No font loses a weight that a target is drawn at.
-pub proof fn trimming_loses_no_setting(
-  catalog: Catalog,
-  targets: [Environment],
-  target: Environment,
-  after: Variant,
-  axis: Axis,
-  setting: Qualifier,
-) {
-  require targets.has(target) and catalog.axes.has(axis) and setting.axis == axis.name
-
-  claim if catalog.trimmed(targets) returns shipped
-      and shipped.variants.has(after)
-      and catalog.choose_with_settings(target) returns some(choice)
-      and choice.variant.name == after.name
-      and choice.settings.has(setting) {
-    after.covers(axis, setting.value)
-  }
-
-  if catalog.trimmed(targets) returns trimmed
-      and trimmed.variants.has(after)
-      and catalog.choose_with_settings(target) returns some(made)
-      and made.variant.name == after.name
-      and made.settings.has(setting) {
-    prove catalog.wanted_values(target) == catalog.values_of(target)
-    a_part_covers_the_setting(catalog, trimmed, target, made.variant, after, setting, axis)
-  }
-}

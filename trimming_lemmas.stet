@@ -202,11 +202,11 @@ spec fn Catalog.spans_the_settings(
   @axes.find_where(axis => axis.name == qualifier.axis) is some(rank)
     and (every wanted in demand {
       wanted.size == @axes.size
-        and policy.offer_of(wanted[rank], whole) is some(:number(setting))
+        and offer_of(wanted[rank], whole) is some(:number(setting))
         and low <= setting <= high
     })
-    and (any wanted in demand { policy.offer_of(wanted[rank], whole) == Value.number(low) })
-    and any wanted in demand { policy.offer_of(wanted[rank], whole) == Value.number(high) }
+    and (any wanted in demand { offer_of(wanted[rank], whole) == Value.number(low) })
+    and any wanted in demand { offer_of(wanted[rank], whole) == Value.number(high) }
 }
 
 spec fn Catalog.is_cut(self, cut: Variant, whole: Variant, demand: Demand) -> Bool {

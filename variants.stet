@@ -13,10 +13,11 @@ part combinations
 part shipping
 part trimming
 part rules
+part proved
 part lemmas
 part trimming_lemmas
 
-import ./policy
+import ./policy { offer_of }
 import ./quoting
 
 pub type Value = policy.Value
@@ -267,16 +268,4 @@ fn first_flaw(axes: [Axis], kinds: [policy.Kind?], qualifiers: [Qualifier]) -> F
   }
 
   none
-}
-
-// It makes no difference to a catalog how it was made.
-pub proof fn only_axes_and_variants_matter(a: Catalog, b: Catalog) {
-  require identical(a.axes, b.axes) and a.variants == b.variants
-
-  claim a == b
-
-  prove every rank, axis in a.axes { a.kinds[rank] == b.kinds[rank] } by {
-    prove axis.allows_kind_of(a.variants, :number(0)) == axis.allows_kind_of(b.variants, :number(0))
-    prove axis.allows_kind_of(a.variants, :label("")) == axis.allows_kind_of(b.variants, :label(""))
-  }
 }
