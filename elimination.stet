@@ -16,6 +16,8 @@ pub fn Catalog.choose(self, environment: [Qualifier]) -> read Variant? fails Fla
   claim terminates
   claim succeeds == @understands(environment)
   claim if fails Flaw(flaw) { has_flaw(@axes, @variants, environment, flaw) }
+
+  // Rule 1 and rule 2: the choice is compatible and the nearest, and there's one if any can be.
   claim if succeeds {
     if result is some(chosen) {
       @is_nearest(@wanted_values(environment), chosen)

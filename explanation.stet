@@ -37,6 +37,8 @@ pub fn Catalog.explain(self, environment: [Qualifier]) -> Explanation fails Flaw
   claim terminates
   claim succeeds == @understands(environment)
   claim if fails Flaw(flaw) { has_flaw(@axes, @variants, environment, flaw) }
+
+  // Rule 5: it ends in the same choice, and each round keeps just the variants that lead so far.
   claim if succeeds { result.chosen == @choose(environment)?.name }
   claim if succeeds {
     result.rounds.size == (if @serves(@wanted_values(environment)) { @axes.size } else { 0 })

@@ -131,7 +131,7 @@ fn font_weight_pass(wanted: Int, offered: Int) -> Int {
 }
 
 // The rest of this file says what each policy means without distances or passes. Claims are written
-// in these terms, which are never compiled.
+// in these terms, which are never compiled. The laws about them are at the top of proved.stet.
 
 // Only a value's kind matters, so no number is too large or too small, and no label is too odd.
 internal spec fn Policy.allows_kind_of(self, value: Value) -> Bool {

@@ -47,8 +47,9 @@ pub proof fn a_search_never_skips_a_number(policy: Policy, wanted: Int, near: In
 
 // --- The choice and its settings ---
 
-// Being narrower never beats a better fit. However wide a rival is, if it ties on the higher axes,
-// then nothing that it covers on the next is nearer than what the chosen variant offers.
+// Rule 2: being narrower never beats a better fit. However wide a rival is, if it ties on the
+// higher axes, then nothing that it covers on the next is nearer than what the chosen variant
+// offers.
 pub proof fn a_better_fit_never_loses(
   catalog: Catalog,
   environment: [Qualifier],
@@ -71,8 +72,9 @@ pub proof fn a_better_fit_never_loses(
   }
 }
 
-// No variant is passed over, or called unneeded, because a number was compared with a label. This
-// looks at every qualifier under every policy, and doesn't go by which variant sets a kind.
+// Rule 3: no variant is passed over, or called unneeded, because a number was compared with a
+// label. This looks at every qualifier under every policy, and doesn't go by which variant sets a
+// kind.
 pub proof fn no_number_meets_a_label(
   catalog: Catalog,
   environment: Environment,
@@ -90,8 +92,8 @@ pub proof fn no_number_meets_a_label(
   valid_lists_have_like_kinds(catalog.axes, catalog.variants, environment, variant)
 }
 
-// The renderer is never told to use a value that the variant lacks, that the policy rules out, or
-// that's further off than it has to be. This doesn't go by what a range is said to offer.
+// Rule 4: the renderer is never told to use a value that the variant lacks, that the policy rules
+// out, or that's further off than it has to be. This doesn't go by what a range is said to offer.
 pub proof fn a_setting_is_the_best_that_is_covered(
   catalog: Catalog,
   environment: [Qualifier],
@@ -115,7 +117,7 @@ pub proof fn a_setting_is_the_best_that_is_covered(
 
 // --- The explanation ---
 
-// Nobody is given a variant, and then told that it was ruled out.
+// Rule 5: nobody is given a variant, and then told that it was ruled out.
 pub proof fn the_choice_is_never_ruled_out(catalog: Catalog, environment: [Qualifier]) {
   claim if catalog.explain(environment) returns shown
       and catalog.choose(environment) returns some(chosen) {
@@ -145,7 +147,7 @@ pub proof fn the_choice_is_never_ruled_out(catalog: Catalog, environment: [Quali
   }
 }
 
-// Whoever asks why a variant wasn't chosen finds an answer.
+// Rule 5: whoever asks why a variant wasn't chosen finds an answer.
 pub proof fn no_variant_vanishes(catalog: Catalog, environment: [Qualifier], variant: Variant) {
   require catalog.variants.has(variant)
 
@@ -176,8 +178,8 @@ pub proof fn no_variant_vanishes(catalog: Catalog, environment: [Qualifier], var
 
 // --- The plan ---
 
-// Nobody deletes a file without being told that it fits some target just as well as the one that's
-// chosen, and is just as narrow. Nor are they told so of any other.
+// Rule 8: nobody deletes a file without being told that it fits some target just as well as the one
+// that's chosen, and is just as narrow. Nor are they told so of any other.
 pub proof fn a_loss_by_name_is_never_hidden(
   catalog: Catalog,
   targets: [Environment],
@@ -215,7 +217,7 @@ pub proof fn a_loss_by_name_is_never_hidden(
   }
 }
 
-// A plan tells of just the ties that its targets' explanations show.
+// Rule 8: a plan tells of just the ties that its targets' explanations show.
 pub proof fn a_plan_agrees_with_the_explanations(
   catalog: Catalog,
   targets: [Environment],
@@ -276,7 +278,8 @@ pub proof fn only_the_chosen_variant_matters(
   }
 }
 
-// Removing the variants reported as unneeded changes no target environment's choice or settings.
+// Rule 10: removing the variants reported as unneeded changes no target environment's choice or
+// settings.
 pub proof fn unneeded_variants_can_go(
   catalog: Catalog,
   targets: [Environment],
@@ -321,7 +324,7 @@ pub proof fn a_smaller_catalog_is_as_new(catalog: Catalog, names: [Text]) {
 // --- Trimming ---
 // The two for rule 11 don't go by how a range is said to be trimmed.
 
-// The app can use the trimmed catalog in place of the full one.
+// Rule 10: the app can use the trimmed catalog in place of the full one.
 pub proof fn trimming_changes_no_choice(
   catalog: Catalog,
   targets: [Environment],
@@ -340,7 +343,7 @@ pub proof fn trimming_changes_no_choice(
   }
 }
 
-// No font is said to have a weight that it never had.
+// Rule 11: no font is said to have a weight that it never had.
 pub proof fn trimming_covers_nothing_new(
   catalog: Catalog,
   targets: [Environment],
@@ -362,7 +365,7 @@ pub proof fn trimming_covers_nothing_new(
   }
 }
 
-// No font loses a weight that a target is drawn at.
+// Rule 11: no font loses a weight that a target is drawn at.
 pub proof fn trimming_loses_no_setting(
   catalog: Catalog,
   targets: [Environment],

@@ -32,6 +32,8 @@ pub NoTargets is Shown {
 pub fn Catalog.plan(self, targets: [Environment]) -> Plan fails BadTarget | NoTargets {
   claim never panics
   claim terminates
+
+  // Rule 6: a plan that succeeds has at least one target.
   claim succeeds == (targets.size > 0 and every target in targets { @understands(target) })
   claim (fails NoTargets) == (targets.size == 0)
   claim if fails BadTarget { position, flaw } {
@@ -40,6 +42,7 @@ pub fn Catalog.plan(self, targets: [Environment]) -> Plan fails BadTarget | NoTa
       and every earlier in targets[..position] { @understands(earlier) }
   }
 
+  // Rule 7: a variant is needed just when some target chooses it.
   claim if succeeds {
     every name: Text {
       result.needed.has(name) == (any target in targets { @choose(target)?.name == name })
@@ -58,6 +61,7 @@ pub fn Catalog.plan(self, targets: [Environment]) -> Plan fails BadTarget | NoTa
     result.unserved == targets.filter(target => @choose(target) is none)
   }
 
+  // Rule 8: these are just the unneeded variants that tied with some target's choice.
   claim if succeeds {
     result.lost_by_name == @names_where(variant => {
       not result.needed.has(variant.name) and @is_ever_narrowest(targets, variant)

@@ -21,15 +21,19 @@ pub fn Catalog.trimmed(self, targets: [Environment]) -> Catalog fails BadTarget 
   claim succeeds == (@plan(targets) returns _)
   claim (fails NoTargets) == (@plan(targets) fails NoTargets)
   claim if fails BadTarget(bad) { @plan(targets) fails BadTarget(same) and same == bad }
+
+  // Rule 7: just the needed variants ship.
   claim if succeeds {
     identical(result.axes, @axes)
       and are_parts_of(result.variants, @without(@plan(targets).unneeded).variants)
   }
 
+  // Rule 10: every target keeps its answer.
   claim if succeeds {
     every target in targets { @answers_alike(result, target) }
   }
 
+  // Rule 11: no range grows.
   claim if succeeds {
     every part in result.variants {
       every whole in @variants {
@@ -38,6 +42,7 @@ pub fn Catalog.trimmed(self, targets: [Environment]) -> Catalog fails BadTarget 
     }
   }
 
+  // Each range is cut to what's used, unless it has to be restored.
   claim if succeeds {
     every variant in @variants {
       if @is_needed(targets, variant) { @ships_trimmed(targets, variant, result.variants) }
