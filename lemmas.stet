@@ -365,14 +365,6 @@ proof fn the_needed_are_the_chosen(catalog: Catalog, targets: [Environment]) {
     catalog.is_needed(targets, variant)
       == any target in targets { catalog.choose(target)?.name == variant.name }
   }
-
-  prove every target in targets {
-    every variant in catalog.variants {
-      catalog.chooses(target, variant) == (catalog.choose(target)?.name == variant.name)
-    }
-  } by {
-    choose_gives_the_nearest(catalog, target)
-  }
 }
 
 proof fn standings_sort_the_names(

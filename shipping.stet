@@ -106,14 +106,13 @@ fn Catalog.tally(self, targets: [Environment]) -> Tally fails BadTarget {
 
   var standings = List.filled(@variants.size, Standing.beaten), unserved = List<Environment>()
   for position, target in targets {
+    // The standings are those for the targets so far.
     invariant @are_standings(targets[..position], standings)
     invariant every done in targets[..position] { @choose(done) returns _ }
 
     wanted = @wanted_values(target) catch flaw { fail BadTarget { position, flaw } }
     prove wanted == @values_of(target)
     is_served = @raise_standings(edit standings, wanted)
-    spec choice = @choose(target)
-    prove is_served == (choice is not none)
     if not is_served { unserved.push(target) }
   }
 
@@ -140,7 +139,6 @@ fn Catalog.raise_standings(self, edit standings: List<Standing>, wanted: [Value]
   left = @left_before_names(wanted)
   winner = @first_by_name(left) else return false
   for done, at in left {
-    invariant standings.size == old standings.size
     invariant every other, was in old standings {
       standings[other]
         == if was == :beaten and left[..done].has(other) { Standing.tied } else { was }
@@ -149,6 +147,7 @@ fn Catalog.raise_standings(self, edit standings: List<Standing>, wanted: [Value]
     if standings[at] == :beaten { standings[at] = :tied }
   }
 
+  // No other variant is the nearest too.
   prove every at, variant in @variants {
     if @is_nearest(wanted, variant) { at == winner }
   } by {

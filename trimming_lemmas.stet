@@ -350,16 +350,6 @@ proof fn a_taken_target_is_in_a_demand(
     owner != at and catalog.takes_a_target_from(rival, parts[owner], demands[owner])
   }
 
-  prove every owner, demand in demands {
-    catalog.takes_a_target_from(rival, parts[owner], demand) == any target in targets {
-      catalog.chooses(target, catalog.variants[owner])
-        and catalog.ties(catalog.axes.size, catalog.values_of(target), rival, parts[owner])
-        and catalog.wins_tie(rival, parts[owner])
-    }
-  } by {
-    prove catalog.is_demand(targets, catalog.variants[owner], demand)
-  }
-
   prove every owner, variant in catalog.variants {
     every other, part in parts { (part.name == variant.name) == (other == owner) }
   }
@@ -452,8 +442,6 @@ proof fn skipped_axes_are_not_enough(
   claim every fewer in count..=rank {
     catalog.takes_a_target_when_restored(targets, fewer, cut, whole, parts)
   }
-
-  prove every fewer in count..=rank { catalog.is_restored(fewer, part, cut, whole) }
 }
 
 proof fn restoring_the_next_axis(
@@ -624,6 +612,8 @@ proof fn a_safe_part_is_still_nearest(
     }
   } by {
     prove rival.name != catalog.variants[owner].name and part.name == catalog.variants[owner].name
+
+    // A rival that tied and won would take this target, so it can only be safe by being whole.
     prove if catalog.ties(count, wanted, rival, part) and catalog.wins_tie(rival, part) {
       catalog.takes_a_target(targets, rival, shipped.variants)
     }
@@ -681,8 +671,6 @@ proof fn safe_parts_answer_alike(
         and catalog.ties(catalog.axes.size, wanted, shipped.variants[at], variant)
     }
   } by {
-    prove catalog.is_demand(targets, variant, demands[at])
-    prove any held in demands[at] { held == wanted }
     a_safe_part_is_still_nearest(catalog, shipped, targets, target, at)
   }
 }
@@ -760,10 +748,6 @@ proof fn the_same_choices_lose_the_same_targets(
   }
 
   claim b.takes_a_target(targets, cut, shipped)
-
-  prove every part in shipped {
-    if a.wins_tie(cut, part) { b.wins_tie(cut, part) }
-  }
 }
 
 proof fn the_needed_are_trimmed_as_all_are(
