@@ -151,7 +151,7 @@ fn Catalog.cut_range(self, qualifier: Qualifier, demand: Demand) -> Qualifier {
 
 // Trimming under way. There's a demand and a part for each variant, in the catalog's order.
 type Draft {
-  // Only the claims read these.
+  // Only the claims read the targets. The code goes by the demands.
   targets: [Environment],
   demands: [Demand],
   parts: [Variant],
@@ -284,17 +284,17 @@ fn Catalog.owner_taken_from(self, at: Size, part: Variant, suspect: Size?, draft
   draft.settled.first_where(owner => @takes_from(part, owner, draft))
 }
 
-// Whether a part takes a target from the owner at one position. A part never fits better than its
-// whole did, so winning a tie is the only way for it to be chosen in the owner's place.
-fn Catalog.takes_from(self, part: Variant, owner: Size, draft: Draft) -> Bool {
+// Whether a rival part takes a target from the owner at one position. A part never fits better than
+// its whole did, so winning a tie is the only way for it to be chosen in the owner's place.
+fn Catalog.takes_from(self, rival: Variant, owner: Size, draft: Draft) -> Bool {
   proved require owner < draft.parts.size and owner < draft.demands.size
   proved require every wanted in draft.demands[owner] { wanted.size == @axes.size }
 
-  claim result == @takes_a_target_from(part, draft.parts[owner], draft.demands[owner])
+  claim result == @takes_a_target_from(rival, draft.parts[owner], draft.demands[owner])
 
-  rival = draft.parts[owner]
-  draft.demands[owner].any(wanted => @offer_the_same(wanted, part, rival))
-    and @breaks_tie_for(part, rival)
+  part = draft.parts[owner]
+  draft.demands[owner].any(wanted => @offer_the_same(wanted, rival, part))
+    and @breaks_tie_for(rival, part)
 }
 
 fn Catalog.offer_the_same(self, wanted: [Value], a: Variant, b: Variant) -> Bool {
