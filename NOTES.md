@@ -4,6 +4,8 @@
 None.
 
 ## Rules that must always hold
+The code's comments and README.md, under "Where each rule is kept", refer to these by number.
+
 1. If any variant is compatible, I get one. I never get an incompatible variant, even when it's the only one.
 2. A better fit on a higher axis beats any fit on lower ones, and "better" means what that axis's policy says. Being narrower never beats a better fit, on any axis.
 3. No variant is ever passed over, or called unneeded, because a number was compared with a label.

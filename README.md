@@ -1,7 +1,16 @@
 # variants
-An icon or a typeface comes in many sizes, weights, densities and themes, and the exact one that's wanted is rarely there. This Stet package picks the nearest. You rank the axes and give each a policy. It removes the incompatible variants, narrows the rest one axis at a time, and can show each round. Given your target environments, it lists the variants that need shipping, and trims their ranges to what's used.
+An icon or a typeface comes in many sizes, weights, densities and themes, and the exact one that's wanted is rarely there. This Stet package picks the nearest. You rank the axes on which the variants differ, and give each a policy that says what's nearest there. The package removes the incompatible variants, runs a round among the rest for each axis, and can show you each round. Given your target environments, it lists the variants that need shipping, and trims their ranges to what's used.
 
-Add it to a program with `stet add PATH_TO_THIS_FOLDER assets/variants`, and then:
+## A first program
+Make a program, and add this package to it. In place of `PATH_TO_THIS_FOLDER`, write the full path of the folder that holds this README.
+
+```sh
+stet new icons tool empty
+cd icons
+stet add PATH_TO_THIS_FOLDER assets/variants
+```
+
+Replace what's in src/main.stet with the program below. It chooses an icon for one screen, explains the choice for another, and then works out which files four screens need.
 
 ```stet
 import assets/variants { Axis, Catalog, Variant, combinations, label, labels, number, numbers }
@@ -30,6 +39,9 @@ fn main() {
   for target in plan.unserved { Console.print("nothing suits {target}") }
 }
 ```
+
+Run it with `stet run`, and it prints:
+
 ```text
 dark-16.png
 dark-16.png is incompatible on theme: wanted light, has dark
@@ -38,7 +50,31 @@ size: wanted 24, nearest 32; kept 32.png; dropped 16.png, 64.png
 chose 32.png
 ship 16.png, 32.png, dark-16.png, and leave out 64.png
 ```
-demo/main.stet does the same for a typeface.
+demo/main.stet does the same for a typeface, and you can run it from this folder with `stet run demo/main.stet`.
+
+## Before you delete files
+Look at a plan's `lost_by_name` before you delete the files that it calls unneeded. That list has each unneeded variant that suited some target just as well as the chosen one, and lost only because its name sorts later. The two may differ in a way that you forgot to give an axis, such as their format:
+
+```stet
+import assets/variants { Axis, Catalog, Variant, number }
+
+fn main() {
+  typeface = Catalog([Axis { name: "weight", policy: :font_weight }], [
+    Variant("Regular.woff2", [number("weight", 400)]),
+    Variant("Regular.ttf", [number("weight", 400)]),
+    Variant("Bold.ttf", [number("weight", 700)]),
+  ])
+
+  plan = typeface.plan([[number("weight", 400)]])
+  Console.print("ship {plan.needed.join(", ")}, and leave out {plan.unneeded.join(", ")}")
+  for name in plan.lost_by_name { Console.print("check {name} first: it lost only by its name") }
+}
+```
+```text
+ship Regular.ttf, and leave out Regular.woff2, Bold.ttf
+check Regular.woff2 first: it lost only by its name
+```
+Those variants still count as unneeded, so `trimmed` removes them too. A plan also knows only the targets that you list, and an environment that you didn't list may still want an unneeded variant.
 
 ## Policies
 A value is a label or a whole number, so write a density of 1.5x as 150. The wanted value itself is always the nearest. After that:
@@ -129,7 +165,7 @@ Take Sans (weight 100 to 900, width 100) and Flex (weight 100 to 1000, width 25 
 | `catalog.choose(environment)` | Returns the nearest variant, or none if none is compatible. An environment is a list of qualifiers, and this fails unless it has just one for each axis, of the right kind, and no range. |
 | `catalog.choose_with_settings(environment)` | Chooses and fails as `choose` does, and returns the `variant` with its `settings`. There's a qualifier for each axis where the variant has a value, in the axes' order: the number that its range offers, or else its own value. |
 | `catalog.explain(environment)` | Returns the `incompatible` variants, the `rounds`, the `chosen` name and any that `tied` with it, to read or to print. If some variant lost only by its spans, `narrowest` has the names that were `kept` and `dropped`, and otherwise it's none. |
-| `catalog.plan(targets)` | Returns the names that are `needed` and `unneeded`, and the targets that are `unserved`. `lost_by_name` has those of the unneeded that tied with some target's choice, so look at it before you delete files: you may have forgotten an axis, such as the format. An environment that you didn't list may still want an unneeded variant. It fails with `NoTargets` if the list is empty, and with `BadTarget`, which has the `position` of the first invalid target, counting from 0, and its `flaw`. |
+| `catalog.plan(targets)` | Returns the names that are `needed` and `unneeded`, and the targets that are `unserved`. `lost_by_name` has those of the unneeded that tied with some target's choice (see Before you delete files). It fails with `NoTargets` if the list is empty, and with `BadTarget`, which has the `position` of the first invalid target, counting from 0, and its `flaw`. |
 | `catalog.without(names)` | Returns the catalog less those variants, as if it were made afresh from the rest. If a name isn't in the catalog, it fails with `UnknownVariant`, whose `name` is the first such. A name may be given twice, and the list may be empty. |
 | `catalog.trimmed(targets)` | Returns the catalog less its unneeded variants, with its ranges cut down to what the targets use (see Trimming). It fails just as `plan` does. |
 | `combinations(lists)` | Makes an environment of every way to take one qualifier from each list. If a list is empty it makes none, which `plan` refuses with "a plan needs at least one target". |
@@ -143,7 +179,31 @@ A choice looks at every variant, and a plan makes one choice for each target. Wi
 - A device that you didn't list may get another variant, another setting or nothing from a trimmed catalog.
 - Once no variant has a value on an `:exact` axis, the smaller catalog that `without` or `trimmed` returns takes either kind of value there.
 
-## What's proved
+## What's proved, and what's only tested
+It's proved, for every catalog and environment, that you get the nearest compatible variant, set to the nearest values that it covers, and that you get nothing only if none is compatible. An explanation tells of that same choice. A plan needs just the variants that your targets choose. Removing the others, or trimming the catalog, changes no target's variant or settings. Input is only refused for a reason that's true of it.
+
+It's only tested that the proofs' idea of "nearest" matches the table of policies above. All printed text is only tested too, and so are the order of `combinations` and the handling of large catalogs. The proof of trimming rests on one assumed claim of Stet's `sort_with`. The sections below give the details.
+
+### Where each rule is kept
+These are the rules that NOTES.md says must always hold. A claim about one call is at the top of its function, and each law that's named here is in proved.stet. Their comments give the rule's number.
+
+| Rule | In short | Claimed by | Laws |
+|-|-|-|-|
+| 1 | You get a compatible variant, if there is one. | `choose`, in elimination.stet | |
+| 2 | A better fit on a higher axis wins. | `choose`, in elimination.stet | `a_better_fit_never_loses` |
+| 3 | No number is compared with a label. | | `no_number_meets_a_label` |
+| 4 | A setting is the nearest that's covered. | | `a_setting_is_the_best_that_is_covered` |
+| 5 | The rounds shown led to the choice. | `explain`, in explanation.stet | `the_choice_is_never_ruled_out`, `no_variant_vanishes` |
+| 6 | A plan has at least one target. | `plan`, in shipping.stet | |
+| 7 | What ships is some target's choice. | `plan`, and `trimmed` in trimming.stet | |
+| 8 | A loss by name is never hidden. | `plan`, in shipping.stet | `a_loss_by_name_is_never_hidden`, `a_plan_agrees_with_the_explanations` |
+| 9 | A removed name was there, and is gone. | `without`, in shipping.stet | |
+| 10 | Every target keeps its answer. | `trimmed`, in trimming.stet | `unneeded_variants_can_go`, `trimming_changes_no_choice` |
+| 11 | A trimmed range gains no number, and loses no setting. | `trimmed`, in trimming.stet | `trimming_covers_nothing_new`, `trimming_loses_no_setting` |
+
+Of the other rules in NOTES.md, `explain` claims that an incompatible variant is shown with its whole range, and `plan` claims to accept any valid targets, even if they mix numbers and labels. The rest are left to tests. tests/choose.tests compares names byte by byte, tests/printing.tests covers quoting, and tests/ranges.tests covers equal ends and which refusal a range gets. test/large.stet runs the widest ranges, but doesn't measure what they cost.
+
+### All that's proved
 These hold for every catalog and environment, with any number of axes and variants.
 
 **The choice**
@@ -189,8 +249,10 @@ These hold for every catalog and environment, with any number of axes and varian
 - `number`, `label`, `range`, `numbers`, `labels` and `Variant` pass on what they're given unchanged.
 - `Catalog`, `choose`, `choose_with_settings`, `explain`, `plan`, `without` and `trimmed` always end, and never panic, unless memory runs out.
 
-## Where the proofs stop
-The proofs go by their own definitions of "compatible" and "nearer", which are in rules.stet and at the end of policy.stet. It's proved that the wanted value comes first and that no number is skipped. Beyond that, it's only tested that those definitions match the table of policies, and CSS. They're tested by examples, on every whole weight from 1 to 1000, and against a separate plain model, on generated catalogs of up to eight axes with a few values and ranges on each. The model also checks which kinds are refused, in every catalog of three variants on two `:exact` axes that have two numbers and two labels to choose from.
+### Where the proofs stop
+The proofs go by their own definitions. What "compatible" and "nearer" mean on one axis is at the end of policy.stet, and all the other terms of the promises are in rules.stet, grouped by subject. It's proved that the wanted value comes first and that no number is skipped. Beyond that, it's only tested that those definitions match the table of policies, and CSS. They're tested by examples, on every whole weight from 1 to 1000, and against a separate plain model, on generated catalogs of up to eight axes with a few values and ranges on each. The model also checks which kinds are refused, in every catalog of three variants on two `:exact` axes that have two numbers and two labels to choose from.
+
+The proofs also trust Stet's standard library. Trimming sorts the variants with its `sort_with`, which has one claim that's assumed and not proved: that it only compares items of the list that it's given. So trimming's proof rests on that claim. `stet prove` lists it under Assumed, as "unproved library code", and counts most of this package's claims as depending on it.
 
 These are only tested:
 - The printed text of an explanation, a qualifier or an error. The proofs end at the values that are returned.
@@ -199,3 +261,16 @@ These are only tested:
 - Size: test/large.stet runs three catalogs of 10,000 variants, one of them all tied, and one with ranges that cover nearly every Int. It also trims that last one, and a chain of 1,000 variants that each have to keep a range whole. Nothing checks the times that are quoted above, which were measured by hand.
 
 If a catalog or an environment has several faults, which one is reported isn't promised.
+
+## Working on the package
+Run `stet prove` to prove the claims, and `stet test --scripts` to run the tests. These are the files:
+
+| Files | What they hold |
+|-|-|
+| variants.stet, policy.stet, quoting.stet | The types and the checks of input, what's nearest on one axis, and how names print |
+| elimination.stet, ties.stet | The four steps of a choice |
+| settings.stet, explanation.stet | `choose_with_settings` and `explain` |
+| combinations.stet, shipping.stet, trimming.stet | `combinations`, `plan` and `without`, and `trimmed` |
+| rules.stet, proved.stet | The terms of the promises, and the laws |
+| lemmas.stet, trimming_lemmas.stet | Terms and facts that only help the proofs along |
+| tests/ | The tests by subject, their shared helpers and icons, and the slow model in model.tests |
