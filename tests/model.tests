@@ -19,6 +19,9 @@ pub type Spot = List<(Rank, Point)> where it.size <= 3
 // Each of these turns a variant's number on an axis into a range, from there to another point.
 pub type Stretches = List<(Rank, Point)> where it.size <= 3
 
+const stand_ins: Map<Text, List<Text>> =
+  Map.of_pairs([("0", ["2", "1", "2"]), ("1", ["0", "1", "3"])])
+
 // One policy of each sort, so that a test can draw one or try them all.
 pub table SamplePolicy | policy: Policy {
   exact                | :exact
@@ -29,7 +32,7 @@ pub table SamplePolicy | policy: Policy {
   closest_up           | :closest(:up)
   closest_down         | :closest(:down)
   font_weight          | :font_weight
-  substitutes          | :substitutes(Map.of_pairs([("0", ["2", "1", "2"]), ("1", ["0", "1", "3"])]))
+  substitutes          | :substitutes(stand_ins)
 }
 
 pub data Scale { sample: SamplePolicy, usual: Point }
